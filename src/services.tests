@@ -1,0 +1,35 @@
+import ./company { Quantity }
+import ./samples { company_of, mutual_pair }
+
+// Each row lists the use by every support department, and then by one business unit.
+fn services_of(usage: [List<Int>]) -> Services {
+  Services.of_company(company_of(usage.map(row => (company.Money(1), row)), [0]))
+}
+
+test "weights come from the provider's measure, without its own use" {
+  var given = mutual_pair()
+  given.measures["m1"] = Map.of_pairs([("U1", Quantity(2.5)), ("S1", 9), ("S0", 0.000001)])
+  expect Services.of_company(given).providers[1]
+    == Service { to_support: [1, 0], to_units: [0, 2_500_000] }
+}
+
+test "a department that serves only itself is unused" {
+  services = services_of([[5, 0, 0], [1, 0, 0]])
+  expect services.providers.map(service => service.is_unused()) == [true, false]
+}
+
+test "two departments that serve only each other are closed" {
+  expect services_of([[0, 1, 0, 0], [1, 0, 0, 0], [1, 1, 0, 1]]).closed_group()
+    == [true, true, false]
+}
+
+test "a department that serves only a closed pair is closed with it" {
+  expect services_of([[0, 1, 0, 0], [0, 0, 1, 0], [0, 1, 0, 0]]).closed_group()
+    == [true, true, true]
+}
+
+test "one way out opens a whole ring" {
+  var usage: List<List<Int>> = [[0, 1, 0, 0], [0, 0, 1, 0], [1, 0, 0, 0]]
+  usage[each(0..3)][3] = 1
+  expect services_of(usage).closed_group() == [false, false, false]
+}
