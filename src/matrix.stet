@@ -1,0 +1,126 @@
+// The exact inverse of a matrix of whole numbers, by Bareiss's form of Gauss-Jordan elimination.
+// All the fractions share one denominator, so no time goes on reducing them.
+part proofs/matrix
+
+import big { Integer }
+
+// A table of exact fractions.
+pub data Fractions { numerators: List<List<Integer>>, denominator: Integer }
+
+// A row under elimination. Its `entries` are the sum of the original rows, each times its factor.
+data Row { entries: List<Integer>, factors: List<Integer> }
+
+pub spec fn is_square(matrix: [List<Integer>], size: Int) -> Bool {
+  matrix.size == size and every row in matrix { row.size == size }
+}
+
+// One entry of the product of a row and a matrix.
+pub spec fn product(row: [Integer], matrix: [List<Integer>], column: Int) -> Int {
+  range_list(0, matrix.size).sum(at => row[at].value() * matrix[at][column].value())
+}
+
+// This never swaps rows, so it panics unless every leading principal minor is positive.
+pub fn invert(matrix: [List<Integer>]) -> Fractions {
+  proved require is_square(matrix, matrix.size)
+  claim is_square(result.numerators, matrix.size), result.denominator.value() > 0
+  claim every at, row in result.numerators {
+    every column in 0..matrix.size {
+      product(row, matrix, column) == if column == at { result.denominator.value() } else { 0 }
+    }
+  }
+
+  var rows = List<Row>()
+  for at in 0..matrix.size { rows.push(original_row(matrix, at)) }
+
+  var diagonal = Integer.from_int(1)
+  for column in 0..matrix.size {
+    invariant rows.size == matrix.size and diagonal.value() > 0
+    invariant every at, row in rows {
+      row.is_made_from(matrix) and row.is_reduced(at, column, diagonal.value())
+    }
+
+    pivot_row = copy rows[column]
+    pivot = pivot_row.entries[column]
+    if pivot.compare(Integer.from_int(0)) <= 0 { panic("a leading minor isn't positive") }
+
+    for at in 0..matrix.size {
+      invariant rows.size == matrix.size and rows[column] == pivot_row
+      invariant every other, row in rows {
+        row.is_made_from(matrix)
+          and if other < at {
+            row.is_reduced(other, column + 1, pivot.value())
+          } else {
+            row.is_reduced(other, column, diagonal.value())
+          }
+      }
+
+      if at != column {
+        spec before = rows[at]
+        rows[at] = rows[at].eliminate(column, pivot_row, diagonal)
+        proof elimination_keeps_origin(matrix, before, pivot_row, column, diagonal, rows[at])
+        proof elimination_reduces(before, at, pivot_row, column, diagonal, rows[at])
+      }
+    }
+
+    diagonal = pivot
+  }
+
+  Fractions { numerators: rows.map(row => row.factors), denominator: diagonal }
+}
+
+fn original_row(matrix: [List<Integer>], at: Size) -> Row {
+  proved require is_square(matrix, matrix.size), at < matrix.size
+  claim result.is_made_from(matrix)
+
+  var factors = List.filled(matrix.size, Integer.from_int(0))
+  factors[at] = Integer.from_int(1)
+  prove every column in 0..matrix.size {
+    product(factors, matrix, column) == matrix[at][column].value()
+  } by {
+    sum_differs_at(
+      range_list(0, matrix.size),
+      at,
+      row => factors[row].value() * matrix[row][column].value(),
+      _ => 0,
+    )
+  }
+
+  Row { entries: matrix[at], factors }
+}
+
+// Makes the entry in `column` 0. Dividing by the previous pivot keeps the numbers from doubling in
+// length at each step.
+fn Row.eliminate(self, column: Size, pivot_row: Row, previous_pivot: Integer) -> Row {
+  claim result.is_elimination_of(self, column, pivot_row, previous_pivot)
+
+  pivot = pivot_row.entries[column]
+  multiple = @entries[column]
+  Row {
+    entries: combine(@entries, pivot, pivot_row.entries, multiple, previous_pivot),
+    factors: combine(@factors, pivot, pivot_row.factors, multiple, previous_pivot),
+  }
+}
+
+// Returns (left * left_factor - right * right_factor) / divisor.
+fn combine(
+  left: [Integer],
+  left_factor: Integer,
+  right: [Integer],
+  right_factor: Integer,
+  divisor: Integer,
+) -> List<Integer> {
+  require left.size == right.size
+  claim is_combination(result, left, left_factor, right, right_factor, divisor)
+
+  List.filled_by(left.size, at => {
+    divide_exactly(left[at].mul(left_factor).sub(right[at].mul(right_factor)), divisor)
+  })
+}
+
+fn divide_exactly(dividend: Integer, divisor: Integer) -> Integer {
+  claim result.value() * divisor.value() == dividend.value()
+
+  division = dividend.div_rem_floor(divisor) else panic("a pivot is never 0")
+  if not division.remainder.is_zero() { panic("Bareiss's divisions leave no remainder") }
+  division.quotient
+}

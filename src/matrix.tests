@@ -1,0 +1,20 @@
+fn whole(rows: [List<Int>]) -> List<List<Integer>> {
+  rows.map(row => row.map(entry => Integer.from_int(entry)))
+}
+
+test "an empty matrix has an empty inverse" {
+  expect invert([]) == Fractions { numerators: [], denominator: Integer.from_int(1) }
+}
+
+test "the inverse is the adjugate over the determinant" {
+  inverse = invert(whole([[5, -1, -2], [0, 3, -1], [-4, 0, 7]]))
+  expect inverse.numerators == whole([[21, 7, 7], [4, 27, 5], [12, 4, 15]])
+  expect inverse.denominator == Integer.from_int(77)
+}
+
+test "numbers may outgrow a machine word" {
+  large = Int.max_value()
+  inverse = invert(whole([[large, -1, 0], [0, large, -1], [-1, 0, large]]))
+  expect inverse.denominator == Integer.from_int(large).pow(3).sub_int(1)
+  expect inverse.numerators[0][0] == Integer.from_int(large).pow(2)
+}

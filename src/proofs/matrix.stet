@@ -1,0 +1,124 @@
+// What each step of the elimination keeps true.
+part of matrix
+
+spec fn Row.is_made_from(self, matrix: [List<Integer>]) -> Bool {
+  @entries.size == matrix.size and @factors.size == matrix.size and every column in 0..matrix.size {
+    @entries[column].value() == product(@factors, matrix, column)
+  }
+}
+
+// Whether the first `columns` entries are 0, apart from the one at `at`, which is `diagonal`.
+spec fn Row.is_reduced(self, at: Int, columns: Int, diagonal: Int) -> Bool {
+  every column in 0..columns {
+    @entries[column].value() == if column == at { diagonal } else { 0 }
+  }
+}
+
+spec fn is_combination(
+  combined: [Integer],
+  left: [Integer],
+  left_factor: Integer,
+  right: [Integer],
+  right_factor: Integer,
+  divisor: Integer,
+) -> Bool {
+  combined.size == left.size and right.size == left.size and every at in 0..left.size {
+    combined[at].value() * divisor.value()
+      == left[at].value() * left_factor.value() - right[at].value() * right_factor.value()
+  }
+}
+
+spec fn Row.is_elimination_of(
+  self,
+  row: Row,
+  column: Size,
+  pivot_row: Row,
+  divisor: Integer,
+) -> Bool {
+  pivot = pivot_row.entries.get(column) else return false
+  multiple = row.entries.get(column) else return false
+  is_combination(@entries, row.entries, pivot, pivot_row.entries, multiple, divisor)
+    and is_combination(@factors, row.factors, pivot, pivot_row.factors, multiple, divisor)
+}
+
+proof fn elimination_keeps_origin(
+  matrix: [List<Integer>],
+  before: Row,
+  pivot_row: Row,
+  column: Size,
+  divisor: Integer,
+  after: Row,
+) {
+  require is_square(matrix, matrix.size), divisor.value() > 0
+  require before.is_made_from(matrix), pivot_row.is_made_from(matrix)
+  require after.is_elimination_of(before, column, pivot_row, divisor)
+  claim after.is_made_from(matrix)
+
+  pivot = pivot_row.entries[column]
+  multiple = before.entries[column]
+  prove every at in 0..matrix.size {
+    after.entries[at].value() == product(after.factors, matrix, at)
+  } by {
+    product_is_linear(
+      after.factors, before.factors, pivot, pivot_row.factors, multiple, divisor, matrix, at,
+      matrix.size,
+    )
+    prove after.entries[at].value() * divisor.value()
+      == product(after.factors, matrix, at) * divisor.value()
+  }
+}
+
+spec fn partial_product(row: [Integer], matrix: [List<Integer>], column: Int, terms: Int) -> Int {
+  range_list(0, terms).sum(at => row[at].value() * matrix[at][column].value())
+}
+
+proof fn product_is_linear(
+  combined: [Integer],
+  left: [Integer],
+  left_factor: Integer,
+  right: [Integer],
+  right_factor: Integer,
+  divisor: Integer,
+  matrix: [List<Integer>],
+  column: Int,
+  terms: Int,
+) {
+  require is_square(matrix, left.size), 0 <= column < left.size, 0 <= terms <= left.size
+  require is_combination(combined, left, left_factor, right, right_factor, divisor)
+  claim partial_product(combined, matrix, column, terms) * divisor.value()
+    == partial_product(left, matrix, column, terms) * left_factor.value()
+      - partial_product(right, matrix, column, terms) * right_factor.value()
+
+  if terms > 0 {
+    product_is_linear(
+      combined,
+      left,
+      left_factor,
+      right,
+      right_factor,
+      divisor,
+      matrix,
+      column,
+      terms - 1,
+    )
+    at = terms - 1
+    entry = matrix[at][column].value()
+    prove combined[at].value() * divisor.value() * entry
+      == (left[at].value() * left_factor.value() - right[at].value() * right_factor.value()) * entry
+  }
+}
+
+proof fn elimination_reduces(
+  before: Row,
+  at: Int,
+  pivot_row: Row,
+  column: Size,
+  divisor: Integer,
+  after: Row,
+) {
+  require at != column, divisor.value() > 0
+  require after.is_elimination_of(before, column, pivot_row, divisor)
+  require before.is_reduced(at, column, divisor.value())
+  require pivot_row.is_reduced(column, column, divisor.value())
+  claim after.is_reduced(at, column + 1, pivot_row.entries[column].value())
+}
