@@ -1,0 +1,115 @@
+// Solves the mutual charges between support departments, in exact fractions.
+//
+// Each support department charges all its users at one *rate* for each unit of weight. The rates
+// are right when every department charges out just what it has: its direct cost, plus what the
+// others charge it. Those equations are linear, so we solve them for each *origin*, as if that
+// department had a direct cost of 1 and the rest had none. That's what lets a cost be traced.
+part proofs/charges
+
+import big { Integer }
+import ./matrix { Fractions }
+import ./services { Service, Services, Weight }
+
+// Returns the fraction of each support department's direct cost (a row) that ends up in each
+// business unit (a column). It panics if the services have a closed group, as there's no solution.
+pub fn unit_shares(services: Services) -> Fractions {
+  claim result.numerators.size == services.providers.size, result.denominator.value() > 0
+  claim every row in result.numerators { row.size == services.unit_count }
+
+  // All of each department's cost arrives.
+  claim every row in result.numerators {
+    row.sum(share => share.value()) == result.denominator.value()
+  }
+
+  rates = solve_rates(services)
+  var numerators = List<List<Integer>>()
+  for origin, origin_rates in rates.numerators {
+    shares = charge_units(services, origin_rates)
+    proof nothing_is_lost(services, origin_rates, origin, rates.denominator.value(), shares)
+    numerators.push(shares)
+  }
+
+  Fractions { numerators, denominator: rates.denominator }
+}
+
+spec fn whole_weight(service: Service) -> Int { service.to_support.sum() + service.to_units.sum() }
+
+spec fn charged_to_support(services: Services, rates: [Integer], user: Int) -> Int {
+  require rates.size == services.providers.size, 0 <= user < rates.size
+
+  range_list(0, rates.size).sum(at => rates[at].value() * services.providers[at].to_support[user])
+}
+
+spec fn charged_to_unit(services: Services, rates: [Integer], unit: Int) -> Int {
+  require rates.size == services.providers.size, 0 <= unit < services.unit_count
+
+  range_list(0, rates.size).sum(at => rates[at].value() * services.providers[at].to_units[unit])
+}
+
+// Whether every support department charges out its direct cost plus all that it's charged, when
+// only `origin` has a direct cost.
+spec fn is_balanced(services: Services, rates: [Integer], origin: Int, direct_cost: Int) -> Bool {
+  rates.size == services.providers.size and every at, service in services.providers {
+    rates[at].value() * whole_weight(service)
+      == charged_to_support(services, rates, at) + if at == origin { direct_cost } else { 0 }
+  }
+}
+
+// Returns a row for each origin, with the rate of each support department.
+fn solve_rates(services: Services) -> Fractions {
+  claim result.numerators.size == services.providers.size, result.denominator.value() > 0
+  claim every origin, rates in result.numerators {
+    is_balanced(services, rates, origin, result.denominator.value())
+  }
+
+  coefficients = List.filled_by(services.providers.size, at => coefficients_of(services, at))
+  inverse = matrix.invert(coefficients)
+  prove every origin, rates in inverse.numerators {
+    is_balanced(services, rates, origin, inverse.denominator.value())
+  } by {
+    inverse_balances(services, coefficients, rates, origin, inverse.denominator.value())
+  }
+
+  inverse
+}
+
+// What a rate of 1 at this provider takes out of each support department. It takes the whole weight
+// out of the provider, and a negative amount out of each user.
+fn coefficients_of(services: Services, provider: Size) -> List<Integer> {
+  require provider < services.providers.size
+  claim are_coefficients(result, services.providers[provider], provider)
+
+  service = services.providers[provider]
+  var row = service.to_support.map(weight => Integer.from_int(-weight))
+  row[provider] = row[provider].add(exact_sum(service.to_support)).add(exact_sum(service.to_units))
+  row
+}
+
+fn exact_sum(weights: [Weight]) -> Integer {
+  claim result.value() == weights.sum()
+
+  Integer.from_i128(weights.sum(weight => i128(weight)))
+}
+
+fn charge_units(services: Services, rates: [Integer]) -> List<Integer> {
+  require rates.size == services.providers.size
+  claim result.size == services.unit_count
+  claim every unit, charge in result { charge.value() == charged_to_unit(services, rates, unit) }
+
+  List.filled_by(services.unit_count, unit => charge_unit(services, rates, unit))
+}
+
+fn charge_unit(services: Services, rates: [Integer], unit: Size) -> Integer {
+  require rates.size == services.providers.size, unit < services.unit_count
+  claim result.value() == charged_to_unit(services, rates, unit)
+
+  var charge = Integer.from_int(0)
+  for provider, rate in rates {
+    invariant charge.value() == range_list(0, provider)
+      .sum(at => rates[at].value() * services.providers[at].to_units[unit])
+
+    charge = charge.add(rate.mul_int(services.providers[provider].to_units[unit]))
+  }
+
+  charge
+}

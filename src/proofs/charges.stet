@@ -1,0 +1,127 @@
+// Why a row of the inverse balances every department, and why balanced rates lose nothing.
+part of charges
+
+spec fn are_coefficients(row: [Integer], service: Service, provider: Int) -> Bool {
+  row.size == service.to_support.size and every user, weight in service.to_support {
+    row[user].value() == (if user == provider { whole_weight(service) } else { 0 }) - weight
+  }
+}
+
+proof fn inverse_balances(
+  services: Services,
+  coefficients: [List<Integer>],
+  rates: [Integer],
+  origin: Int,
+  direct_cost: Int,
+) {
+  require rates.size == services.providers.size, coefficients.size == rates.size
+  require every at, row in coefficients { are_coefficients(row, services.providers[at], at) }
+  require every user in 0..rates.size {
+    matrix.product(rates, coefficients, user) == if user == origin { direct_cost } else { 0 }
+  }
+
+  claim is_balanced(services, rates, origin, direct_cost)
+
+  providers = range_list(0, rates.size)
+  prove every user, service in services.providers {
+    matrix.product(rates, coefficients, user)
+      == rates[user].value() * whole_weight(service) - charged_to_support(services, rates, user)
+  } by {
+    sum_differs_at(
+      providers,
+      user,
+      at => rates[at].value() * coefficients[at][user].value(),
+      at => -(rates[at].value() * services.providers[at].to_support[user]),
+    )
+    sum_scaled(
+      providers,
+      -1,
+      at => rates[at].value() * services.providers[at].to_support[user],
+      at => -(rates[at].value() * services.providers[at].to_support[user]),
+    )
+  }
+}
+
+// Add up every department's equation. The charges between support departments are on both sides,
+// which leaves the direct cost on one side and the charges to the units on the other.
+proof fn nothing_is_lost(
+  services: Services,
+  rates: [Integer],
+  origin: Int,
+  direct_cost: Int,
+  shares: [Integer],
+) {
+  require is_balanced(services, rates, origin, direct_cost), 0 <= origin < rates.size
+  require shares.size == services.unit_count
+  require every unit, share in shares { share.value() == charged_to_unit(services, rates, unit) }
+  claim shares.sum(share => share.value()) == direct_cost
+
+  support = range_list(0, rates.size)
+  units = range_list(0, services.unit_count)
+  to_support = services.providers.map(service => service.to_support)
+  to_units = services.providers.map(service => service.to_units)
+  charges_add_up(rates, to_support, rates.size, rates.size)
+  charges_add_up(rates, to_units, rates.size, services.unit_count)
+
+  prove every user in support {
+    received(rates, to_support, rates.size, user) == charged_to_support(services, rates, user)
+  }
+
+  prove every unit in units {
+    received(rates, to_units, rates.size, unit) == charged_to_unit(services, rates, unit)
+  }
+
+  sum_differs_at(
+    support,
+    origin,
+    at => rates[at].value() * to_support[at].sum() + rates[at].value() * to_units[at].sum(),
+    user => received(rates, to_support, rates.size, user),
+  )
+  prove support.sum(
+    at => rates[at].value() * to_support[at].sum() + rates[at].value() * to_units[at].sum()
+  ) == sent(rates, to_support, rates.size) + sent(rates, to_units, rates.size)
+  prove shares.sum(share => share.value())
+    == units.sum(unit => received(rates, to_units, rates.size, unit))
+}
+
+// All that the first `providers` rows of weights charge out.
+spec fn sent(rates: [Integer], weights: [List<Weight>], providers: Int) -> Int {
+  require providers <= rates.size, providers <= weights.size
+
+  range_list(0, providers).sum(at => rates[at].value() * weights[at].sum())
+}
+
+// What one user is charged by those rows.
+spec fn received(rates: [Integer], weights: [List<Weight>], providers: Int, user: Int) -> Int {
+  require providers <= rates.size, providers <= weights.size
+  require every row in weights { 0 <= user < row.size }
+
+  range_list(0, providers).sum(at => rates[at].value() * weights[at][user])
+}
+
+proof fn charges_add_up(rates: [Integer], weights: [List<Weight>], providers: Int, users: Int) {
+  require 0 <= providers <= rates.size, providers <= weights.size
+  require every row in weights { row.size == users }
+  claim sent(rates, weights, providers)
+    == range_list(0, users).sum(user => received(rates, weights, providers, user))
+
+  if providers > 0 {
+    last = providers - 1
+    charges_add_up(rates, weights, last, users)
+    rate_distributes(rates[last].value(), weights[last])
+    prove every user in 0..users {
+      received(rates, weights, providers, user)
+        == received(rates, weights, last, user) + rates[last].value() * weights[last][user]
+    }
+
+    prove range_list(0, users).sum(user => received(rates, weights, providers, user))
+      == range_list(0, users).sum(user => received(rates, weights, last, user))
+        + range_list(0, users).sum(user => rates[last].value() * weights[last][user])
+  }
+}
+
+proof fn rate_distributes(rate: Int, weights: [Weight]) {
+  claim rate * weights.sum() == range_list(0, weights.size).sum(at => rate * weights[at])
+
+  sum_scaled(range_list(0, weights.size), rate, at => weights[at], at => rate * weights[at])
+}
