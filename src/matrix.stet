@@ -19,6 +19,14 @@ pub spec fn product(row: [Integer], matrix: [List<Integer>], column: Int) -> Int
   range_list(0, matrix.size).sum(at => row[at].value() * matrix[at][column].value())
 }
 
+pub fn sum(numbers: [Integer]) -> Integer {
+  claim result.value() == numbers.sum(number => number.value())
+
+  var total = Integer.from_int(0)
+  for number in numbers { total = total.add(number) }
+  total
+}
+
 // This never swaps rows, so it panics unless every leading principal minor is positive.
 pub fn invert(matrix: [List<Integer>]) -> Fractions {
   proved require is_square(matrix, matrix.size)

@@ -1,0 +1,98 @@
+// Rounds a table of exact amounts to whole cents, so that it still adds up both ways. Statisticians
+// call this controlled rounding. Rounding each row by itself could give every row's odd cent to the
+// same column.
+import big { Integer }
+import ./matrix { Fractions }
+import ./odd_cents
+
+// Whether `cents` is less than a cent away from `numerator / denominator`. If that fraction is a
+// whole number of cents, the two are equal.
+pub spec fn is_near(cents: Int, numerator: Int, denominator: Int) -> Bool {
+  -denominator < cents * denominator - numerator < denominator
+}
+
+pub spec fn is_rounding_of(rounded: [List<Int>], exact: Fractions, columns: Int) -> Bool {
+  denominator = exact.denominator.value()
+  rounded.size == exact.numerators.size
+    and every row in rounded { row.size == columns }
+    and every row in exact.numerators { row.size == columns }
+    and every at, row in rounded { is_line_near(row, exact.numerators[at], denominator) }
+    and every column in 0..columns {
+      is_near(
+        rounded.sum(row => row[column]),
+        exact.numerators.sum(row => row[column].value()),
+        denominator,
+      )
+    }
+}
+
+pub spec fn is_line_near(cents: [Int], numerators: [Integer], denominator: Int) -> Bool {
+  cents.size == numerators.size
+    and every at, numerator in numerators { is_near(cents[at], numerator.value(), denominator) }
+    and is_near(cents.sum(), numerators.sum(numerator => numerator.value()), denominator)
+}
+
+// `exact` is in cents, and each of its rows has to add up to a whole number.
+pub fn round_table(exact: Fractions, columns: Size) -> List<List<Int>> {
+  require exact.numerators.all(row => row.size == columns)
+  claim is_rounding_of(result, exact, columns)
+
+  divisions = exact.numerators.map(row => row.map(numerator => {
+    numerator.div_rem_floor(exact.denominator) else panic("a denominator is never 0")
+  }))
+
+  var rounded = divisions.map(row => row.map(division => {
+    division.quotient.to_int() else panic("the costs were validated to fit")
+  }))
+
+  leftovers = Fractions {
+    numerators: divisions.map(row => row.map(division => division.remainder)),
+    denominator: exact.denominator,
+  }
+
+  for cell in odd_cents.cells_to_round_up(leftovers, columns) {
+    rounded[cell.row][cell.column] += 1
+  }
+
+  if not is_sound(rounded, exact, columns) { panic("the rounded table doesn't add up") }
+  rounded
+}
+
+// The search for the odd cents isn't proved, so its answer is checked.
+fn is_sound(rounded: [List<Int>], exact: Fractions, columns: Size) -> Bool {
+  require exact.numerators.all(row => row.size == columns)
+  claim if result { is_rounding_of(rounded, exact, columns) }
+
+  if rounded.size != exact.numerators.size or rounded.any(row => row.size != columns) {
+    return false
+  }
+
+  for at, row in rounded {
+    if not is_line_sound(row, exact.numerators[at], exact.denominator) { return false }
+  }
+
+  for column in 0..columns {
+    cents = rounded.map(row => row[column])
+    numerators = exact.numerators.map(row => row[column])
+    if not is_line_sound(cents, numerators, exact.denominator) { return false }
+  }
+
+  true
+}
+
+fn is_line_sound(cents: [Int], numerators: [Integer], denominator: Integer) -> Bool {
+  require cents.size == numerators.size
+  claim result == is_line_near(cents, numerators, denominator.value())
+
+  for at, numerator in numerators {
+    if not is_within_a_cent(cents[at], numerator, denominator) { return false }
+  }
+
+  is_within_a_cent(cents.sum(), matrix.sum(numerators), denominator)
+}
+
+fn is_within_a_cent(cents: Int, numerator: Integer, denominator: Integer) -> Bool {
+  claim result == is_near(cents, numerator.value(), denominator.value())
+
+  denominator.mul_int(cents).sub(numerator).abs().compare(denominator) < 0
+}
