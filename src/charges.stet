@@ -13,13 +13,8 @@ import ./services { Service, Services, Weight }
 // Returns the fraction of each support department's direct cost (a row) that ends up in each
 // business unit (a column). It panics if the services have a closed group, as there's no solution.
 pub fn unit_shares(services: Services) -> Fractions {
-  claim result.numerators.size == services.providers.size, result.denominator.value() > 0
-  claim every row in result.numerators { row.size == services.unit_count }
-
   // All of each department's cost arrives.
-  claim every row in result.numerators {
-    row.sum(share => share.value()) == result.denominator.value()
-  }
+  claim result.are_shares(services.providers.size, services.unit_count)
 
   rates = solve_rates(services)
   var numerators = List<List<Integer>>()

@@ -7,6 +7,13 @@ import big { Integer }
 // A table of exact fractions.
 pub data Fractions { numerators: List<List<Integer>>, denominator: Integer }
 
+// Whether the table has this shape, and each of its rows adds up to exactly 1.
+pub spec fn Fractions.are_shares(self, rows: Int, columns: Int) -> Bool {
+  @numerators.size == rows and @denominator.value() > 0 and every row in @numerators {
+    row.size == columns and row.sum(share => share.value()) == @denominator.value()
+  }
+}
+
 // A row under elimination. Its `entries` are the sum of the original rows, each times its factor.
 data Row { entries: List<Integer>, factors: List<Integer> }
 

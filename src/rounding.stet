@@ -7,11 +7,11 @@ import ./odd_cents
 
 // Whether `cents` is less than a cent away from `numerator / denominator`. If that fraction is a
 // whole number of cents, the two are equal.
-pub spec fn is_near(cents: Int, numerator: Int, denominator: Int) -> Bool {
+spec fn is_near(cents: Int, numerator: Int, denominator: Int) -> Bool {
   -denominator < cents * denominator - numerator < denominator
 }
 
-pub spec fn is_rounding_of(rounded: [List<Int>], exact: Fractions, columns: Int) -> Bool {
+spec fn is_rounding_of(rounded: [List<Int>], exact: Fractions, columns: Int) -> Bool {
   denominator = exact.denominator.value()
   rounded.size == exact.numerators.size
     and every row in rounded { row.size == columns }
@@ -26,14 +26,39 @@ pub spec fn is_rounding_of(rounded: [List<Int>], exact: Fractions, columns: Int)
     }
 }
 
-pub spec fn is_line_near(cents: [Int], numerators: [Integer], denominator: Int) -> Bool {
+spec fn is_line_near(cents: [Int], numerators: [Integer], denominator: Int) -> Bool {
   cents.size == numerators.size
     and every at, numerator in numerators { is_near(cents[at], numerator.value(), denominator) }
     and is_near(cents.sum(), numerators.sum(numerator => numerator.value()), denominator)
 }
 
+// Divides each amount of cents among the columns, by its row of `shares`.
+pub fn split(amounts: [Int], shares: Fractions, columns: Size) -> List<List<Int>> {
+  proved require shares.are_shares(amounts.size, columns)
+  claim result.size == amounts.size
+  claim every at, row in result { row.size == columns and row.sum() == amounts[at] }
+  claim every at, row in result {
+    every column, cents in row {
+      is_near(
+        cents,
+        shares.numerators[at][column].value() * amounts[at],
+        shares.denominator.value(),
+      )
+    }
+  }
+
+  numerators = List.filled_by(amounts.size, at => scale(shares.numerators[at], amounts[at]))
+  round_table(Fractions { numerators, denominator: shares.denominator }, columns)
+}
+
+fn scale(row: [Integer], factor: Int) -> List<Integer> {
+  claim result.sum(number => number.value()) == row.sum(number => number.value()) * factor
+
+  row.map(number => number.mul_int(factor))
+}
+
 // `exact` is in cents, and each of its rows has to add up to a whole number.
-pub fn round_table(exact: Fractions, columns: Size) -> List<List<Int>> {
+fn round_table(exact: Fractions, columns: Size) -> List<List<Int>> {
   require exact.numerators.all(row => row.size == columns)
   claim is_rounding_of(result, exact, columns)
 

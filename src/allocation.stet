@@ -1,0 +1,114 @@
+// Builds each business unit's full operating cost. This is the library's entry point.
+part proofs/allocation
+
+import ./charges
+import ./company { BusinessUnit, Company, Money, SupportDepartment }
+import ./matrix { Fractions }
+import ./rounding
+import ./services { Services }
+
+// The part of a support department's direct cost that ends up in a business unit, by any route.
+pub data Share { origin: Text, amount: Money }
+
+// `shares` has an entry for every support department, in the company's order.
+pub data UnitCost { name: Text, direct_cost: Money, shares: List<Share>, total: Money }
+
+// `units` has an entry for every business unit, in the company's order.
+pub data Allocation { units: List<UnitCost> }
+
+pub fn Allocation.total(self) -> Money { @units.sum(unit => unit.total) }
+
+// The figures are well formed, but some cost can't get to a business unit.
+pub type RoutingError =
+  | unused_service(department: Text)
+  | serve_only_one_another(departments: List<Text>)
+
+pub RoutingError is Shown {
+  fn text(self) -> Text {
+    match self {
+      :unused_service(department) =>
+        "no other department uses '{department}', so its cost has nowhere to go"
+      :serve_only_one_another(departments) => {
+        names = departments.map(name => "'{name}'").join(", ")
+        "these support departments serve only one another: {names}"
+      }
+    }
+  }
+}
+
+// Fails with a company.InputError or a RoutingError.
+pub fn allocate(given: Company) -> Allocation {
+  claim if succeeds {
+    result.recovers_all_costs(given) and result.traces_every_cent(given)
+  }
+
+  given.validate()
+  services = Services.of_company(given)
+  check_routes(given, services)
+  apportion(given, charges.unit_shares(services))
+}
+
+pub spec fn Allocation.recovers_all_costs(self, given: Company) -> Bool {
+  @units.sum(unit => unit.total.units)
+    == given.support.sum(department => department.direct_cost.units)
+      + given.business_units.sum(unit => unit.direct_cost.units)
+}
+
+pub spec fn Allocation.traces_every_cent(self, given: Company) -> Bool {
+  @units.size == given.business_units.size
+    and every at, unit in @units { unit.is_itemized(given.business_units[at], given.support) }
+    and every at, origin in given.support {
+      @units.sum(unit => unit.shares[at].amount.units) == origin.direct_cost.units
+    }
+}
+
+pub spec fn UnitCost.is_itemized(self, unit: BusinessUnit, origins: [SupportDepartment]) -> Bool {
+  @name == unit.name
+    and @direct_cost == unit.direct_cost
+    and @shares.size == origins.size
+    and every at, origin in origins { @shares[at].origin == origin.name }
+    and @total.units == @direct_cost.units + @shares.sum(share => share.amount.units)
+}
+
+fn check_routes(given: Company, services: Services) {
+  if services.providers.find_where(service => service.is_unused()) is some(at) {
+    fail RoutingError.unused_service(given.support[at].name)
+  }
+
+  var closed = List<Text>()
+  for at, is_closed in services.closed_group() {
+    if is_closed { closed.push(given.support[at].name) }
+  }
+
+  if not closed.is_empty() { fail RoutingError.serve_only_one_another(closed) }
+}
+
+// Divides each support department's direct cost among the units, by its row of `shares`.
+fn apportion(given: Company, shares: Fractions) -> Allocation {
+  proved require shares.are_shares(given.support.size, given.business_units.size)
+  claim result.recovers_all_costs(given), result.traces_every_cent(given)
+
+  costs = given.support.map(origin => origin.direct_cost.units)
+  cents = rounding.split(costs, shares, given.business_units.size)
+  units = List.filled_by(given.business_units.size, at => {
+    itemize(given.business_units[at], given.support, cents.map(row => row[at]))
+  })
+
+  allocated = Allocation { units }
+  proof tracing_recovers_all_costs(allocated, given)
+  allocated
+}
+
+fn itemize(unit: BusinessUnit, origins: [SupportDepartment], cents: [Int]) -> UnitCost {
+  require cents.size == origins.size
+  claim result.is_itemized(unit, origins)
+  claim every at, share in result.shares { share.amount.units == cents[at] }
+
+  shares = List.filled_by(origins.size, at => Share {
+    origin: origins[at].name,
+    amount: Money.units(cents[at]),
+  })
+
+  total = unit.direct_cost + shares.sum(share => share.amount)
+  UnitCost { name: unit.name, direct_cost: unit.direct_cost, shares, total }
+}
