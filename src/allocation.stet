@@ -7,6 +7,10 @@ import ./matrix { Fractions }
 import ./rounding
 import ./services { Services }
 
+pub type Method =
+  | step_down     // Clear the support departments one at a time, in the order that they're listed.
+  | simultaneous  // Solve all their charges to one another together.
+
 // The part of a support department's direct cost that ends up in a business unit, by any route.
 pub data Share { origin: Text, amount: Money }
 
@@ -22,6 +26,7 @@ pub fn Allocation.total(self) -> Money { @units.sum(unit => unit.total) }
 pub type RoutingError =
   | unused_service(department: Text)
   | serve_only_one_another(departments: List<Text>)
+  | serves_only_cleared(department: Text)
 
 pub RoutingError is Shown {
   fn text(self) -> Text {
@@ -32,20 +37,19 @@ pub RoutingError is Shown {
         names = departments.map(name => "'{name}'").join(", ")
         "these support departments serve only one another: {names}"
       }
+      :serves_only_cleared(department) => "'{department}' serves only departments that step-down has already cleared, so list it earlier"
     }
   }
 }
 
 // Fails with a company.InputError or a RoutingError.
-pub fn allocate(given: Company) -> Allocation {
+pub fn allocate(given: Company, method: Method) -> Allocation {
   claim if succeeds {
     result.recovers_all_costs(given) and result.traces_every_cent(given)
   }
 
   given.validate()
-  services = Services.of_company(given)
-  check_routes(given, services)
-  apportion(given, charges.unit_shares(services))
+  apportion(given, charges.unit_shares(chargeable_services(given, method)))
 }
 
 pub spec fn Allocation.recovers_all_costs(self, given: Company) -> Bool {
@@ -70,11 +74,32 @@ pub spec fn UnitCost.is_itemized(self, unit: BusinessUnit, origins: [SupportDepa
     and @total.units == @direct_cost.units + @shares.sum(share => share.amount.units)
 }
 
-fn check_routes(given: Company, services: Services) {
-  if services.providers.find_where(service => service.is_unused()) is some(at) {
-    fail RoutingError.unused_service(given.support[at].name)
+// The two methods differ only in which services are charged for. With none running backward, the
+// equations say just what clearing the departments in turn does, so one solver does for both.
+fn chargeable_services(given: Company, method: Method) -> Services {
+  claim if succeeds and method == :step_down { result.run_only_forward() }
+  claim if succeeds {
+    result.providers.size == given.support.size and result.unit_count == given.business_units.size
   }
 
+  services = Services.of_company(given)
+  if services.find_unused() is some(at) { fail RoutingError.unused_service(given.support[at].name) }
+
+  check_no_closed_group(given, services)
+  match method {
+    :simultaneous => services
+    :step_down => {
+      forward = services.stepped_down()
+      if forward.find_unused() is some(at) {
+        fail RoutingError.serves_only_cleared(given.support[at].name)
+      }
+
+      forward
+    }
+  }
+}
+
+fn check_no_closed_group(given: Company, services: Services) {
   var closed = List<Text>()
   for at, is_closed in services.closed_group() {
     if is_closed { closed.push(given.support[at].name) }

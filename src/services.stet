@@ -34,8 +34,40 @@ fn weight_of(department: Str, quantities: Map<Text, company.Quantity>) -> Weight
   if quantities.get(department) is some(quantity) { quantity.units } else { 0 }
 }
 
-pub fn Service.is_unused(self) -> Bool {
+// Finds the first support department that nobody uses.
+pub fn Services.find_unused(self) -> Int? { @providers.find_where(service => service.is_unused()) }
+
+fn Service.is_unused(self) -> Bool {
   @to_support.all(weight => weight == 0) and @to_units.all(weight => weight == 0)
+}
+
+// Whether no support department serves itself, or one that's listed before it.
+pub spec fn Services.run_only_forward(self) -> Bool {
+  every provider, service in @providers {
+    every cleared in 0..=provider { service.to_support[cleared] == 0 }
+  }
+}
+
+// Leaves out what each support department does for those that are cleared before it.
+pub fn Services.stepped_down(self) -> Services {
+  claim result.run_only_forward()
+
+  // Every other use counts as it did.
+  claim result.providers.size == @providers.size, result.unit_count == @unit_count
+  claim every at, service in result.providers {
+    service.to_units == @providers[at].to_units and every user in at + 1..@providers.size {
+      service.to_support[user] == @providers[at].to_support[user]
+    }
+  }
+
+  providers = List.filled_by(@providers.size, at => @providers[at].without_first(at + 1))
+  Services { providers, unit_count: @unit_count }
+}
+
+fn Service.without_first(self, cleared: Size) -> Service {
+  var to_support = copy @to_support
+  for user in 0..cleared { to_support[user] = 0 }
+  Service { to_support, to_units: @to_units }
 }
 
 // Whether the flagged support departments serve only one another.

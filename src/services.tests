@@ -33,3 +33,8 @@ test "one way out opens a whole ring" {
   usage[each(0..3)][3] = 1
   expect services_of(usage).closed_group() == [false, false, false]
 }
+
+test "stepping down drops only the services that run backward" {
+  expect services_of([[1, 2, 3, 4], [5, 6, 7, 8], [9, 10, 11, 12]]).stepped_down()
+    == services_of([[0, 2, 3, 4], [0, 0, 7, 8], [0, 0, 0, 12]])
+}
