@@ -1,4 +1,4 @@
-// Builds each business unit's full operating cost. This is the library's entry point.
+// Builds each business unit's full operating cost by one method. comparison.stet runs both.
 part proofs/allocation
 
 import ./charges
