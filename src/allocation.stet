@@ -1,6 +1,7 @@
 // Builds each business unit's full operating cost by one method. comparison.stet runs both.
 part proofs/allocation
 
+import json { Json }
 import ./charges
 import ./company { BusinessUnit, Company, Money, SupportDepartment }
 import ./matrix { Fractions }
@@ -19,6 +20,8 @@ pub data UnitCost { name: Text, direct_cost: Money, shares: List<Share>, total: 
 
 // `units` has an entry for every business unit, in the company's order.
 pub data Allocation { units: List<UnitCost> }
+
+pub Allocation is Json
 
 pub fn Allocation.total(self) -> Money { @units.sum(unit => unit.total) }
 

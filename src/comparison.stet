@@ -1,9 +1,12 @@
 // Both methods' allocations, and the difference between them.
+import json { Json }
 import ./allocation { Allocation, Share, UnitCost, allocate }
 import ./company { Company }
 
 // Each amount in `difference` is the simultaneous one minus the step-down one.
 pub data Comparison { step_down: Allocation, simultaneous: Allocation, difference: Allocation }
+
+pub Comparison is Json
 
 // Fails as `allocate` does, if either method fails.
 pub fn compare(given: Company) -> Comparison {

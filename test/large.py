@@ -1,0 +1,80 @@
+#!/usr/bin/env python3
+"""Runs the built program on a large company, and checks each amount against Python's fractions."""
+import json
+import os
+import random
+import subprocess
+from fractions import Fraction
+
+SUPPORT = [f"S{at}" for at in range(30)]
+UNITS = [f"U{at}" for at in range(100)]
+CENT = Fraction(1, 100)
+
+
+def make_input():
+    rng = random.Random(1)
+
+    def department(name):
+        return {"name": name, "direct_cost": rng.randrange(-10**8, 10**10) / 100}
+
+    def measure():
+        return {name: rng.randrange(50_000) / 10 for name in SUPPORT + UNITS if rng.random() < 0.7}
+
+    return json.dumps({
+        "support": [{**department(name), "allocate_by": name} for name in SUPPORT],
+        "business_units": [department(name) for name in UNITS],
+        "measures": {name: measure() for name in SUPPORT},
+    })
+
+
+def parse(text):
+    return json.loads(text, parse_float=Fraction, parse_int=Fraction)
+
+
+def exact_shares(company, method):
+    """Maps each origin to the amounts of its cost that end up in each unit."""
+    usage = {name: dict(quantities) for name, quantities in company["measures"].items()}
+    held = {each["name"]: {each["name"]: each["direct_cost"]} for each in company["support"]}
+    for provider in SUPPORT:
+        users = usage.pop(provider)
+        users.pop(provider, None)
+        for amounts in held.values():
+            pass_on(amounts, provider, users)
+
+        # Use by a cleared department is either ignored, or counted as use by those that it serves.
+        for quantities in usage.values():
+            if method == "step_down":
+                quantities.pop(provider, None)
+            else:
+                pass_on(quantities, provider, users)
+    return held
+
+
+def pass_on(amounts, provider, users):
+    rate = amounts.pop(provider, 0) / sum(users.values())
+    if rate:
+        for user, quantity in users.items():
+            amounts[user] = amounts.get(user, 0) + rate * quantity
+
+
+def check(company, units, exact):
+    assert [unit["name"] for unit in units] == UNITS
+    departments = company["support"] + company["business_units"]
+    assert sum(unit["total"] for unit in units) == sum(each["direct_cost"] for each in departments)
+    for at, origin in enumerate(company["support"]):
+        assert sum(unit["shares"][at]["amount"] for unit in units) == origin["direct_cost"]
+    for unit in units:
+        due = {origin: exact[origin].get(unit["name"], 0) for origin in SUPPORT}
+        assert all(abs(share["amount"] - due[share["origin"]]) < CENT for share in unit["shares"])
+        assert abs(unit["total"] - unit["direct_cost"] - sum(due.values())) < CENT
+
+
+def main():
+    text = make_input()
+    output = subprocess.check_output([os.environ["PROGRAM"], "--json", "-"], input=text, text=True)
+    company, answer = parse(text), parse(output)
+    for method in ["step_down", "simultaneous"]:
+        check(company, answer[method]["units"], exact_shares(company, method))
+
+
+main()
