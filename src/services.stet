@@ -24,7 +24,7 @@ pub fn Services.of_company(given: Company) -> Services {
     to_support[at] = 0
 
     to_units = given.business_units.map(user => weight_of(user.name, quantities))
-    providers.push(Service { to_support, to_units })
+    providers.push(Service { to_support, to_units }.in_lowest_terms())
   }
 
   Services { providers, unit_count: given.business_units.size }
@@ -32,6 +32,18 @@ pub fn Services.of_company(given: Company) -> Services {
 
 fn weight_of(department: Str, quantities: Map<Text, company.Quantity>) -> Weight {
   if quantities.get(department) is some(quantity) { quantity.units } else { 0 }
+}
+
+// Quantities are counted in millionths, and those extra digits would slow the solver down.
+fn Service.in_lowest_terms(self) -> Service {
+  var common = 0
+  for weight in @to_support + @to_units { common = common.gcd(weight) }
+  if common == 0 { return self }
+
+  Service {
+    to_support: @to_support.map(weight => Weight(weight / common)),
+    to_units: @to_units.map(weight => Weight(weight / common)),
+  }
 }
 
 // Finds the first support department that nobody uses.

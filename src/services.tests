@@ -13,6 +13,11 @@ test "weights come from the provider's measure, without its own use" {
     == Service { to_support: [1, 0], to_units: [0, 2_500_000] }
 }
 
+test "weights are reduced to lowest terms" {
+  expect Services.of_company(mutual_pair()).providers[0]
+    == Service { to_support: [0, 2], to_units: [3, 5] }
+}
+
 test "a department that serves only itself is unused" {
   services = services_of([[5, 0, 0], [1, 0, 0]])
   expect services.providers.map(service => service.is_unused()) == [true, false]
@@ -35,6 +40,9 @@ test "one way out opens a whole ring" {
 }
 
 test "stepping down drops only the services that run backward" {
-  expect services_of([[1, 2, 3, 4], [5, 6, 7, 8], [9, 10, 11, 12]]).stepped_down()
-    == services_of([[0, 2, 3, 4], [0, 0, 7, 8], [0, 0, 0, 12]])
+  expect services_of([[1, 2, 3, 4], [5, 6, 7, 8], [9, 10, 11, 12]]).stepped_down().providers == [
+    Service { to_support: [0, 2, 3], to_units: [4] },
+    Service { to_support: [0, 0, 7], to_units: [8] },
+    Service { to_support: [0, 0, 0], to_units: [12] },
+  ]
 }
