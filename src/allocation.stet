@@ -40,7 +40,8 @@ pub RoutingError is Shown {
         names = departments.map(name => "'{name}'").join(", ")
         "these support departments serve only one another: {names}"
       }
-      :serves_only_cleared(department) => "'{department}' serves only departments that step-down has already cleared, so list it earlier"
+      :serves_only_cleared(department) =>
+        "step-down has already cleared everyone that '{department}' serves, so list it earlier"
     }
   }
 }
@@ -103,12 +104,17 @@ fn chargeable_services(given: Company, method: Method) -> Services {
 }
 
 fn check_no_closed_group(given: Company, services: Services) {
-  var closed = List<Text>()
-  for at, is_closed in services.closed_group() {
-    if is_closed { closed.push(given.support[at].name) }
+  claim fails == any group: List<Bool> { services.is_closed(group) and group.has(true) }
+
+  closed = services.closed_group()
+  if not closed.has(true) { return }
+
+  var names = List<Text>()
+  for at, department in given.support {
+    if closed[at] { names.push(department.name) }
   }
 
-  if not closed.is_empty() { fail RoutingError.serve_only_one_another(closed) }
+  fail RoutingError.serve_only_one_another(names)
 }
 
 // Divides each support department's direct cost among the units, by its row of `shares`.

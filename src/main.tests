@@ -58,7 +58,7 @@ test "costs that can't reach a business unit are explained" with scenarios {
     expect run_edited([no_floor_space_for_units, no_tickets_from_units])
       == refusal("these support departments serve only one another: 'Facilities', 'Computing'")
     expect run_edited([no_tickets_from_units]) == refusal(
-      "'Computing' serves only departments that step-down has already cleared, so list it earlier"
+      "step-down has already cleared everyone that 'Computing' serves, so list it earlier"
     )
     expect run_edited([no_tickets_from_units, (`"Facilities": 200`, "")])
       == refusal("no other department uses 'Computing', so its cost has nowhere to go")
