@@ -50,7 +50,7 @@ pub InputError is Shown {
 }
 
 // Fails with the first mistake that it finds in the figures.
-pub fn Company.validate(self) {
+pub fn Company.validate(self) fails InputError {
   if @business_units.is_empty() { fail InputError.no_business_units }
 
   names = @support.map(department => department.name) + @business_units.map(unit => unit.name)

@@ -3,9 +3,7 @@ import cli
 import io
 import json
 import system
-import ./allocation { Method, allocate }
-import ./company { Company }
-import ./comparison { compare }
+import /cost_allocation { Company, Method, allocate, compare }
 import ./report
 
 const exit_refused = 1

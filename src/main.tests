@@ -44,12 +44,12 @@ test "the JSON holds the library's answers" with scenarios {
   given = json.decode<Company>(example)
   with_tool(() => {
     both = run_command("company.json --json").stdout
-    expect json.decode<comparison.Comparison>(both) == compare(given)
+    expect json.decode<cost_allocation.Comparison>(both) == compare(given)
     expect both.contains(`"difference":{"units":[{"name":"Retail","direct_cost":0.00,"shares":[`)
     expect both.contains(`{"origin":"Computing","amount":-4866.21}],"total":-9900.23}`)
 
     one = run_command("company.json --json --method simultaneous").stdout
-    expect json.decode<allocation.Allocation>(one) == allocate(given, :simultaneous)
+    expect json.decode<cost_allocation.Allocation>(one) == allocate(given, :simultaneous)
   })
 }
 

@@ -1,8 +1,6 @@
 // Allocations as tables for people to read.
 import unicode
-import ./allocation { Allocation, Method }
-import ./company { Money }
-import ./comparison { Comparison }
+import /cost_allocation { Allocation, Comparison, Method, Money }
 
 data Column { title: Str, allocated: read Allocation }
 

@@ -1,0 +1,39 @@
+// Builds each business unit's full operating cost when support departments also serve one another.
+// This is the library's public face. The types are described where they're declared.
+pub module
+
+import ./src/allocation
+import ./src/company
+import ./src/comparison
+
+// What goes in.
+pub type Company = company.Company
+pub type SupportDepartment = company.SupportDepartment
+pub type BusinessUnit = company.BusinessUnit
+pub type Money = company.Money
+pub type Quantity = company.Quantity
+pub type Method = allocation.Method
+
+// What comes out.
+pub type Allocation = allocation.Allocation
+pub type UnitCost = allocation.UnitCost
+pub type Share = allocation.Share
+pub type Comparison = comparison.Comparison
+
+// Why a call can fail.
+pub type InputError = company.InputError
+pub type RoutingError = allocation.RoutingError
+
+// Returns each business unit's total by one method, traced to the original departments.
+pub fn allocate(given: Company, method: Method) -> Allocation fails InputError | RoutingError {
+  claim if succeeds {
+    result.recovers_all_costs(given) and result.traces_every_cent(given)
+  }
+
+  allocation.allocate(given, method)
+}
+
+// Returns both methods' allocations, and the simultaneous one minus the step-down one.
+pub fn compare(given: Company) -> Comparison fails InputError | RoutingError {
+  comparison.compare(given)
+}
