@@ -14,3 +14,11 @@
 6. Rounding never moves a share, or a unit's total, by as much as a cent.
 
 ## Other rules
+- A difference is the simultaneous amount minus the step-down one, after each is rounded.
+- A support department has one measure. To share its cost by several, list it as several departments.
+- A department's use of its own service is ignored. Business units never pass cost on.
+- A support department that nobody else uses is refused, and so are those that serve only one another, by both methods and even if they cost nothing. The second error names every support department whose cost can't reach a business unit. Only the first error found is reported.
+- Odd cents go to the units whose exact totals have the largest fractions of a cent, as far as rules 2 and 6 allow, and to the earlier unit in a tie. The shares are then rounded as closely as those totals allow, judged to a millionth of a cent.
+- Names can't be blank, or differ only in case or outer spaces. A reference to a department or a measure has to match its name exactly.
+- An unknown or repeated JSON field, a negative quantity, a number with too many decimal places and a company with no business units are all refused. A measure that nothing is allocated by is allowed.
+- Numbers are held in 64 bits. So the direct costs, ignoring signs, can add up to 92,233,720,368,547,758.07 at most, and a quantity can be about 9.2 trillion. More is refused.
