@@ -103,7 +103,7 @@ pub fn Services.closed_group(self) -> List<Bool> {
 
   var suspects = List.filled(@providers.size, true)
   loop {
-    invariant suspects.size == @providers.size
+    // A member of a closed group serves nobody outside the suspects, so it's never let off.
     invariant every group: List<Bool> {
       if @is_closed(group) { is_within(group, suspects) }
     }

@@ -5,17 +5,7 @@ proof fn tracing_recovers_all_costs(allocated: Allocation, given: Company) {
   require allocated.traces_every_cent(given)
   claim allocated.recovers_all_costs(given)
 
-  origins = given.support.size
-  first_origins_add_up(allocated, given, origins)
-  prove every unit in allocated.units {
-    unit.total.units == unit.direct_cost.units + unit.first_shares(origins)
-  }
-
-  prove allocated.units.sum(unit => unit.total.units)
-    == allocated.units.sum(unit => unit.direct_cost.units)
-      + allocated.units.sum(unit => unit.first_shares(origins))
-  prove allocated.units.map(unit => unit.direct_cost.units)
-    == given.business_units.map(unit => unit.direct_cost.units)
+  first_origins_add_up(allocated, given, given.support.size)
 }
 
 spec fn UnitCost.first_shares(self, count: Int) -> Int {
@@ -32,12 +22,5 @@ proof fn first_origins_add_up(allocated: Allocation, given: Company, count: Int)
   if count > 0 {
     last = count - 1
     first_origins_add_up(allocated, given, last)
-    prove every unit in allocated.units {
-      unit.first_shares(count) == unit.first_shares(last) + unit.shares[last].amount.units
-    }
-
-    prove allocated.units.sum(unit => unit.first_shares(count))
-      == allocated.units.sum(unit => unit.first_shares(last))
-        + allocated.units.sum(unit => unit.shares[last].amount.units)
   }
 }

@@ -122,6 +122,4 @@ proof fn charges_add_up(rates: [Integer], weights: [List<Weight>], providers: In
 
 proof fn rate_distributes(rate: Int, weights: [Weight]) {
   claim rate * weights.sum() == range_list(0, weights.size).sum(at => rate * weights[at])
-
-  sum_scaled(range_list(0, weights.size), rate, at => weights[at], at => rate * weights[at])
 }
