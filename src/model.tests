@@ -1,111 +1,107 @@
 // Checks the library against both methods as a textbook gives them. The model shares no code with
-// the library: it clears departments one at a time, or uses Cramer's rule, in small fractions.
+// the library: it clears departments one at a time, or uses Cramer's rule.
+import random
 import ./allocation { Allocation, Method, RoutingError, allocate }
-import ./company { Company, Money }
+import ./company { Company, Money, Quantity }
+import ./ratio { Ratio, ratio, total_of }
 import ./samples { company_of }
 
-const support_count = 4
-const unit_count = 3
-const department_count = support_count + unit_count
+// Departments are numbered with the support departments first, and then the business units.
+data Model { given: Company, support_count: Size, names: List<Text> }
 
-// Half of the values mean no use at all, so that closed groups are common.
-type Draw = Int where -4 <= it <= 5
-
-data Provider { cents: i16, draws: [Draw; department_count] }
-data World { providers: [Provider; support_count], unit_cents: [i16; unit_count] }
-
-fn World.use_of(self, provider: Int, user: Int) -> Int { max(@providers[provider].draws[user], 0) }
-
-fn World.company(self) -> Company {
-  support = List.filled_by(support_count, at => {
-    (Money.units(@providers[at].cents), List.filled_by(department_count, user => @use_of(at, user)))
-  })
-
-  company_of(support, @unit_cents.map(cents => Money.units(cents)))
+fn model_of(given: Company) -> Model {
+  names =
+    given.support.map(department => department.name) + given.business_units.map(unit => unit.name)
+  Model { given, support_count: given.support.size, names }
 }
 
-data Ratio { top: Int, bottom: Int = 1 }
-
-fn ratio(top: Int, bottom: Int) -> Ratio {
-  common = top.gcd(bottom) * bottom.sign()
-  Ratio { top: top / common, bottom: bottom / common }
+fn Model.use_of(self, provider: Int, user: Int) -> Ratio {
+  quantities = @given.measures[@given.support[provider].allocate_by]
+  ratio((quantities.get(@names[user]) else 0).units, 1_000_000)
 }
-
-fn Ratio.plus(self, other: Ratio) -> Ratio {
-  ratio(@top * other.bottom + other.top * @bottom, @bottom * other.bottom)
-}
-
-fn Ratio.times(self, other: Ratio) -> Ratio { ratio(@top * other.top, @bottom * other.bottom) }
-fn Ratio.over(self, other: Ratio) -> Ratio { ratio(@top * other.bottom, @bottom * other.top) }
-fn Ratio.is_near(self, amount: Money) -> Bool { (amount.units * @bottom - @top).abs() < @bottom }
 
 // How much the other departments, from `first_user` on, use the provider.
-fn World.total_use(self, provider: Int, first_user: Int = 0) -> Int {
-  var total = 0
-  for user in first_user..department_count {
-    if user != provider { total += @use_of(provider, user) }
+fn Model.total_use(self, provider: Int, first_user: Int = 0) -> Ratio {
+  var total = ratio(0)
+  for user in first_user..@names.size {
+    if user != provider { total = total.plus(@use_of(provider, user)) }
   }
 
   total
 }
 
-// The fraction of the origin's cost that the unit holds once every department is cleared.
-fn World.step_down(self, origin: Int, unit: Int) -> Ratio {
-  var held = List.filled(department_count, Ratio { top: 0 })
-  held[origin] = Ratio { top: 1 }
-  for provider in 0..support_count {
-    for user in provider + 1..department_count {
-      share = ratio(@use_of(provider, user), @total_use(provider, provider + 1))
-      held[user] = held[user].plus(held[provider].times(share))
+// The fraction of the origin's cost that each unit holds once every department is cleared.
+fn Model.step_down(self, origin: Int) -> List<Ratio> {
+  var held = List.filled(@names.size, ratio(0))
+  held[origin] = ratio(1)
+  for provider in 0..@support_count {
+    rate = held[provider].over(@total_use(provider, provider + 1))
+    for user in provider + 1..@names.size {
+      held[user] = held[user].plus(rate.times(@use_of(provider, user)))
     }
   }
 
-  held[support_count + unit]
+  held[@support_count..]
 }
 
 // Each department's full cost, less its share of every other's full cost, is its direct cost.
-fn World.simultaneous(self, origin: Int, unit: Int) -> Ratio {
-  equations = List.filled_by(support_count, user => List.filled_by(support_count, provider => {
+fn Model.simultaneous(self, origin: Int) -> List<Ratio> {
+  totals = List.filled_by(@support_count, provider => @total_use(provider))
+  equations = List.filled_by(@support_count, user => List.filled_by(@support_count, provider => {
     if user == provider {
-      Ratio { top: 1 }
+      ratio(1)
     } else {
-      ratio(-@use_of(provider, user), @total_use(provider))
+      @use_of(provider, user).over(totals[provider]).negated()
     }
   }))
 
-  var received = Ratio { top: 0 }
-  for provider in 0..support_count {
+  divisor = determinant(equations)
+  rates = List.filled_by(@support_count, provider => {
     var replaced = copy equations
-    for user in 0..support_count {
-      replaced[user][provider] = Ratio { top: if user == origin { 1 } else { 0 } }
+    for user in 0..@support_count {
+      replaced[user][provider] = ratio(if user == origin { 1 } else { 0 })
     }
 
-    full_cost = determinant(replaced).over(determinant(equations))
-    share = ratio(@use_of(provider, support_count + unit), @total_use(provider))
-    received = received.plus(full_cost.times(share))
-  }
+    determinant(replaced).over(divisor).over(totals[provider])
+  })
 
-  received
+  List.filled_by(@given.business_units.size, unit => {
+    total_of(List.filled_by(rates.size, at => rates[at].times(@use_of(at, @support_count + unit))))
+  })
 }
 
 fn determinant(rows: [List<Ratio>]) -> Ratio {
-  if rows.is_empty() { return Ratio { top: 1 } }
+  if rows.is_empty() { return ratio(1) }
 
-  var total = Ratio { top: 0 }
+  var total = ratio(0)
   for column, entry in rows[0] {
-    minor = rows[1..].map(row => row[..column] + row[column + 1..])
-    sign = Ratio { top: if column % 2 == 0 { 1 } else { -1 } }
-    total = total.plus(sign.times(entry).times(determinant(minor)))
+    if entry.is_zero() { continue }
+    term = entry.times(determinant(rows[1..].map(row => row[..column] + row[column + 1..])))
+    total = if column % 2 == 0 { total.plus(term) } else { total.minus(term) }
   }
 
   total
 }
 
+// The cents that each unit (a column) is due from each origin (a row).
+fn Model.exact_cents(self, method: Method) -> List<List<Ratio>> {
+  List.filled_by(@support_count, origin => {
+    fractions = match method {
+      :step_down => @step_down(origin)
+      :simultaneous => @simultaneous(origin)
+    }
+
+    fractions.map(fraction => fraction.times(ratio(@given.support[origin].direct_cost.units)))
+  })
+}
+
 // Whether the support departments whose bits are set in `group` serve nobody else.
-fn World.is_closed(self, group: Int) -> Bool {
-  for provider in 0..support_count {
-    for user in 0..department_count {
-      if is_in(provider, group) and not is_in(user, group) and @use_of(provider, user) > 0 {
+fn Model.is_closed(self, group: Int) -> Bool {
+  for provider in 0..@support_count {
+    for user in 0..@names.size {
+      if is_in(provider, group)
+          and not is_in(user, group)
+          and not @use_of(provider, user).is_zero() {
         return false
       }
     }
@@ -116,44 +112,43 @@ fn World.is_closed(self, group: Int) -> Bool {
 
 fn is_in(department: Int, group: Int) -> Bool { (group >> department) % 2 == 1 }
 
-fn World.refusal(self, method: Method) -> RoutingError? {
-  providers = List.filled_by(support_count, at => at)
-  if providers.find_where(at => @total_use(at) == 0) is some(at) { return :unused_service("S{at}") }
+fn Model.refusal(self, method: Method) -> RoutingError? {
+  providers = List.filled_by(@support_count, at => at)
+  if providers.find_where(at => @total_use(at).is_zero()) is some(at) {
+    return :unused_service(@names[at])
+  }
 
-  groups = List.filled_by(1 << support_count, group => group).filter(group => @is_closed(group))
+  groups = List.filled_by(1 << @support_count, group => group).filter(group => @is_closed(group))
   closed = providers.filter(at => groups.any(group => is_in(at, group)))
-  if not closed.is_empty() { return :serve_only_one_another(closed.map(at => "S{at}")) }
+  if not closed.is_empty() { return :serve_only_one_another(closed.map(at => @names[at])) }
 
-  if method == :step_down and providers.find_where(at => @total_use(at, at + 1) == 0) is some(at) {
-    return :serves_only_cleared("S{at}")
+  if method == :step_down
+      and providers.find_where(at => @total_use(at, at + 1).is_zero()) is some(at) {
+    return :serves_only_cleared(@names[at])
   }
 
   none
 }
 
-fn World.expect_amounts(self, method: Method, allocated: Allocation) {
-  expect allocated.total().units
-    == @providers.sum(provider => Int(provider.cents)) + @unit_cents.sum(cents => Int(cents))
+fn Model.expect_amounts(self, method: Method, allocated: Allocation) {
+  expect allocated.total()
+    == @given.support.sum(department => department.direct_cost)
+      + @given.business_units.sum(unit => unit.direct_cost)
+  expect allocated.units.map(unit => unit.name) == @names[@support_count..]
 
-  for unit in 0..unit_count {
-    var total = Ratio { top: @unit_cents[unit] }
-    for origin, provider in @providers {
-      fraction = match method {
-        :step_down => @step_down(origin, unit)
-        :simultaneous => @simultaneous(origin, unit)
-      }
+  exact = @exact_cents(method)
+  for at, unit in allocated.units {
+    due = exact.map(row => row[at])
+    expect unit.shares.map(share => share.origin) == @names[..@support_count]
+    for origin, share in unit.shares { expect due[origin].is_near(share.amount.units) }
 
-      exact = fraction.times(Ratio { top: provider.cents })
-      expect exact.is_near(allocated.units[unit].shares[origin].amount)
-      total = total.plus(exact)
-    }
-
-    expect total.is_near(allocated.units[unit].total)
+    direct_cost = ratio(@given.business_units[at].direct_cost.units)
+    expect total_of(due).plus(direct_cost).is_near(unit.total.units)
   }
 }
 
-fn World.expect_agreement(self, method: Method) {
-  allocated = allocate(@company(), method) catch RoutingError(reason) {
+fn Model.expect_method(self, method: Method) {
+  allocated = allocate(@given, method) catch RoutingError(reason) {
     expect @refusal(method) == reason
     return
   }
@@ -162,25 +157,79 @@ fn World.expect_agreement(self, method: Method) {
   @expect_amounts(method, allocated)
 }
 
-test "both methods agree with the model" (world: World) {
-  for method in Method.all { world.expect_agreement(method) }
+fn expect_agreement(given: Company) {
+  for method in Method.all { model_of(given).expect_method(method) }
+}
+
+// Half of the values mean no use at all, so that closed groups are common.
+type Draw = Int where -4 <= it <= 5
+
+data Provider { cents: i16, draws: [Draw; 7] }
+
+test "both methods agree with the model" (providers: [Provider; 4], unit_cents: [i16; 3]) {
+  support = providers.map(provider => {
+    (Money.units(provider.cents), provider.draws.map(draw => Int(max(draw, 0))))
+  })
+
+  expect_agreement(company_of(support, unit_cents.map(cents => Money.units(cents))))
 }
 
 // Each of three departments does or doesn't serve each of the other two, and the units.
 test "every pattern of service among three departments agrees with the model" {
   for pattern in 0..512 {
-    var world = World {
-      providers: [Provider { cents: 1000, draws: [0, 0, 0, 0, 1, 2, 4] }; 4],
-      unit_cents: [1, 2, 3],
-    }
-
+    var support = List<(Money, List<Int>)>.filled(4, (10, [0, 0, 0, 0, 1, 2, 4]))
     for at in 0..3 {
-      edit draws = world.providers[at].draws
-      if not is_in(3 * at, pattern) { draws = [0; department_count] }
-      if is_in(3 * at + 1, pattern) { draws[(at + 1) % 3] = 3 }
-      if is_in(3 * at + 2, pattern) { draws[(at + 2) % 3] = 5 }
+      edit usage = support[at].1
+      if not is_in(3 * at, pattern) { usage = List.filled(7, 0) }
+      if is_in(3 * at + 1, pattern) { usage[(at + 1) % 3] = 3 }
+      if is_in(3 * at + 2, pattern) { usage[(at + 2) % 3] = 5 }
     }
 
-    for method in Method.all { world.expect_agreement(method) }
+    expect_agreement(company_of(support, [0.01, 0.02, 0.03]))
   }
+}
+
+test "companies of every shape and scale agree with the model" (seed: u64) {
+  expect_agreement(random_company(seed))
+}
+
+// It has up to five support departments and five units. Departments may share a measure, and a
+// measure lists its users in any order, or leaves them out.
+fn random_company(seed: u64) -> Company {
+  var rng = random.new(seed)
+  support_count = rng.below(6)
+  unit_count = 1 + rng.below(5)
+  cost_limit = random_limit(edit rng, Int.max_value() / (support_count + unit_count))
+  costs = List.filled_by(support_count + unit_count, _ => {
+    Money.units(rng.below(cost_limit) * if rng.below(4) == 0 { -1 } else { 1 })
+  })
+
+  var given =
+    company_of(costs[..support_count].map(cost => (cost, List<Int>())), costs[support_count..])
+  names = model_of(given).names
+  for edit department in given.support {
+    var users = copy names[..if rng.below(4) == 0 { support_count } else { names.size }]
+    rng.shuffle(edit users)
+    quantity_limit = random_limit(edit rng, Int.max_value())
+    for user in users[rng.below(users.size / 2 + 1)..] {
+      given.measures[department.allocate_by][user] = Quantity.units(rng.below(quantity_limit))
+    }
+
+    if rng.below(4) == 0 { department.allocate_by = "m{rng.below(support_count)}" }
+  }
+
+  given
+}
+
+// Small numbers make ties and common factors, and the largest ones try the arithmetic.
+fn random_limit(edit rng: random.Rng, largest: Int) -> Int {
+  [4, 100, 1_000_000_000, largest][rng.below(4)]
+}
+
+test "random companies are often allocated, and are refused for each reason" {
+  reasons = List.filled_by(200, seed => model_of(random_company(u64(seed))).refusal(:step_down))
+  expect reasons.count(reason => reason is none) >= 100
+  expect reasons.any(reason => reason is some(:unused_service(_)))
+  expect reasons.any(reason => reason is some(:serve_only_one_another(_)))
+  expect reasons.any(reason => reason is some(:serves_only_cleared(_)))
 }
