@@ -3,6 +3,7 @@
 import random
 import ./allocation { Allocation, Method, RoutingError, allocate }
 import ./company { Company, Money, Quantity }
+import ./odd_cents_model { expect_best_rounding }
 import ./ratio { Ratio, ratio, total_of }
 import ./samples { company_of }
 
@@ -145,6 +146,12 @@ fn Model.expect_amounts(self, method: Method, allocated: Allocation) {
     direct_cost = ratio(@given.business_units[at].direct_cost.units)
     expect total_of(due).plus(direct_cost).is_near(unit.total.units)
   }
+
+  rounded = List.filled_by(@support_count, origin => {
+    allocated.units.map(unit => unit.shares[origin].amount.units)
+  })
+
+  expect_best_rounding(exact, rounded, allocated.units.size)
 }
 
 fn Model.expect_method(self, method: Method) {

@@ -38,6 +38,9 @@ pub fn Ratio.floor(self) -> Int {
   quotient(@top, @bottom).to_int() else panic("it's too large")
 }
 
+pub fn Ratio.fraction(self) -> Ratio { @minus(ratio(@floor())) }
+pub fn Ratio.exceeds(self, other: Ratio) -> Bool { @minus(other).top.sign() > 0 }
+
 // Whether it's less than 1 away from a whole number.
 pub fn Ratio.is_near(self, whole: Int) -> Bool {
   @bottom.mul_int(whole).sub(@top).abs().compare(@bottom) < 0

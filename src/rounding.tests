@@ -1,3 +1,7 @@
+import random
+import ./odd_cents_model { expect_best_rounding }
+import ./ratio { ratio }
+
 fn fractions(numerators: [List<Int>], denominator: Int) -> Fractions {
   Fractions {
     numerators: numerators.map(row => row.map(numerator => Integer.from_int(numerator))),
@@ -36,13 +40,28 @@ test "every table of quarters with three rows and three columns can be rounded" 
   for code in 0..4096 {
     rows =
       List.filled_by(3, row => whole_row([(code >> (4 * row)) % 4, (code >> (4 * row + 2)) % 4], 4))
-    expect_sound_rounding(rows, 4)
+    expect_right_rounding(rows, 4)
   }
 }
 
 test "any table with whole rows can be rounded" (first: [i8; 5], rest: List<[i8; 5]>) {
   rows = ([first] + rest).map(row => whole_row(row.map(numerator => Int(numerator)), 7))
   expect_sound_rounding(rows, 7)
+}
+
+// Where most cells are whole, a column can often get a cent only if several others trade theirs.
+test "a sparse table is rounded as the model says" (seed: u64) {
+  var rng = random.new(seed)
+  denominator = 2 + rng.below(9)
+  columns = 2 + rng.below(6)
+  rows = List.filled_by(1 + rng.below(8), _ => {
+    var row = whole_row(List.filled_by(1 + rng.below(2), _ => rng.below(denominator)), denominator)
+    row.grow_to(columns + 1, 0)
+    rng.shuffle(edit row)
+    row
+  })
+
+  expect_right_rounding(rows, denominator)
 }
 
 // Adds a last cell that brings the row up to a whole number.
@@ -56,6 +75,14 @@ fn expect_sound_rounding(rows: [List<Int>], denominator: Int) {
   for column, total in column_totals(rounded) {
     expect (total * denominator - column_totals(rows)[column]).abs() < denominator
   }
+}
+
+// The model tries every rounding, so it's only for small tables.
+fn expect_right_rounding(rows: [List<Int>], denominator: Int) {
+  expect_sound_rounding(rows, denominator)
+  rounded = round_table(fractions(rows, denominator), rows[0].size)
+  exact = rows.map(row => row.map(numerator => ratio(numerator, denominator)))
+  expect_best_rounding(exact, rounded, rows[0].size)
 }
 
 test "the check rejects a wrong shape, row, column or cell" {
