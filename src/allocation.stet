@@ -6,7 +6,8 @@ import ./charges
 import ./company { BusinessUnit, Company, Money, SupportDepartment }
 import ./matrix { Fractions }
 import ./rounding
-import ./services { Services }
+import ./services { Services, stepping_down_follows }
+import ./usage { usage_of }
 
 pub type Method =
   | step_down     // Clear the support departments one at a time, in the order that they're listed.
@@ -81,6 +82,8 @@ pub spec fn UnitCost.is_itemized(self, unit: BusinessUnit, origins: [SupportDepa
 // The two methods differ only in which services are charged for. With none running backward, the
 // equations say just what clearing the departments in turn does, so one solver does for both.
 fn chargeable_services(given: Company, method: Method) -> Services {
+  proved require given.has_sound_measures()
+  claim if succeeds { result.follow(usage_of(given, method)) }
   claim if succeeds and method == :step_down { result.run_only_forward() }
   claim if succeeds {
     result.providers.size == given.support.size and result.unit_count == given.business_units.size
@@ -94,6 +97,7 @@ fn chargeable_services(given: Company, method: Method) -> Services {
     :simultaneous => services
     :step_down => {
       forward = services.stepped_down()
+      proof stepping_down_follows(given, services, forward)
       if forward.find_unused() is some(at) {
         fail RoutingError.serves_only_cleared(given.support[at].name)
       }

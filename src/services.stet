@@ -1,5 +1,8 @@
 // Who serves whom, and how much. Departments are known here only by their positions in a Company.
+part proofs/services
+
 import ./company { Company }
+import ./usage { Usage, usage_of }
 
 // A quantity of use. Only its proportion to the others in the same Service matters.
 pub type Weight = Int where it >= 0
@@ -13,21 +16,49 @@ pub data Services { providers: List<Service>, unit_count: Size }
     service.to_support.size == providers.size and service.to_units.size == unit_count
   }
 
-// The company has to have been validated.
+// The weights of all the departments, by number.
+pub spec fn Service.weights(self) -> [Int] { @to_support + @to_units }
+
+// Whether the weights are these quantities, divided by a common factor.
+pub spec fn Service.is_in_proportion(self, quantities: [Int]) -> Bool {
+  any factor: Int { @scales_to(quantities, factor) }
+}
+
+pub spec fn Service.scales_to(self, quantities: [Int], factor: Int) -> Bool {
+  factor > 0
+    and quantities.size == @weights().size
+    and every user, weight in @weights() { weight * factor == quantities[user] }
+}
+
+pub spec fn Services.follow(self, used: Usage) -> Bool {
+  @providers.size == used.quantities.size
+    and @providers.size + @unit_count == used.department_count
+    and every at, service in @providers { service.is_in_proportion(used.quantities[at]) }
+}
+
 pub fn Services.of_company(given: Company) -> Services {
-  var providers = List<Service>()
-  for at, provider in given.support {
-    quantities = given.measures.get(provider.allocate_by) else panic("the measure was validated")
-    var to_support = given.support.map(user => weight_of(user.name, quantities))
+  proved require given.has_sound_measures()
+  claim result.follow(usage_of(given, :simultaneous))
 
-    // What a department charges itself comes straight back to be shared among the others.
-    to_support[at] = 0
-
-    to_units = given.business_units.map(user => weight_of(user.name, quantities))
-    providers.push(Service { to_support, to_units }.in_lowest_terms())
-  }
-
+  providers = List.filled_by(given.support.size, at => service_of(given, at).in_lowest_terms())
   Services { providers, unit_count: given.business_units.size }
+}
+
+fn service_of(given: Company, provider: Size) -> Service {
+  proved require given.has_sound_measures(), provider < given.support.size
+  claim result.to_support.size == given.support.size
+  claim result.weights() == usage_of(given, :simultaneous).quantities[provider]
+
+  quantities = given.measures[given.support[provider].allocate_by]
+  var to_support = given.support.map(user => weight_of(user.name, quantities))
+
+  // What a department charges itself comes straight back to be shared among the others.
+  to_support[provider] = 0
+
+  Service {
+    to_support,
+    to_units: given.business_units.map(user => weight_of(user.name, quantities)),
+  }
 }
 
 fn weight_of(department: Str, quantities: Map<Text, company.Quantity>) -> Weight {
@@ -36,14 +67,39 @@ fn weight_of(department: Str, quantities: Map<Text, company.Quantity>) -> Weight
 
 // Quantities are counted in millionths, and those extra digits would slow the solver down.
 fn Service.in_lowest_terms(self) -> Service {
-  var common = 0
-  for weight in @to_support + @to_units { common = common.gcd(weight) }
-  if common == 0 { return self }
+  claim result.is_in_proportion(@weights()), result.to_support.size == @to_support.size
+  claim result.to_units.size == @to_units.size
 
-  Service {
-    to_support: @to_support.map(weight => Weight(weight / common)),
-    to_units: @to_units.map(weight => Weight(weight / common)),
+  factor = common_factor(@to_support + @to_units)
+  reduced = Service {
+    to_support: @to_support.map(weight => Weight(weight / factor)),
+    to_units: @to_units.map(weight => Weight(weight / factor)),
   }
+
+  prove reduced.scales_to(@weights(), factor)
+  reduced
+}
+
+fn common_factor(weights: [Weight]) -> Int {
+  claim result > 0, every weight in weights { weight % result == 0 }
+
+  var common = 0
+  for at, weight in weights {
+    invariant common >= 0
+    invariant every done in weights[..at] {
+      if common == 0 { done == 0 } else { done % common == 0 }
+    }
+
+    spec before = common
+    common = common.gcd(weight)
+    prove every done in weights[..at] {
+      if before > 0 { done % common == 0 }
+    } by {
+      divisors_chain(common, before, done)
+    }
+  }
+
+  max(common, 1)
 }
 
 // Finds the first support department that nobody uses.
@@ -60,17 +116,21 @@ pub spec fn Services.run_only_forward(self) -> Bool {
   }
 }
 
+// Whether every use that runs forward counts as it does in `all`, and no other use counts.
+pub spec fn Services.is_stepped_down(self, all: Services) -> Bool {
+  @run_only_forward()
+    and @providers.size == all.providers.size
+    and @unit_count == all.unit_count
+    and every at, service in @providers {
+      service.to_units == all.providers[at].to_units and every user in at + 1..@providers.size {
+        service.to_support[user] == all.providers[at].to_support[user]
+      }
+    }
+}
+
 // Leaves out what each support department does for those that are cleared before it.
 pub fn Services.stepped_down(self) -> Services {
-  claim result.run_only_forward()
-
-  // Every other use counts as it did.
-  claim result.providers.size == @providers.size, result.unit_count == @unit_count
-  claim every at, service in result.providers {
-    service.to_units == @providers[at].to_units and every user in at + 1..@providers.size {
-      service.to_support[user] == @providers[at].to_support[user]
-    }
-  }
+  claim result.is_stepped_down(self)
 
   providers = List.filled_by(@providers.size, at => @providers[at].without_first(at + 1))
   Services { providers, unit_count: @unit_count }
