@@ -26,6 +26,13 @@ pub type RoutingError = allocation.RoutingError
 
 // Returns each business unit's total by one method, traced to the original departments.
 pub fn allocate(given: Company, method: Method) -> Allocation fails InputError | RoutingError {
+  // Sound figures are never refused, and all others are, for a reason that's true.
+  claim succeeds == allocation.is_sound(given, method)
+  claim if fails InputError(mistake) { given.has_mistake(mistake) and not given.is_well_formed() }
+  claim if fails RoutingError(reason) {
+    reason.is_true_of(given, method) and given.is_well_formed()
+  }
+
   claim if succeeds {
     result.recovers_all_costs(given) and result.traces_every_cent(given)
   }

@@ -3,11 +3,11 @@ part proofs/allocation
 
 import json { Json }
 import ./charges
-import ./company { BusinessUnit, Company, Money, SupportDepartment }
+import ./company { BusinessUnit, Company, InputError, Money, SupportDepartment }
 import ./matrix { Fractions }
 import ./rounding
-import ./services { Services, stepping_down_follows }
-import ./usage { usage_of }
+import ./services { Services, same_dead_ends, stepping_down_follows }
+import ./usage { Usage, usage_of }
 
 pub type Method =
   | step_down     // Clear the support departments one at a time, in the order that they're listed.
@@ -47,8 +47,45 @@ pub RoutingError is Shown {
   }
 }
 
+// Whether what the error says of the figures is true.
+pub spec fn RoutingError.is_true_of(self, given: Company, method: Method) -> Bool {
+  all_use = usage_of(given, :simultaneous)
+  match self {
+    :unused_service(department) => names_unused(department, given, all_use)
+    :serve_only_one_another(departments) =>
+      departments.size > 0 and departments == trapped_names(given, given.support.size)
+    :serves_only_cleared(department) => method == :step_down
+      and names_unused(department, given, usage_of(given, :step_down))
+      and not all_use.has_closed_group()
+  }
+}
+
+spec fn names_unused(name: Text, given: Company, used: Usage) -> Bool {
+  any at in 0..given.support.size { given.support[at].name == name and used.is_unused(at) }
+}
+
+// Those of the first `count` support departments that belong to a closed group.
+spec fn trapped_names(given: Company, count: Int) -> [Text] {
+  require 0 <= count <= given.support.size
+
+  range_list(0, count)
+    .filter(at => usage_of(given, :simultaneous).is_trapped(at))
+    .map(at => given.support[at].name)
+}
+
+// Whether the figures are well formed, and the method has a way to take every cost to a unit.
+pub spec fn is_sound(given: Company, method: Method) -> Bool {
+  given.is_well_formed() and not usage_of(given, method).has_closed_group()
+}
+
 // Fails with a company.InputError or a RoutingError.
 pub fn allocate(given: Company, method: Method) -> Allocation {
+  claim succeeds == is_sound(given, method)
+  claim if fails InputError(mistake) { given.has_mistake(mistake) and not given.is_well_formed() }
+  claim if fails RoutingError(reason) {
+    reason.is_true_of(given, method) and given.is_well_formed()
+  }
+
   claim if succeeds {
     result.recovers_all_costs(given) and result.traces_every_cent(given)
   }
@@ -83,6 +120,8 @@ pub spec fn UnitCost.is_itemized(self, unit: BusinessUnit, origins: [SupportDepa
 // equations say just what clearing the departments in turn does, so one solver does for both.
 fn chargeable_services(given: Company, method: Method) -> Services {
   proved require given.has_sound_measures()
+  claim fails == usage_of(given, method).has_closed_group()
+  claim if fails reason { reason.is_true_of(given, method) }
   claim if succeeds { result.follow(usage_of(given, method)) }
   claim if succeeds and method == :step_down { result.run_only_forward() }
   claim if succeeds {
@@ -90,7 +129,12 @@ fn chargeable_services(given: Company, method: Method) -> Services {
   }
 
   services = Services.of_company(given)
-  if services.find_unused() is some(at) { fail RoutingError.unused_service(given.support[at].name) }
+  proof same_dead_ends(services, usage_of(given, :simultaneous))
+  proof closed_groups_by_method(given)
+  if services.find_unused() is some(at) {
+    proof unused_is_closed(usage_of(given, :simultaneous), at)
+    fail RoutingError.unused_service(given.support[at].name)
+  }
 
   check_no_closed_group(given, services)
   match method {
@@ -98,7 +142,9 @@ fn chargeable_services(given: Company, method: Method) -> Services {
     :step_down => {
       forward = services.stepped_down()
       proof stepping_down_follows(given, services, forward)
+      proof same_dead_ends(forward, usage_of(given, :step_down))
       if forward.find_unused() is some(at) {
+        proof unused_is_closed(usage_of(given, :step_down), at)
         fail RoutingError.serves_only_cleared(given.support[at].name)
       }
 
@@ -108,13 +154,23 @@ fn chargeable_services(given: Company, method: Method) -> Services {
 }
 
 fn check_no_closed_group(given: Company, services: Services) {
-  claim fails == any group: List<Bool> { services.is_closed(group) and group.has(true) }
+  proved require services.follow(usage_of(given, :simultaneous))
+  claim fails == usage_of(given, :simultaneous).has_closed_group()
+  claim if fails reason {
+    reason.is_true_of(given, :simultaneous) and reason is :serve_only_one_another(_)
+  }
 
   closed = services.closed_group()
+  spec used = usage_of(given, :simultaneous)
+  proof same_dead_ends(services, used)
+  prove every at, is_member in closed { is_member == used.is_trapped(at) }
   if not closed.has(true) { return }
 
   var names = List<Text>()
   for at, department in given.support {
+    invariant names == trapped_names(given, at)
+    invariant (names.size > 0) == closed[..at].has(true)
+
     if closed[at] { names.push(department.name) }
   }
 

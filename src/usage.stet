@@ -55,6 +55,11 @@ pub spec fn Usage.is_closed(self, group: [Bool]) -> Bool {
   }
 }
 
+pub spec fn Usage.is_trapped(self, provider: Int) -> Bool {
+  0 <= provider < @quantities.size
+    and any group: List<Bool> { @is_closed(group) and group[provider] }
+}
+
 // Whether some cost has no way to reach a business unit. A department that has nobody to charge is
 // a closed group of one.
 pub spec fn Usage.has_closed_group(self) -> Bool {

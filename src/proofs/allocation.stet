@@ -24,3 +24,33 @@ proof fn first_origins_add_up(allocated: Allocation, given: Company, count: Int)
     first_origins_add_up(allocated, given, last)
   }
 }
+
+proof fn unused_is_closed(used: Usage, provider: Int) {
+  require used.is_unused(provider), used.quantities.size <= 1 << 48
+  claim used.has_closed_group()
+
+  group = range_list(0, used.quantities.size).map(at => at == provider)
+  prove used.is_closed(group) and group[provider]
+}
+
+// Step-down only drops uses, so a closed group stays closed. And the last member of a group that's
+// closed in step-down has nobody to charge.
+proof fn closed_groups_by_method(given: Company) {
+  spec forward = usage_of(given, :step_down)
+  claim if usage_of(given, :simultaneous).has_closed_group() { forward.has_closed_group() }
+  claim if forward.has_closed_group() {
+    any at in 0..given.support.size { forward.is_unused(at) }
+  }
+
+  prove every group: List<Bool> {
+    if usage_of(given, :simultaneous).is_closed(group) { forward.is_closed(group) }
+  }
+
+  prove every group: List<Bool> {
+    if forward.is_closed(group) and group.has(true) {
+      any at in 0..given.support.size { forward.is_unused(at) }
+    }
+  } by {
+    if group.find_last_where(is_member => is_member) is some(last) { prove forward.is_unused(last) }
+  }
+}

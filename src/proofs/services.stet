@@ -24,3 +24,23 @@ pub proof fn stepping_down_follows(given: Company, all: Services, forward: Servi
     }
   }
 }
+
+// Only whether a weight is 0 matters here, and a common factor doesn't change that.
+pub proof fn same_dead_ends(services: Services, used: Usage) {
+  require services.follow(used)
+  claim every at, service in services.providers { service.is_unused() == used.is_unused(at) }
+  claim every group: List<Bool> { services.is_closed(group) == used.is_closed(group) }
+
+  prove every at, service in services.providers {
+    used.quantities[at].size == used.department_count
+      and every user, weight in service.to_support {
+        (weight == 0) == (used.quantities[at][user] == 0)
+      }
+      and every unit, weight in service.to_units {
+        (weight == 0) == (used.quantities[at][services.providers.size + unit] == 0)
+      }
+      and every user, quantity in used.quantities[at] {
+        (quantity == 0) == (service.weights()[user] == 0)
+      }
+  }
+}
