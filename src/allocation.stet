@@ -4,6 +4,7 @@ part proofs/allocation
 import json { Json }
 import ./charges
 import ./company { BusinessUnit, Company, InputError, Money, SupportDepartment }
+import ./exact { ExactShares, is_near }
 import ./matrix { Fractions }
 import ./rounding
 import ./services { Services, same_dead_ends, stepping_down_follows }
@@ -90,8 +91,40 @@ pub fn allocate(given: Company, method: Method) -> Allocation {
     result.recovers_all_costs(given) and result.traces_every_cent(given)
   }
 
+  claim if succeeds { result.rounds_a_solution(given, method) }
+
   given.validate()
-  apportion(given, charges.unit_shares(chargeable_services(given, method)))
+  shares = charges.unit_shares(chargeable_services(given, method))
+  prove shares.as_exact().solve(usage_of(given, method))
+  apportion(given, shares)
+}
+
+pub spec fn Allocation.rounds_a_solution(self, given: Company, method: Method) -> Bool {
+  any exact: ExactShares {
+    exact.solve(usage_of(given, method)) and rounds(self, exact, given)
+  }
+}
+
+// Whether every share, and every unit's total, is less than a cent from its exact amount.
+pub spec fn rounds(allocated: Allocation, exact: ExactShares, given: Company) -> Bool {
+  exact.numerators.size == given.support.size
+    and every row in exact.numerators { row.size == allocated.units.size }
+    and every at, unit in allocated.units { unit.is_near_to(due_to(at, exact, given), exact.whole) }
+}
+
+// The cents that a unit is due from each origin, over `exact.whole`.
+pub spec fn due_to(unit: Int, exact: ExactShares, given: Company) -> [Int] {
+  require exact.numerators.size == given.support.size
+  require every row in exact.numerators { 0 <= unit < row.size }
+
+  range_list(0, given.support.size)
+    .map(origin => exact.numerators[origin][unit] * given.support[origin].direct_cost.units)
+}
+
+pub spec fn UnitCost.is_near_to(self, due: [Int], whole: Int) -> Bool {
+  @shares.size == due.size
+    and every at, share in @shares { is_near(share.amount.units, due[at], whole) }
+    and is_near(@total.units - @direct_cost.units, due.sum(), whole)
 }
 
 pub spec fn Allocation.recovers_all_costs(self, given: Company) -> Bool {
@@ -181,12 +214,25 @@ fn check_no_closed_group(given: Company, services: Services) {
 fn apportion(given: Company, shares: Fractions) -> Allocation {
   proved require shares.are_shares(given.support.size, given.business_units.size)
   claim result.recovers_all_costs(given), result.traces_every_cent(given)
+  claim rounds(result, shares.as_exact(), given)
 
   costs = given.support.map(origin => origin.direct_cost.units)
   cents = rounding.split(costs, shares, given.business_units.size)
   units = List.filled_by(given.business_units.size, at => {
     itemize(given.business_units[at], given.support, cents.map(row => row[at]))
   })
+
+  spec exact = shares.as_exact()
+  prove every at, unit in units { unit.is_near_to(due_to(at, exact, given), exact.whole) } by {
+    spec due = due_to(at, exact, given)
+    prove every origin, cost in costs {
+      due[origin] == shares.numerators[origin][at].value() * cost
+    }
+
+    prove due.sum() == range_list(0, costs.size)
+      .sum(origin => shares.numerators[origin][at].value() * costs[origin])
+    prove unit.total.units - unit.direct_cost.units == cents.sum(row => row[at])
+  }
 
   allocated = Allocation { units }
   proof tracing_recovers_all_costs(allocated, given)

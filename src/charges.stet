@@ -7,24 +7,43 @@
 part proofs/charges
 
 import big { Integer }
+import ./exact { Ledger, is_shared_by }
 import ./matrix { Fractions }
 import ./services { Service, Services, Weight }
+import ./usage { Usage }
 
 // Returns the fraction of each support department's direct cost (a row) that ends up in each
 // business unit (a column). It panics if the services have a closed group, as there's no solution.
 pub fn unit_shares(services: Services) -> Fractions {
+  claim every used: Usage {
+    if services.follow(used) { result.as_exact().solve(used) }
+  }
+
   // All of each department's cost arrives.
   claim result.are_shares(services.providers.size, services.unit_count)
 
   rates = solve_rates(services)
   var numerators = List<List<Integer>>()
   for origin, origin_rates in rates.numerators {
+    invariant numerators.size == origin
+    invariant every done, row in numerators {
+      are_charged_to_units(row, services, rates.numerators[done])
+    }
+
     shares = charge_units(services, origin_rates)
     proof nothing_is_lost(services, origin_rates, origin, rates.denominator.value(), shares)
     numerators.push(shares)
   }
 
-  Fractions { numerators, denominator: rates.denominator }
+  spec solved = rates
+  fractions = Fractions { numerators, denominator: rates.denominator }
+  prove every used: Usage {
+    if services.follow(used) { fractions.as_exact().solve(used) }
+  } by {
+    rates_solve(services, used, solved, fractions)
+  }
+
+  fractions
 }
 
 spec fn whole_weight(service: Service) -> Int { service.to_support.sum() + service.to_units.sum() }
@@ -39,6 +58,12 @@ spec fn charged_to_unit(services: Services, rates: [Integer], unit: Int) -> Int 
   require rates.size == services.providers.size, 0 <= unit < services.unit_count
 
   range_list(0, rates.size).sum(at => rates[at].value() * services.providers[at].to_units[unit])
+}
+
+spec fn are_charged_to_units(charges: [Integer], services: Services, rates: [Integer]) -> Bool {
+  rates.size == services.providers.size
+    and charges.size == services.unit_count
+    and every unit, charge in charges { charge.value() == charged_to_unit(services, rates, unit) }
 }
 
 // Whether every support department charges out its direct cost plus all that it's charged, when
@@ -88,8 +113,7 @@ fn exact_sum(weights: [Weight]) -> Integer {
 
 fn charge_units(services: Services, rates: [Integer]) -> List<Integer> {
   require rates.size == services.providers.size
-  claim result.size == services.unit_count
-  claim every unit, charge in result { charge.value() == charged_to_unit(services, rates, unit) }
+  claim are_charged_to_units(result, services, rates)
 
   List.filled_by(services.unit_count, unit => charge_unit(services, rates, unit))
 }

@@ -3,6 +3,7 @@
 part proofs/matrix
 
 import big { Integer }
+import ./exact { ExactShares }
 
 // A table of exact fractions.
 pub data Fractions { numerators: List<List<Integer>>, denominator: Integer }
@@ -11,6 +12,13 @@ pub data Fractions { numerators: List<List<Integer>>, denominator: Integer }
 pub spec fn Fractions.are_shares(self, rows: Int, columns: Int) -> Bool {
   @numerators.size == rows and @denominator.value() > 0 and every row in @numerators {
     row.size == columns and row.sum(share => share.value()) == @denominator.value()
+  }
+}
+
+pub spec fn Fractions.as_exact(self) -> ExactShares {
+  ExactShares {
+    numerators: @numerators.map(row => row.map(share => share.value())),
+    whole: @denominator.value(),
   }
 }
 

@@ -2,14 +2,9 @@
 // call this controlled rounding. Rounding each row by itself could give every row's odd cent to the
 // same column.
 import big { Integer }
+import ./exact { is_near }
 import ./matrix { Fractions }
 import ./odd_cents
-
-// Whether `cents` is less than a cent away from `numerator / denominator`. If that fraction is a
-// whole number of cents, the two are equal.
-spec fn is_near(cents: Int, numerator: Int, denominator: Int) -> Bool {
-  -denominator < cents * denominator - numerator < denominator
-}
 
 spec fn is_rounding_of(rounded: [List<Int>], exact: Fractions, columns: Int) -> Bool {
   denominator = exact.denominator.value()
@@ -47,12 +42,27 @@ pub fn split(amounts: [Int], shares: Fractions, columns: Size) -> List<List<Int>
     }
   }
 
+  claim every column in 0..columns {
+    is_near(
+      result.sum(row => row[column]),
+      range_list(0, amounts.size).sum(at => shares.numerators[at][column].value() * amounts[at]),
+      shares.denominator.value(),
+    )
+  }
+
   numerators = List.filled_by(amounts.size, at => scale(shares.numerators[at], amounts[at]))
+  prove every column in 0..columns {
+    numerators.sum(row => row[column].value())
+      == range_list(0, amounts.size).sum(at => shares.numerators[at][column].value() * amounts[at])
+  }
+
   round_table(Fractions { numerators, denominator: shares.denominator }, columns)
 }
 
 fn scale(row: [Integer], factor: Int) -> List<Integer> {
   claim result.sum(number => number.value()) == row.sum(number => number.value()) * factor
+  claim result.size == row.size,
+    every at, number in row { result[at].value() == number.value() * factor }
 
   row.map(number => number.mul_int(factor))
 }

@@ -123,3 +123,91 @@ proof fn charges_add_up(rates: [Integer], weights: [List<Weight>], providers: In
 proof fn rate_distributes(rate: Int, weights: [Weight]) {
   claim rate * weights.sum() == range_list(0, weights.size).sum(at => rate * weights[at])
 }
+
+// What each department is charged at these rates.
+spec fn charges_at(services: Services, rates: [Integer]) -> [List<Int>] {
+  require rates.size == services.providers.size
+
+  range_list(0, rates.size)
+    .map(at => services.providers[at].weights().map(weight => rates[at].value() * weight))
+}
+
+proof fn charges_total(services: Services, rates: [Integer]) {
+  require rates.size == services.providers.size
+
+  spec charges = charges_at(services, rates)
+  claim charges.size == rates.size
+  claim every row in charges { row.size == rates.size + services.unit_count }
+  claim every at, row in charges {
+    row.sum() == rates[at].value() * whole_weight(services.providers[at])
+  }
+
+  claim every user in 0..rates.size {
+    charges.sum(row => row[user]) == charged_to_support(services, rates, user)
+  }
+
+  claim every unit in 0..services.unit_count {
+    charges.sum(row => row[rates.size + unit]) == charged_to_unit(services, rates, unit)
+  }
+
+  prove every at, row in charges {
+    row.sum() == rates[at].value() * whole_weight(services.providers[at])
+  } by {
+    scaling_scales_the_sum(services.providers[at].weights(), rates[at].value(), row)
+  }
+}
+
+proof fn scaling_scales_the_sum(numbers: [Int], factor: Int, scaled: [Int]) {
+  require scaled.size == numbers.size, every at, number in numbers { scaled[at] == factor * number }
+  claim scaled.sum() == factor * numbers.sum()
+
+  if numbers.size > 0 {
+    last = numbers.size - 1
+    scaling_scales_the_sum(numbers[..last], factor, scaled[..last])
+  }
+}
+
+proof fn one_rate_is_in_proportion(service: Service, quantities: [Int], rate: Int, charges: [Int]) {
+  require service.is_in_proportion(quantities),
+    charges == service.weights().map(weight => rate * weight)
+  claim is_shared_by(charges, quantities), every quantity in quantities { quantity >= 0 }
+
+  scaling_scales_the_sum(service.weights(), rate, charges)
+  prove every factor: Int {
+    if service.scales_to(quantities, factor) { is_shared_by(charges, quantities) }
+  } by {
+    scaling_scales_the_sum(service.weights(), factor, quantities)
+  }
+}
+
+proof fn rates_solve(services: Services, used: Usage, rates: Fractions, shares: Fractions) {
+  require services.follow(used),
+    shares.denominator == rates.denominator,
+    rates.denominator.value() > 0
+  require rates.numerators.size == services.providers.size,
+    shares.numerators.size == services.providers.size
+  require every origin, row in rates.numerators {
+    is_balanced(services, row, origin, rates.denominator.value())
+      and are_charged_to_units(shares.numerators[origin], services, row)
+  }
+
+  spec exact = shares.as_exact()
+  claim exact.solve(used)
+
+  prove exact.fit(used)
+  prove every origin, row in rates.numerators {
+    any ledger: Ledger { exact.are_from(ledger, origin, used) }
+  } by {
+    spec charged = Ledger { origin, direct_cost: exact.whole, charges: charges_at(services, row) }
+    charges_total(services, row)
+    prove every at, service in services.providers {
+      is_shared_by(charged.charges[at], used.quantities[at])
+        and every quantity in used.quantities[at] { quantity >= 0 }
+    } by {
+      one_rate_is_in_proportion(service, used.quantities[at], row[at].value(), charged.charges[at])
+    }
+
+    prove charged.balances(used)
+    prove exact.are_from(charged, origin, used)
+  }
+}

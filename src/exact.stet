@@ -1,0 +1,61 @@
+// What the exact answer is, as the claims see it. None of this runs.
+import ./usage { Usage }
+
+// The fraction of each support department's direct cost (a row) that ends up in each business unit
+// (a column). Each is its numerator over `whole`.
+pub spec data ExactShares { numerators: List<List<Int>>, whole: Int }
+
+pub spec fn ExactShares.fit(self, used: Usage) -> Bool {
+  @whole > 0
+    and @numerators.size == used.quantities.size
+    and every row in @numerators { row.size == used.department_count - used.quantities.size }
+}
+
+// Whether each row is what the units hold in a balanced ledger of that department's cost.
+pub spec fn ExactShares.solve(self, used: Usage) -> Bool {
+  @fit(used) and every origin in 0..@numerators.size {
+    any ledger: Ledger { @are_from(ledger, origin, used) }
+  }
+}
+
+pub spec fn ExactShares.are_from(self, ledger: Ledger, origin: Int, used: Usage) -> Bool {
+  require @fit(used), 0 <= origin < @numerators.size
+
+  ledger.origin == origin
+    and ledger.direct_cost == @whole
+    and ledger.balances(used)
+    and every unit, share in @numerators[origin] { share == ledger.held(@numerators.size + unit) }
+}
+
+// Follows the direct cost of one support department, `origin`. `charges` has what each support
+// department (a row) charges each department (a column).
+pub spec data Ledger { origin: Int, direct_cost: Int, charges: List<List<Int>> }
+
+// A department's direct cost, plus all that it's charged.
+pub spec fn Ledger.held(self, department: Int) -> Int {
+  require every row in @charges { 0 <= department < row.size }
+
+  @charges.sum(row => row[department]) + if department == @origin { @direct_cost } else { 0 }
+}
+
+// Whether each support department charges out all that it holds, in proportion to use.
+pub spec fn Ledger.balances(self, used: Usage) -> Bool {
+  used.is_valid()
+    and @charges.size == used.quantities.size
+    and every row in @charges { row.size == used.department_count }
+    and every provider, row in @charges {
+      row.sum() == @held(provider) and is_shared_by(row, used.quantities[provider])
+    }
+}
+
+pub spec fn is_shared_by(charges: [Int], quantities: [Int]) -> Bool {
+  charges.size == quantities.size and every user, charge in charges {
+    charge * quantities.sum() == charges.sum() * quantities[user]
+  }
+}
+
+// Whether `cents` is less than a cent away from `numerator / denominator`. If that fraction is a
+// whole number of cents, the two are equal.
+pub spec fn is_near(cents: Int, numerator: Int, denominator: Int) -> Bool {
+  -denominator < cents * denominator - numerator < denominator
+}
