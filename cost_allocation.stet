@@ -37,7 +37,7 @@ pub fn allocate(given: Company, method: Method) -> Allocation fails InputError |
     result.recovers_all_costs(given) and result.traces_every_cent(given)
   }
 
-  claim if succeeds { result.rounds_a_solution(given, method) }
+  claim if succeeds { result.rounds_the_solution(given, method) }
 
   allocation.allocate(given, method)
 }

@@ -4,11 +4,11 @@ part proofs/allocation
 import json { Json }
 import ./charges
 import ./company { BusinessUnit, Company, InputError, Money, SupportDepartment }
-import ./exact { ExactShares, is_near }
+import ./exact { ExactShares, are_alike, is_near, is_solvable, solution_is_unique, sum_is_linear }
 import ./matrix { Fractions }
 import ./rounding
 import ./services { Services, same_dead_ends, stepping_down_follows }
-import ./usage { Usage, usage_of }
+import ./usage { Usage, unused_is_closed, usage_of }
 
 pub type Method =
   | step_down     // Clear the support departments one at a time, in the order that they're listed.
@@ -91,17 +91,21 @@ pub fn allocate(given: Company, method: Method) -> Allocation {
     result.recovers_all_costs(given) and result.traces_every_cent(given)
   }
 
-  claim if succeeds { result.rounds_a_solution(given, method) }
+  claim if succeeds { result.rounds_the_solution(given, method) }
 
   given.validate()
   shares = charges.unit_shares(chargeable_services(given, method))
   prove shares.as_exact().solve(usage_of(given, method))
-  apportion(given, shares)
+  allocated = apportion(given, shares)
+  proof one_solution_will_do(allocated, given, method, shares.as_exact())
+  allocated
 }
 
-pub spec fn Allocation.rounds_a_solution(self, given: Company, method: Method) -> Bool {
-  any exact: ExactShares {
-    exact.solve(usage_of(given, method)) and rounds(self, exact, given)
+// Whether the method's equations have a solution, and the amounts are near to any that they have.
+pub spec fn Allocation.rounds_the_solution(self, given: Company, method: Method) -> Bool {
+  used = usage_of(given, method)
+  any exact: ExactShares { exact.solve(used) } and every exact: ExactShares {
+    if exact.solve(used) { rounds(self, exact, given) }
   }
 }
 

@@ -1,5 +1,7 @@
 // What the exact answer is, as the claims see it. None of this runs.
-import ./usage { Usage }
+part proofs/exact
+
+import ./usage { Usage, unused_is_closed }
 
 // The fraction of each support department's direct cost (a row) that ends up in each business unit
 // (a column). Each is its numerator over `whole`.
@@ -9,6 +11,21 @@ pub spec fn ExactShares.fit(self, used: Usage) -> Bool {
   @whole > 0
     and @numerators.size == used.quantities.size
     and every row in @numerators { row.size == used.department_count - used.quantities.size }
+}
+
+// Whether the two tables have the same fractions.
+pub spec fn ExactShares.equal(self, other: ExactShares) -> Bool {
+  @whole > 0
+    and other.whole > 0
+    and @numerators.size == other.numerators.size
+    and every origin, row in @numerators {
+      are_alike(row, @whole, other.numerators[origin], other.whole)
+    }
+}
+
+pub spec fn are_alike(first: [Int], first_whole: Int, second: [Int], second_whole: Int) -> Bool {
+  first.size == second.size
+    and every at, numerator in first { numerator * second_whole == second[at] * first_whole }
 }
 
 // Whether each row is what the units hold in a balanced ledger of that department's cost.
@@ -40,12 +57,14 @@ pub spec fn Ledger.held(self, department: Int) -> Int {
 
 // Whether each support department charges out all that it holds, in proportion to use.
 pub spec fn Ledger.balances(self, used: Usage) -> Bool {
+  follow_use(@charges, used) and every provider, row in @charges { row.sum() == @held(provider) }
+}
+
+pub spec fn follow_use(charges: [List<Int>], used: Usage) -> Bool {
   used.is_valid()
-    and @charges.size == used.quantities.size
-    and every row in @charges { row.size == used.department_count }
-    and every provider, row in @charges {
-      row.sum() == @held(provider) and is_shared_by(row, used.quantities[provider])
-    }
+    and charges.size == used.quantities.size
+    and every row in charges { row.size == used.department_count }
+    and every provider, row in charges { is_shared_by(row, used.quantities[provider]) }
 }
 
 pub spec fn is_shared_by(charges: [Int], quantities: [Int]) -> Bool {

@@ -65,3 +65,11 @@ pub spec fn Usage.is_trapped(self, provider: Int) -> Bool {
 pub spec fn Usage.has_closed_group(self) -> Bool {
   any group: List<Bool> { @is_closed(group) and group.has(true) }
 }
+
+pub proof fn unused_is_closed(used: Usage, provider: Int) {
+  require used.is_unused(provider), used.quantities.size <= 1 << 48
+  claim used.has_closed_group()
+
+  group = range_list(0, used.quantities.size).map(at => at == provider)
+  prove used.is_closed(group) and group[provider]
+}

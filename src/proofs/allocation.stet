@@ -25,14 +25,6 @@ proof fn first_origins_add_up(allocated: Allocation, given: Company, count: Int)
   }
 }
 
-proof fn unused_is_closed(used: Usage, provider: Int) {
-  require used.is_unused(provider), used.quantities.size <= 1 << 48
-  claim used.has_closed_group()
-
-  group = range_list(0, used.quantities.size).map(at => at == provider)
-  prove used.is_closed(group) and group[provider]
-}
-
 // Step-down only drops uses, so a closed group stays closed. And the last member of a group that's
 // closed in step-down has nobody to charge.
 proof fn closed_groups_by_method(given: Company) {
@@ -53,4 +45,98 @@ proof fn closed_groups_by_method(given: Company) {
   } by {
     if group.find_last_where(is_member => is_member) is some(last) { prove forward.is_unused(last) }
   }
+}
+
+proof fn sound_figures_are_solvable(given: Company, method: Method) {
+  require is_sound(given, method)
+  claim is_solvable(usage_of(given, method))
+}
+
+proof fn one_solution_will_do(
+  allocated: Allocation,
+  given: Company,
+  method: Method,
+  found: ExactShares,
+) {
+  spec used = usage_of(given, method)
+
+  require is_sound(given, method), found.solve(used), rounds(allocated, found, given)
+
+  claim allocated.rounds_the_solution(given, method)
+
+  sound_figures_are_solvable(given, method)
+  prove every exact: ExactShares {
+    if exact.solve(used) { rounds(allocated, exact, given) }
+  } by {
+    solution_is_unique(used, found, exact)
+    equal_fractions_round_alike(allocated, given, found, exact)
+  }
+}
+
+proof fn equal_fractions_round_alike(
+  allocated: Allocation,
+  given: Company,
+  first: ExactShares,
+  second: ExactShares,
+) {
+  require rounds(allocated, first, given), first.equal(second)
+  claim rounds(allocated, second, given)
+
+  prove every at, unit in allocated.units {
+    unit.is_near_to(due_to(at, second, given), second.whole)
+  } by {
+    spec one = due_to(at, first, given)
+    spec other = due_to(at, second, given)
+    prove every origin, department in given.support {
+      one[origin] * second.whole == other[origin] * first.whole
+    } by {
+      spec cost = department.direct_cost.units
+      prove first.numerators[origin][at] * second.whole * cost
+        == second.numerators[origin][at] * first.whole * cost
+    }
+
+    equal_amounts_round_alike(unit, one, first.whole, other, second.whole)
+  }
+}
+
+proof fn equal_amounts_round_alike(
+  unit: UnitCost,
+  first: [Int],
+  first_whole: Int,
+  second: [Int],
+  second_whole: Int,
+) {
+  require unit.is_near_to(first, first_whole), first_whole > 0, second_whole > 0
+  require are_alike(first, first_whole, second, second_whole)
+  claim unit.is_near_to(second, second_whole)
+
+  prove every at, share in unit.shares {
+    is_near(share.amount.units, second[at], second_whole)
+  } by {
+    nearness_carries_over(share.amount.units, first[at], first_whole, second[at], second_whole)
+  }
+
+  common = first.map(amount => amount * second_whole)
+  sum_is_linear(first, second_whole, second, 0, common)
+  sum_is_linear(first, 0, second, first_whole, common)
+  nearness_carries_over(
+    unit.total.units - unit.direct_cost.units,
+    first.sum(),
+    first_whole,
+    second.sum(),
+    second_whole,
+  )
+}
+
+proof fn nearness_carries_over(
+  cents: Int,
+  first: Int,
+  first_whole: Int,
+  second: Int,
+  second_whole: Int,
+) {
+  require is_near(cents, first, first_whole),
+    second_whole > 0,
+    first * second_whole == second * first_whole
+  claim is_near(cents, second, second_whole)
 }

@@ -1,0 +1,217 @@
+// Why there's only one exact answer, if no group is closed.
+part of exact
+
+// A proof's lists can be any size, but the list that flags a group can't.
+pub spec fn is_solvable(used: Usage) -> Bool {
+  used.is_valid() and used.quantities.size <= 1 << 48 and not used.has_closed_group()
+}
+
+proof fn everyone_is_used(used: Usage) {
+  require is_solvable(used)
+  claim every row in used.quantities { row.sum() > 0 }
+
+  prove every provider, row in used.quantities { row.sum() > 0 } by {
+    if used.is_unused(provider) { unused_is_closed(used, provider) }
+    no_part_exceeds_the_sum(row)
+  }
+}
+
+pub proof fn no_part_exceeds_the_sum(parts: [Int]) {
+  require every part in parts { part >= 0 }
+  claim parts.sum() >= 0, every part in parts { part <= parts.sum() }
+}
+
+// The part of a row that goes to the group.
+spec fn inside(row: [Int], group: [Bool], count: Int) -> Int {
+  require 0 <= count <= group.size <= row.size
+
+  range_list(0, count).sum(user => if group[user] { row[user] } else { 0 })
+}
+
+proof fn inside_by_rows_or_columns(charges: [List<Int>], group: [Bool], count: Int) {
+  require 0 <= count <= group.size, every row in charges { group.size <= row.size }
+  claim charges.sum(row => inside(row, group, count))
+    == range_list(0, count).sum(user => if group[user] { charges.sum(row => row[user]) } else { 0 })
+
+  if count > 0 {
+    last = count - 1
+    inside_by_rows_or_columns(charges, group, last)
+    prove every row in charges {
+      inside(row, group, count)
+        == inside(row, group, last) + if group[last] { row[last] } else { 0 }
+    }
+  }
+}
+
+proof fn the_rest_goes_outside(row: [Int], group: [Bool]) {
+  require group.size <= row.size, every charge in row { charge >= 0 }
+  claim inside(row, group, group.size) <= row.sum()
+  claim if inside(row, group, group.size) == row.sum() {
+    every user, charge in row { charge == 0 or user < group.size and group[user] }
+  }
+
+  outside = range_list(0, group.size).map(user => if group[user] { 0 } else { row[user] })
+  no_part_exceeds_the_sum(outside)
+  no_part_exceeds_the_sum(row[group.size..])
+  prove inside(row, group, group.size) + outside.sum() == row[..group.size].sum()
+}
+
+proof fn shares_have_one_sign(charges: [Int], quantities: [Int]) {
+  require is_shared_by(charges, quantities), quantities.sum() > 0
+  require every quantity in quantities { quantity >= 0 }
+  claim every user, charge in charges {
+    (charge > 0) == (charges.sum() > 0 and quantities[user] > 0)
+      and (charge < 0) == (charges.sum() < 0 and quantities[user] > 0)
+  }
+}
+
+// Suppose that no department charges out a positive amount that's more than it's charged. Take the
+// group that do charge out something. All of that has to come back to them, so they're closed.
+pub proof fn nothing_comes_from_nothing(used: Usage, charges: [List<Int>]) {
+  require is_solvable(used), follow_use(charges, used)
+  require every provider, sent in charges {
+    if sent.sum() > 0 { sent.sum() <= charges.sum(row => row[provider]) }
+  }
+
+  claim every row in charges { row.sum() <= 0 }
+
+  group = charges.map(row => row.sum() > 0)
+  count = group.size
+  everyone_is_used(used)
+  prove every provider, row in charges {
+    every user, charge in row {
+      (charge > 0) == (group[provider] and used.quantities[provider][user] > 0)
+        and (charge >= 0 or not group[provider])
+    }
+  } by {
+    shares_have_one_sign(row, used.quantities[provider])
+  }
+
+  leaks = charges.map(row => max(row.sum(), 0) - inside(row, group, count))
+  prove every provider, row in charges { leaks[provider] >= 0 } by {
+    if group[provider] {
+      the_rest_goes_outside(row, group)
+    } else {
+      sum_bounds(
+        range_list(0, count),
+        user => if group[user] { min(row[user], 0) } else { 0 },
+        0,
+        0,
+      )
+    }
+  }
+
+  inside_by_rows_or_columns(charges, group, count)
+  sum_le(
+    range_list(0, count),
+    user => max(charges[user].sum(), 0),
+    user => if group[user] { charges.sum(row => row[user]) } else { 0 },
+  )
+  prove leaks.sum() <= 0
+  no_part_exceeds_the_sum(leaks)
+  prove every provider, row in charges {
+    if group[provider] {
+      every user, charge in row { charge == 0 or user < count and group[user] }
+    }
+  } by {
+    the_rest_goes_outside(row, group)
+  }
+
+  prove used.is_closed(group)
+  prove not group.has(true)
+}
+
+spec fn mixed(first: [Int], x: Int, second: [Int], y: Int) -> [Int] {
+  require first.size == second.size
+  claim result.size == first.size,
+    every at, item in result { item == first[at] * x + second[at] * y }
+
+  range_list(0, first.size).map(at => first[at] * x + second[at] * y)
+}
+
+pub proof fn sum_is_linear(first: [Int], x: Int, second: [Int], y: Int, both: [Int]) {
+  require first.size == both.size, second.size == both.size
+  require every at, item in both { item == first[at] * x + second[at] * y }
+  claim both.sum() == first.sum() * x + second.sum() * y
+
+  if both.size > 0 {
+    last = both.size - 1
+    sum_is_linear(first[..last], x, second[..last], y, both[..last])
+  }
+}
+
+proof fn mixing_keeps_proportion(first: [Int], x: Int, second: [Int], y: Int, quantities: [Int]) {
+  require is_shared_by(first, quantities), is_shared_by(second, quantities)
+
+  spec both = mixed(first, x, second, y)
+  claim is_shared_by(both, quantities), both.sum() == first.sum() * x + second.sum() * y
+
+  sum_is_linear(first, x, second, y, both)
+  prove every user, charge in both {
+    charge * quantities.sum() == both.sum() * quantities[user]
+  } by {
+    prove first[user] * quantities.sum() * x == first.sum() * quantities[user] * x
+    prove second[user] * quantities.sum() * y == second.sum() * quantities[user] * y
+  }
+}
+
+// Balanced ledgers can be added up. If that leaves no direct cost, then nobody holds any.
+proof fn no_cost_no_charge(used: Usage, first: Ledger, x: Int, second: Ledger, y: Int) {
+  require is_solvable(used), first.balances(used), second.balances(used)
+  require first.origin == second.origin, first.direct_cost * x + second.direct_cost * y <= 0
+  claim every department in 0..used.department_count {
+    first.held(department) * x + second.held(department) * y <= 0
+  }
+
+  charges = range_list(0, used.quantities.size)
+    .map(at => mixed(first.charges[at], x, second.charges[at], y))
+  prove every at, row in charges {
+    is_shared_by(row, used.quantities[at]) and row.sum() == first.held(at) * x + second.held(at) * y
+  } by {
+    mixing_keeps_proportion(first.charges[at], x, second.charges[at], y, used.quantities[at])
+  }
+
+  prove every user in 0..used.department_count {
+    first.held(user) * x + second.held(user) * y <= charges.sum(row => row[user])
+  } by {
+    sum_is_linear(
+      first.charges.map(row => row[user]),
+      x,
+      second.charges.map(row => row[user]),
+      y,
+      charges.map(row => row[user]),
+    )
+    prove charges.sum(row => row[user])
+      == first.charges.sum(row => row[user]) * x + second.charges.sum(row => row[user]) * y
+  }
+
+  nothing_comes_from_nothing(used, charges)
+  everyone_is_used(used)
+  prove every at, row in charges {
+    every charge in row { charge <= 0 }
+  } by {
+    shares_have_one_sign(row, used.quantities[at])
+  }
+
+  prove every user in 0..used.department_count { charges.sum(row => row[user]) <= 0 }
+}
+
+pub proof fn solution_is_unique(used: Usage, first: ExactShares, second: ExactShares) {
+  require is_solvable(used), first.solve(used), second.solve(used)
+  claim first.equal(second)
+
+  prove every origin, row in first.numerators {
+    are_alike(row, first.whole, second.numerators[origin], second.whole)
+  } by {
+    prove every one: Ledger {
+      every other: Ledger {
+        if first.are_from(one, origin, used) and second.are_from(other, origin, used) {
+          are_alike(row, first.whole, second.numerators[origin], second.whole)
+        }
+      }
+    } by {
+      no_cost_no_charge(used, one, second.whole, other, -first.whole)
+      no_cost_no_charge(used, one, -second.whole, other, first.whole)
+    }
+  }
+}
