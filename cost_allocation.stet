@@ -38,6 +38,7 @@ pub fn allocate(given: Company, method: Method) -> Allocation fails InputError |
   }
 
   claim if succeeds { result.rounds_the_solution(given, method) }
+  claim if succeeds and method == :step_down { result.rounds_clearing_in_turn(given) }
 
   allocation.allocate(given, method)
 }

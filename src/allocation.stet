@@ -3,6 +3,7 @@ part proofs/allocation
 
 import json { Json }
 import ./charges
+import ./clearing { cleared_in_turn, solving_is_clearing }
 import ./company { BusinessUnit, Company, InputError, Money, SupportDepartment }
 import ./exact { ExactShares, are_alike, is_near, is_solvable, solution_is_unique, sum_is_linear }
 import ./matrix { Fractions }
@@ -92,6 +93,7 @@ pub fn allocate(given: Company, method: Method) -> Allocation {
   }
 
   claim if succeeds { result.rounds_the_solution(given, method) }
+  claim if succeeds and method == :step_down { result.rounds_clearing_in_turn(given) }
 
   given.validate()
   shares = charges.unit_shares(chargeable_services(given, method))
@@ -107,6 +109,11 @@ pub spec fn Allocation.rounds_the_solution(self, given: Company, method: Method)
   any exact: ExactShares { exact.solve(used) } and every exact: ExactShares {
     if exact.solve(used) { rounds(self, exact, given) }
   }
+}
+
+pub spec fn Allocation.rounds_clearing_in_turn(self, given: Company) -> Bool {
+  used = usage_of(given, :step_down)
+  used.is_valid() and rounds(self, cleared_in_turn(used), given)
 }
 
 // Whether every share, and every unit's total, is less than a cent from its exact amount.

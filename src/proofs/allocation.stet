@@ -63,6 +63,7 @@ proof fn one_solution_will_do(
   require is_sound(given, method), found.solve(used), rounds(allocated, found, given)
 
   claim allocated.rounds_the_solution(given, method)
+  claim if method == :step_down { allocated.rounds_clearing_in_turn(given) }
 
   sound_figures_are_solvable(given, method)
   prove every exact: ExactShares {
@@ -70,6 +71,11 @@ proof fn one_solution_will_do(
   } by {
     solution_is_unique(used, found, exact)
     equal_fractions_round_alike(allocated, given, found, exact)
+  }
+
+  if method == :step_down {
+    solving_is_clearing(used, found)
+    equal_fractions_round_alike(allocated, given, found, cleared_in_turn(used))
   }
 }
 

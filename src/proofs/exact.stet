@@ -6,7 +6,7 @@ pub spec fn is_solvable(used: Usage) -> Bool {
   used.is_valid() and used.quantities.size <= 1 << 48 and not used.has_closed_group()
 }
 
-proof fn everyone_is_used(used: Usage) {
+pub proof fn everyone_is_used(used: Usage) {
   require is_solvable(used)
   claim every row in used.quantities { row.sum() > 0 }
 

@@ -1,0 +1,101 @@
+// Why a balanced ledger with no backward charges is what clearing the departments in turn gives.
+part of clearing
+
+pub spec fn runs_only_forward(used: Usage) -> Bool {
+  every provider, row in used.quantities {
+    every user, quantity in row { user > provider or quantity == 0 }
+  }
+}
+
+pub proof fn solving_is_clearing(used: Usage, exact: ExactShares) {
+  require is_solvable(used), runs_only_forward(used), exact.solve(used)
+
+  spec cleared = cleared_in_turn(used)
+  claim exact.equal(cleared)
+
+  wholes_are_positive(used, used.quantities.size)
+  prove every origin, row in exact.numerators {
+    are_alike(row, exact.whole, cleared.numerators[origin], cleared.whole)
+  } by {
+    prove every ledger: Ledger {
+      if exact.are_from(ledger, origin, used) {
+        are_alike(row, exact.whole, cleared.numerators[origin], cleared.whole)
+      }
+    } by {
+      clearing_follows_the_ledger(used, ledger, used.quantities.size)
+    }
+  }
+}
+
+proof fn later_users_are_all(used: Usage, provider: Int) {
+  require is_solvable(used), runs_only_forward(used), 0 <= provider < used.quantities.size
+  claim used.quantities[provider][provider + 1..].sum() == used.quantities[provider].sum()
+  claim used.quantities[provider].sum() > 0
+
+  everyone_is_used(used)
+  prove used.quantities[provider][..provider + 1].sum() == 0
+}
+
+proof fn wholes_are_positive(used: Usage, cleared: Int) {
+  require is_solvable(used), runs_only_forward(used), 0 <= cleared <= used.quantities.size
+  claim whole_after(used, cleared) > 0
+
+  if cleared > 0 {
+    wholes_are_positive(used, cleared - 1)
+    later_users_are_all(used, cleared - 1)
+  }
+}
+
+// A department's direct cost, plus what the first `cleared` charge it.
+spec fn received(ledger: Ledger, cleared: Int, department: Int) -> Int {
+  require 0 <= cleared <= ledger.charges.size,
+    every row in ledger.charges { 0 <= department < row.size }
+
+  ledger.charges[..cleared].sum(row => row[department])
+    + if department == ledger.origin { ledger.direct_cost } else { 0 }
+}
+
+proof fn nothing_arrives_late(used: Usage, ledger: Ledger, provider: Int) {
+  require is_solvable(used),
+    runs_only_forward(used),
+    ledger.balances(used),
+    0 <= provider < used.quantities.size
+  claim ledger.held(provider) == received(ledger, provider, provider)
+
+  everyone_is_used(used)
+  prove every later in provider..ledger.charges.size { ledger.charges[later][provider] == 0 }
+  prove ledger.charges[provider..].sum(row => row[provider]) == 0
+}
+
+proof fn clearing_follows_the_ledger(used: Usage, ledger: Ledger, cleared: Int) {
+  require is_solvable(used),
+    runs_only_forward(used),
+    ledger.balances(used),
+    0 <= cleared <= used.quantities.size
+  claim every department in cleared..used.department_count {
+    held_after(used, cleared, ledger.origin, department) * ledger.direct_cost
+      == received(ledger, cleared, department) * whole_after(used, cleared)
+  }
+
+  if cleared > 0 {
+    provider = cleared - 1
+    clearing_follows_the_ledger(used, ledger, provider)
+    later_users_are_all(used, provider)
+    nothing_arrives_late(used, ledger, provider)
+    total = used.quantities[provider].sum()
+    whole = whole_after(used, provider)
+    prove every department in cleared..used.department_count {
+      held_after(used, cleared, ledger.origin, department) * ledger.direct_cost
+        == received(ledger, cleared, department) * whole_after(used, cleared)
+    } by {
+      spec quantity = used.quantities[provider][department]
+      spec charge = ledger.charges[provider][department]
+      prove received(ledger, cleared, department) == received(ledger, provider, department) + charge
+      prove charge * total * whole == ledger.held(provider) * quantity * whole
+      prove held_after(used, provider, ledger.origin, provider) * ledger.direct_cost * quantity
+        == ledger.held(provider) * whole * quantity
+      prove held_after(used, provider, ledger.origin, department) * ledger.direct_cost * total
+        == received(ledger, provider, department) * whole * total
+    }
+  }
+}
