@@ -39,6 +39,9 @@ pub fn allocate(given: Company, method: Method) -> Allocation fails InputError |
 
   claim if succeeds { result.rounds_the_solution(given, method) }
   claim if succeeds and method == :step_down { result.rounds_clearing_in_turn(given) }
+  claim if succeeds {
+    result.charges_only_by_routes(given, method) and result.keeps_shares_in_bounds(given)
+  }
 
   allocation.allocate(given, method)
 }

@@ -5,7 +5,10 @@ import json { Json }
 import ./charges
 import ./clearing { cleared_in_turn, solving_is_clearing }
 import ./company { BusinessUnit, Company, InputError, Money, SupportDepartment }
-import ./exact { ExactShares, are_alike, is_near, is_solvable, solution_is_unique, sum_is_linear }
+import ./exact {
+  ExactShares, are_alike, is_near, is_solvable, no_part_exceeds_the_sum, shares_follow_routes,
+  solution_is_unique, sum_is_linear,
+}
 import ./matrix { Fractions }
 import ./rounding
 import ./services { Services, same_dead_ends, stepping_down_follows }
@@ -94,12 +97,16 @@ pub fn allocate(given: Company, method: Method) -> Allocation {
 
   claim if succeeds { result.rounds_the_solution(given, method) }
   claim if succeeds and method == :step_down { result.rounds_clearing_in_turn(given) }
+  claim if succeeds {
+    result.charges_only_by_routes(given, method) and result.keeps_shares_in_bounds(given)
+  }
 
   given.validate()
   shares = charges.unit_shares(chargeable_services(given, method))
   prove shares.as_exact().solve(usage_of(given, method))
   allocated = apportion(given, shares)
   proof one_solution_will_do(allocated, given, method, shares.as_exact())
+  proof no_share_is_unfair(allocated, given, method, shares.as_exact())
   allocated
 }
 
@@ -115,6 +122,26 @@ pub spec fn Allocation.rounds_clearing_in_turn(self, given: Company) -> Bool {
   used = usage_of(given, :step_down)
   used.is_valid() and rounds(self, cleared_in_turn(used), given)
 }
+
+// Whether a unit pays nothing of a cost that can't reach it, not even an odd cent.
+pub spec fn Allocation.charges_only_by_routes(self, given: Company, method: Method) -> Bool {
+  every at, unit in @units {
+    every origin, share in unit.shares {
+      if usage_of(given, method).has_no_route(origin, at) { share.amount.units == 0 }
+    }
+  }
+}
+
+// Whether no cost turns into a credit or the reverse, and no share is more than the whole.
+pub spec fn Allocation.keeps_shares_in_bounds(self, given: Company) -> Bool {
+  every unit in @units {
+    unit.shares.size == given.support.size and every at, share in unit.shares {
+      is_part_of(share.amount.units, given.support[at].direct_cost.units)
+    }
+  }
+}
+
+pub spec fn is_part_of(part: Int, whole: Int) -> Bool { min(whole, 0) <= part <= max(whole, 0) }
 
 // Whether every share, and every unit's total, is less than a cent from its exact amount.
 pub spec fn rounds(allocated: Allocation, exact: ExactShares, given: Company) -> Bool {

@@ -60,6 +60,25 @@ pub spec fn Usage.is_trapped(self, provider: Int) -> Bool {
     and any group: List<Bool> { @is_closed(group) and group[provider] }
 }
 
+// Whether no chain of services leads from a support department to a business unit. There's none if
+// the origin is in a group that serves neither that unit nor any support department outside it.
+pub spec fn Usage.has_no_route(self, origin: Int, unit: Int) -> Bool {
+  any group: List<Bool> { @keeps_away(group, origin, unit) }
+}
+
+pub spec fn Usage.keeps_away(self, group: [Bool], origin: Int, unit: Int) -> Bool {
+  group.size == @quantities.size
+    and 0 <= origin < group.size
+    and group[origin]
+    and every provider, row in @quantities {
+      every user, quantity in row {
+        if group[provider] and quantity != 0 {
+          if user < group.size { group[user] } else { user != group.size + unit }
+        }
+      }
+    }
+}
+
 // Whether some cost has no way to reach a business unit. A department that has nobody to charge is
 // a closed group of one.
 pub spec fn Usage.has_closed_group(self) -> Bool {

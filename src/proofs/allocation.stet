@@ -146,3 +146,39 @@ proof fn nearness_carries_over(
     first * second_whole == second * first_whole
   claim is_near(cents, second, second_whole)
 }
+
+proof fn no_share_is_unfair(
+  allocated: Allocation,
+  given: Company,
+  method: Method,
+  exact: ExactShares,
+) {
+  spec used = usage_of(given, method)
+
+  require is_sound(given, method), exact.solve(used), rounds(allocated, exact, given)
+  require every row in exact.numerators { row.sum() == exact.whole }
+
+  claim allocated.charges_only_by_routes(given, method), allocated.keeps_shares_in_bounds(given)
+
+  sound_figures_are_solvable(given, method)
+  shares_follow_routes(used, exact)
+  prove every at, unit in allocated.units {
+    every origin, share in unit.shares {
+      is_part_of(share.amount.units, given.support[origin].direct_cost.units)
+        and (share.amount.units == 0 or exact.numerators[origin][at] != 0)
+    }
+  } by {
+    no_part_exceeds_the_sum(exact.numerators[origin])
+    rounding_stays_in_bounds(
+      share.amount.units,
+      given.support[origin].direct_cost.units,
+      exact.numerators[origin][at],
+      exact.whole,
+    )
+  }
+}
+
+proof fn rounding_stays_in_bounds(cents: Int, cost: Int, numerator: Int, whole: Int) {
+  require 0 <= numerator <= whole, is_near(cents, numerator * cost, whole)
+  claim is_part_of(cents, cost), cents == 0 or numerator != 0
+}

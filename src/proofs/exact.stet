@@ -215,3 +215,70 @@ pub proof fn solution_is_unique(used: Usage, first: ExactShares, second: ExactSh
     }
   }
 }
+
+proof fn nothing_is_negative(used: Usage, ledger: Ledger) {
+  require is_solvable(used), ledger.balances(used), ledger.direct_cost >= 0
+  claim every department in 0..used.department_count { ledger.held(department) >= 0 }
+
+  no_cost_no_charge(used, ledger, -1, ledger, 0)
+}
+
+// Leave out the group's own charges. What remains has no direct cost to start from.
+proof fn cost_stays_in_its_group(used: Usage, ledger: Ledger, group: [Bool], unit: Int) {
+  require is_solvable(used), ledger.balances(used), used.keeps_away(group, ledger.origin, unit)
+  require 0 <= unit < used.department_count - group.size
+  claim ledger.held(group.size + unit) <= 0
+
+  everyone_is_used(used)
+  nothing = range_list(0, used.department_count).map(_ => 0)
+  others = range_list(0, group.size).map(at => if group[at] { nothing } else { ledger.charges[at] })
+  prove nothing.sum() == 0
+  prove follow_use(others, used)
+  prove every user in 0..used.department_count {
+    if user == group.size + unit or user < group.size and not group[user] {
+      ledger.held(user) == others.sum(row => row[user])
+    }
+  } by {
+    prove every at, row in others { row[user] == ledger.charges[at][user] }
+  }
+
+  nothing_comes_from_nothing(used, others)
+  prove every at, row in others { row[group.size + unit] <= 0 } by {
+    shares_have_one_sign(row, used.quantities[at])
+  }
+}
+
+pub proof fn shares_follow_routes(used: Usage, exact: ExactShares) {
+  require is_solvable(used), exact.solve(used)
+  claim every origin, row in exact.numerators {
+    every unit, share in row {
+      share >= 0 and (share == 0 or not used.has_no_route(origin, unit))
+    }
+  }
+
+  prove every origin, row in exact.numerators {
+    every share in row { share >= 0 }
+  } by {
+    prove every ledger: Ledger {
+      if exact.are_from(ledger, origin, used) { share >= 0 }
+    } by {
+      nothing_is_negative(used, ledger)
+    }
+  }
+
+  prove every origin, row in exact.numerators {
+    every unit, share in row {
+      if used.has_no_route(origin, unit) { share <= 0 }
+    }
+  } by {
+    prove every ledger: Ledger {
+      every group: List<Bool> {
+        if exact.are_from(ledger, origin, used) and used.keeps_away(group, origin, unit) {
+          share <= 0
+        }
+      }
+    } by {
+      cost_stays_in_its_group(used, ledger, group, unit)
+    }
+  }
+}
