@@ -48,5 +48,22 @@ pub fn allocate(given: Company, method: Method) -> Allocation fails InputError |
 
 // Returns both methods' allocations, and the simultaneous one minus the step-down one.
 pub fn compare(given: Company) -> Comparison fails InputError | RoutingError {
+  claim succeeds
+    == (allocation.is_sound(given, :step_down) and allocation.is_sound(given, :simultaneous))
+  claim if fails InputError(mistake) { given.has_mistake(mistake) and not given.is_well_formed() }
+  claim if fails RoutingError(reason) {
+    reason.is_true_of(given, :step_down) and given.is_well_formed()
+  }
+
+  claim if succeeds {
+    result.step_down == allocate(given, :step_down)
+      and result.simultaneous == allocate(given, :simultaneous)
+  }
+
+  claim if succeeds { result.has_the_right_difference() }
+
+  // Changing the method only moves cost between the units.
+  claim if succeeds { result.difference.units.sum(unit => unit.total.units) == 0 }
+
   comparison.compare(given)
 }

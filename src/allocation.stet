@@ -29,7 +29,11 @@ pub data Allocation { units: List<UnitCost> }
 
 pub Allocation is Json
 
-pub fn Allocation.total(self) -> Money { @units.sum(unit => unit.total) }
+pub fn Allocation.total(self) -> Money {
+  claim result.units == @units.sum(unit => unit.total.units)
+
+  @units.sum(unit => unit.total)
+}
 
 // The figures are well formed, but some cost can't get to a business unit.
 pub type RoutingError =
