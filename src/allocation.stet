@@ -197,7 +197,10 @@ fn chargeable_services(given: Company, method: Method) -> Services {
   proved require given.has_sound_measures()
   claim fails == usage_of(given, method).has_closed_group()
   claim if fails reason { reason.is_true_of(given, method) }
-  claim if succeeds { result.follow(usage_of(given, method)) }
+  claim if succeeds {
+    result.follow(usage_of(given, method)) and not result.has_closed_group()
+  }
+
   claim if succeeds and method == :step_down { result.run_only_forward() }
   claim if succeeds {
     result.providers.size == given.support.size and result.unit_count == given.business_units.size

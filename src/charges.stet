@@ -7,14 +7,15 @@
 part proofs/charges
 
 import big { Integer }
-import ./exact { Ledger, is_shared_by }
-import ./matrix { Fractions }
-import ./services { Service, Services, Weight }
+import ./exact { Ledger, everyone_is_used, is_shared_by, is_solvable, nothing_comes_from_nothing }
+import ./matrix { Fractions, Multipliers }
+import ./services { Service, Services, Weight, same_dead_ends }
 import ./usage { Usage }
 
 // Returns the fraction of each support department's direct cost (a row) that ends up in each
-// business unit (a column). It panics if the services have a closed group, as there's no solution.
+// business unit (a column).
 pub fn unit_shares(services: Services) -> Fractions {
+  proved require not services.has_closed_group()
   claim every used: Usage {
     if services.follow(used) { result.as_exact().solve(used) }
   }
@@ -77,12 +78,14 @@ spec fn is_balanced(services: Services, rates: [Integer], origin: Int, direct_co
 
 // Returns a row for each origin, with the rate of each support department.
 fn solve_rates(services: Services) -> Fractions {
+  proved require not services.has_closed_group()
   claim result.numerators.size == services.providers.size, result.denominator.value() > 0
   claim every origin, rates in result.numerators {
     is_balanced(services, rates, origin, result.denominator.value())
   }
 
   coefficients = List.filled_by(services.providers.size, at => coefficients_of(services, at))
+  proof coefficients_keep_a_positive(services, coefficients)
   inverse = matrix.invert(coefficients)
   prove every origin, rates in inverse.numerators {
     is_balanced(services, rates, origin, inverse.denominator.value())

@@ -42,9 +42,35 @@ pub fn sum(numbers: [Integer]) -> Integer {
   total
 }
 
-// This never swaps rows, so it panics unless every leading principal minor is positive.
+// Whether a row that has a positive entry always keeps one of them positive when it's multiplied by
+// the matrix. Such a matrix has positive pivots.
+pub spec fn keeps_a_positive(matrix: [List<Integer>]) -> Bool {
+  is_square(matrix, matrix.size) and every row: Multipliers { row.keeps_a_positive(matrix) }
+}
+
+// A row of any whole numbers.
+pub spec data Multipliers { values: List<Int> }
+
+pub spec fn Multipliers.keeps_a_positive(self, matrix: [List<Integer>]) -> Bool {
+  require is_square(matrix, matrix.size)
+
+  @values.size != matrix.size
+    or every value in @values { value <= 0 }
+    or any column in 0..matrix.size {
+      @values[column] > 0 and weighted(@values, matrix, column) > 0
+    }
+}
+
+// As `product`, but of the first `values.size` rows.
+pub spec fn weighted(values: [Int], matrix: [List<Integer>], column: Int) -> Int {
+  require values.size <= matrix.size, every row in matrix { 0 <= column < row.size }
+
+  range_list(0, values.size).sum(at => values[at] * matrix[at][column].value())
+}
+
+// This never swaps rows, as it never meets a pivot of 0.
 pub fn invert(matrix: [List<Integer>]) -> Fractions {
-  proved require is_square(matrix, matrix.size)
+  proved require is_square(matrix, matrix.size), keeps_a_positive(matrix)
   claim is_square(result.numerators, matrix.size), result.denominator.value() > 0
   claim every at, row in result.numerators {
     every column in 0..matrix.size {
@@ -64,7 +90,7 @@ pub fn invert(matrix: [List<Integer>]) -> Fractions {
 
     pivot_row = copy rows[column]
     pivot = pivot_row.entries[column]
-    if pivot.compare(Integer.from_int(0)) <= 0 { panic("a leading minor isn't positive") }
+    proof pivot_is_positive(matrix, pivot_row, column, diagonal.value())
 
     for at in 0..matrix.size {
       invariant rows.size == matrix.size and rows[column] == pivot_row
@@ -93,7 +119,7 @@ pub fn invert(matrix: [List<Integer>]) -> Fractions {
 
 fn original_row(matrix: [List<Integer>], at: Size) -> Row {
   proved require is_square(matrix, matrix.size), at < matrix.size
-  claim result.is_made_from(matrix)
+  claim result.is_made_from(matrix), result.is_reduced(at, 0, 1)
 
   var factors = List.filled(matrix.size, Integer.from_int(0))
   factors[at] = Integer.from_int(1)

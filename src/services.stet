@@ -152,6 +152,10 @@ pub spec fn Services.is_closed(self, group: [Bool]) -> Bool {
   }
 }
 
+pub spec fn Services.has_closed_group(self) -> Bool {
+  any group: List<Bool> { @is_closed(group) and group.has(true) }
+}
+
 // Flags the support departments whose costs have no way to reach a business unit.
 pub fn Services.closed_group(self) -> List<Bool> {
   claim @is_closed(result)

@@ -211,3 +211,79 @@ proof fn rates_solve(services: Services, used: Usage, rates: Fractions, shares: 
     prove exact.are_from(charged, origin, used)
   }
 }
+
+// If each department with a positive rate were charged as much as it charges out, they'd be closed.
+proof fn coefficients_keep_a_positive(services: Services, coefficients: [List<Integer>]) {
+  require not services.has_closed_group(), coefficients.size == services.providers.size
+  require every at, row in coefficients { are_coefficients(row, services.providers[at], at) }
+  claim matrix.keeps_a_positive(coefficients)
+
+  prove every rates: Multipliers { rates.keeps_a_positive(coefficients) } by {
+    if rates.values.size == coefficients.size and every at, rate in rates.values {
+      rate <= 0 or matrix.weighted(rates.values, coefficients, at) <= 0
+    } {
+      rates_need_a_source(services, coefficients, rates.values)
+    }
+  }
+}
+
+proof fn rates_need_a_source(services: Services, coefficients: [List<Integer>], rates: [Int]) {
+  require not services.has_closed_group(),
+    coefficients.size == services.providers.size,
+    rates.size == coefficients.size
+  require every at, row in coefficients { are_coefficients(row, services.providers[at], at) }
+  require every at, rate in rates { rate <= 0 or matrix.weighted(rates, coefficients, at) <= 0 }
+  claim every rate in rates { rate <= 0 }
+
+  used = Usage {
+    quantities: services.providers.map(service => service.weights()),
+    department_count: rates.size + services.unit_count,
+  }
+
+  prove every at, service in services.providers { service.scales_to(used.quantities[at], 1) }
+  same_dead_ends(services, used)
+  prove is_solvable(used)
+  everyone_is_used(used)
+
+  charges = range_list(0, rates.size)
+    .map(at => services.providers[at].weights().map(weight => rates[at] * weight))
+  prove every at, row in charges {
+    is_shared_by(row, used.quantities[at]) and row.sum() == rates[at] * used.quantities[at].sum()
+  } by {
+    scaling_scales_the_sum(used.quantities[at], rates[at], row)
+  }
+
+  prove every user, sent in charges {
+    matrix.weighted(rates, coefficients, user) == sent.sum() - charges.sum(row => row[user])
+  } by {
+    spec net = range_list(0, rates.size).map(at => rates[at] * coefficients[at][user].value())
+    prove every at, row in charges {
+      net[at] == (if at == user { sent.sum() } else { 0 }) - row[user]
+    } by {
+      spec weight = services.providers[at].to_support[user]
+      prove row[user] == rates[at] * weight
+      prove used.quantities[at].sum() == whole_weight(services.providers[at])
+      prove coefficients[at][user].value()
+        == (if at == user { used.quantities[at].sum() } else { 0 }) - weight
+      cases at == user
+    }
+
+    net_of_charges(net, charges.map(row => row[user]), user, sent.sum())
+  }
+
+  prove every at, row in charges { (row.sum() > 0) == (rates[at] > 0) }
+  nothing_comes_from_nothing(used, charges)
+}
+
+proof fn net_of_charges(net: [Int], charged: [Int], user: Int, sent: Int) {
+  require net.size == charged.size, 0 <= user
+  require every at, amount in net {
+    amount == (if at == user { sent } else { 0 }) - charged[at]
+  }
+
+  claim net.sum() == (if user < net.size { sent } else { 0 }) - charged.sum()
+
+  if net.size > 0 {
+    net_of_charges(net[..net.size - 1], charged[..net.size - 1], user, sent)
+  }
+}

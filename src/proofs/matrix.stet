@@ -7,10 +7,28 @@ spec fn Row.is_made_from(self, matrix: [List<Integer>]) -> Bool {
   }
 }
 
-// Whether the first `columns` entries are 0, apart from the one at `at`, which is `diagonal`.
+// Whether the first `columns` entries are 0, and so are the factors from there on, apart from the
+// one at `at`, which is `diagonal`.
 spec fn Row.is_reduced(self, at: Int, columns: Int, diagonal: Int) -> Bool {
-  every column in 0..columns {
-    @entries[column].value() == if column == at { diagonal } else { 0 }
+  0 <= columns <= @entries.size
+    and @factors.size == @entries.size
+    and every column in 0..columns {
+      @entries[column].value() == if column == at { diagonal } else { 0 }
+    }
+    and every later in columns..@factors.size {
+      @factors[later].value() == if later == at { diagonal } else { 0 }
+    }
+}
+
+proof fn pivot_is_positive(matrix: [List<Integer>], row: Row, column: Int, diagonal: Int) {
+  require keeps_a_positive(matrix), 0 <= column < matrix.size, diagonal > 0
+  require row.is_made_from(matrix), row.is_reduced(column, column, diagonal)
+  claim row.entries[column].value() > 0
+
+  factors = Multipliers { values: row.factors.map(factor => factor.value()) }
+  prove factors.values[column] > 0 and factors.keeps_a_positive(matrix)
+  prove every at in 0..matrix.size {
+    weighted(factors.values, matrix, at) == row.entries[at].value()
   }
 }
 
