@@ -1,6 +1,6 @@
 // The exact inverse of a matrix of whole numbers, by Bareiss's form of Gauss-Jordan elimination.
 // All the fractions share one denominator, so no time goes on reducing them.
-part proofs/matrix
+part proofs/divisions, proofs/matrix, proofs/minors
 
 import big { Integer }
 import ./exact { ExactShares }
@@ -84,6 +84,7 @@ pub fn invert(matrix: [List<Integer>]) -> Fractions {
   var diagonal = Integer.from_int(1)
   for column in 0..matrix.size {
     invariant rows.size == matrix.size and diagonal.value() > 0
+    invariant diagonal.value() == leading_minor(matrix, column)
     invariant every at, row in rows {
       row.is_made_from(matrix) and row.is_reduced(at, column, diagonal.value())
     }
@@ -91,6 +92,7 @@ pub fn invert(matrix: [List<Integer>]) -> Fractions {
     pivot_row = copy rows[column]
     pivot = pivot_row.entries[column]
     proof pivot_is_positive(matrix, pivot_row, column, diagonal.value())
+    proof pivot_is_a_minor(matrix, pivot_row, column)
 
     for at in 0..matrix.size {
       invariant rows.size == matrix.size and rows[column] == pivot_row
@@ -105,6 +107,7 @@ pub fn invert(matrix: [List<Integer>]) -> Fractions {
 
       if at != column {
         spec before = rows[at]
+        proof divisions_are_exact(matrix, before, at, pivot_row, column)
         rows[at] = rows[at].eliminate(column, pivot_row, diagonal)
         proof elimination_keeps_origin(matrix, before, pivot_row, column, diagonal, rows[at])
         proof elimination_reduces(before, at, pivot_row, column, diagonal, rows[at])
@@ -140,6 +143,7 @@ fn original_row(matrix: [List<Integer>], at: Size) -> Row {
 // Makes the entry in `column` 0. Dividing by the previous pivot keeps the numbers from doubling in
 // length at each step.
 fn Row.eliminate(self, column: Size, pivot_row: Row, previous_pivot: Integer) -> Row {
+  proved require @divides_exactly(column, pivot_row, previous_pivot.value())
   claim result.is_elimination_of(self, column, pivot_row, previous_pivot)
 
   pivot = pivot_row.entries[column]
@@ -159,17 +163,21 @@ fn combine(
   divisor: Integer,
 ) -> List<Integer> {
   require left.size == right.size
+  proved require are_multiples(
+    crossed(left, left_factor.value(), right, right_factor.value()),
+    divisor.value(),
+  )
   claim is_combination(result, left, left_factor, right, right_factor, divisor)
 
   List.filled_by(left.size, at => {
+    prove crossed(left, left_factor.value(), right, right_factor.value())[at] % divisor.value() == 0
     divide_exactly(left[at].mul(left_factor).sub(right[at].mul(right_factor)), divisor)
   })
 }
 
 fn divide_exactly(dividend: Integer, divisor: Integer) -> Integer {
+  proved require divisor.value() > 0, dividend.value() % divisor.value() == 0
   claim result.value() * divisor.value() == dividend.value()
 
-  division = dividend.div_rem_floor(divisor) else panic("a pivot is never 0")
-  if not division.remainder.is_zero() { panic("Bareiss's divisions leave no remainder") }
-  division.quotient
+  (dividend.div_rem_floor(divisor) else never).quotient
 }

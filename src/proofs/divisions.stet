@@ -1,0 +1,232 @@
+// Why the elimination's divisions leave no remainder. Only one mix of the first rows clears a row's
+// first columns, and Cramer's rule gives it in whole numbers.
+part of matrix
+
+spec fn values_of(row: [Integer]) -> [Int] { row.map(number => number.value()) }
+
+// After the first `count`, the values are all 0, except perhaps the one at `at`.
+proof fn weighted_by_head(
+  values: [Int],
+  matrix: [List<Integer>],
+  column: Int,
+  count: Int,
+  at: Int,
+) {
+  require 0 <= count <= values.size <= matrix.size, every row in matrix { 0 <= column < row.size }
+  require every later in count..values.size { later == at or values[later] == 0 }
+  decreases values.size
+  claim weighted(values, matrix, column)
+    == weighted(values[..count], matrix, column)
+      + if count <= at < values.size { values[at] * matrix[at][column].value() } else { 0 }
+
+  if count < values.size {
+    shorter = values[..values.size - 1]
+    weighted_by_head(shorter, matrix, column, count, at)
+    weighted_by_last(values, matrix, column)
+    prove shorter[..count] == values[..count]
+  } else {
+    prove values[..count] == values
+  }
+}
+
+proof fn nothing_positive_vanishes(matrix: [List<Integer>], values: [Int]) {
+  require keeps_a_positive(matrix), values.size <= matrix.size
+  require every column in 0..values.size { weighted(values, matrix, column) == 0 }
+  claim every value in values { value <= 0 }
+
+  padded = Multipliers { values: values + range_list(values.size, matrix.size).map(_ => 0) }
+  prove padded.values[..values.size] == values
+  prove padded.keeps_a_positive(matrix)
+  prove every column in 0..values.size { weighted(padded.values, matrix, column) == 0 } by {
+    weighted_by_head(padded.values, matrix, column, values.size, -1)
+  }
+
+  prove every value in padded.values { value <= 0 }
+  prove every at, value in values { value == padded.values[at] }
+}
+
+proof fn only_cramers_rule_fits(
+  matrix: [List<Integer>],
+  target: List<Integer>,
+  factor: Int,
+  values: [Int],
+) {
+  require keeps_a_positive(matrix), values.size <= matrix.size, target.size == matrix.size
+  require every column in 0..values.size {
+    weighted(values, matrix, column)
+      == target[column].value() * leading_minor(matrix, values.size) * factor
+  }
+
+  spec multiples = cramers_rule(matrix, values.size, target)
+  claim every at, value in values { value == multiples[at] * factor }
+
+  over = range_list(0, values.size).map(at => values[at] - multiples[at] * factor)
+  under = over.map(value => -value)
+  prove every column in 0..values.size {
+    weighted(over, matrix, column) == 0 and weighted(under, matrix, column) == 0
+  } by {
+    cramers_rule_holds(matrix, values.size, target, column)
+    weighted_is_linear(matrix, column, values, 1, multiples, -factor, over)
+    weighted_is_linear(matrix, column, over, -1, over, 0, under)
+  }
+
+  nothing_positive_vanishes(matrix, over)
+  nothing_positive_vanishes(matrix, under)
+  prove every at in 0..values.size { over[at] <= 0 and under[at] <= 0 }
+}
+
+proof fn entries_are_weighted(matrix: [List<Integer>], row: Row) {
+  require is_square(matrix, matrix.size), row.is_made_from(matrix)
+  claim every column, number in row.entries {
+    number.value() == weighted(values_of(row.factors), matrix, column)
+  }
+}
+
+proof fn pivot_is_a_minor(matrix: [List<Integer>], row: Row, column: Int) {
+  require keeps_a_positive(matrix), 0 <= column < matrix.size
+  require row.is_made_from(matrix), row.is_reduced(column, column, leading_minor(matrix, column))
+  claim row.entries[column].value() == leading_minor(matrix, column + 1)
+
+  factors = values_of(row.factors)
+  head = factors[..column]
+  entries_are_weighted(matrix, row)
+  prove every at in 0..=column {
+    row.entries[at].value()
+      == weighted(head, matrix, at) + leading_minor(matrix, column) * matrix[column][at].value()
+  } by {
+    weighted_by_head(factors, matrix, at, column, column)
+  }
+
+  only_cramers_rule_fits(matrix, matrix[column], -1, head)
+  multiples = cramers_rule(matrix, column, matrix[column])
+  weighted_is_linear(matrix, column, multiples, -1, multiples, 0, head)
+  cramers_rule_holds(matrix, column, matrix[column], column)
+}
+
+// Returns left * left_factor - right * right_factor.
+spec fn crossed(left: [Integer], left_factor: Int, right: [Integer], right_factor: Int) -> [Int] {
+  require left.size == right.size
+  claim result.size == left.size
+  claim every at, value in result {
+    value == left[at].value() * left_factor - right[at].value() * right_factor
+  }
+
+  range_list(0, left.size)
+    .map(at => left[at].value() * left_factor - right[at].value() * right_factor)
+}
+
+spec fn are_multiples(values: [Int], divisor: Int) -> Bool {
+  divisor > 0 and every value in values { value % divisor == 0 }
+}
+
+spec fn Row.divides_exactly(self, column: Int, pivot_row: Row, divisor: Int) -> Bool {
+  pivot = entry(pivot_row.entries, column)
+  multiple = entry(@entries, column)
+  0 <= column < @entries.size
+    and @entries.size == pivot_row.entries.size
+    and @factors.size == pivot_row.factors.size
+    and are_multiples(crossed(@entries, pivot, pivot_row.entries, multiple), divisor)
+    and are_multiples(crossed(@factors, pivot, pivot_row.factors, multiple), divisor)
+}
+
+proof fn multiple_has_no_remainder(value: Int, quotient: Int, divisor: Int) {
+  require divisor > 0, value == quotient * divisor
+  claim value % divisor == 0
+}
+
+// These are the factors of row `at`, times `divisor`, once `count` columns are reduced.
+proof fn reduced_factors_divide(
+  matrix: [List<Integer>],
+  factors: [Int],
+  at: Int,
+  count: Int,
+  divisor: Int,
+) {
+  require keeps_a_positive(matrix), factors.size == matrix.size, divisor > 0
+  require 0 <= count <= matrix.size, 0 <= at < matrix.size
+
+  spec diagonal = leading_minor(matrix, count) * divisor
+
+  require every column in 0..count {
+    weighted(factors, matrix, column) == if column == at { diagonal } else { 0 }
+  }
+
+  require every later in count..factors.size {
+    factors[later] == if later == at { diagonal } else { 0 }
+  }
+
+  claim are_multiples(factors, divisor)
+
+  head = factors[..count]
+  target = if at < count {
+    range_list(0, matrix.size).map(column => Integer.from_int(if column == at { -1 } else { 0 }))
+  } else {
+    matrix[at]
+  }
+
+  prove every column in 0..count {
+    weighted(head, matrix, column)
+      == target[column].value() * leading_minor(matrix, count) * -divisor
+  } by {
+    weighted_by_head(factors, matrix, column, count, at)
+    cases at < count
+  }
+
+  only_cramers_rule_fits(matrix, target, -divisor, head)
+  prove every row, factor in factors { factor % divisor == 0 } by {
+    if row < count {
+      prove factor == head[row]
+      multiple_has_no_remainder(factor, -cramers_rule(matrix, count, target)[row], divisor)
+    } else if row == at {
+      multiple_has_no_remainder(factor, leading_minor(matrix, count), divisor)
+    }
+  }
+}
+
+proof fn divisions_are_exact(
+  matrix: [List<Integer>],
+  row: Row,
+  at: Int,
+  pivot_row: Row,
+  column: Int,
+) {
+  require keeps_a_positive(matrix), 0 <= column < matrix.size, 0 <= at < matrix.size, at != column
+
+  spec divisor = leading_minor(matrix, column)
+
+  require divisor > 0, row.is_made_from(matrix), row.is_reduced(at, column, divisor)
+  require pivot_row.is_made_from(matrix), pivot_row.is_reduced(column, column, divisor)
+
+  claim row.divides_exactly(column, pivot_row, divisor)
+
+  pivot = pivot_row.entries[column].value()
+  multiple = row.entries[column].value()
+  factors = crossed(row.factors, pivot, pivot_row.factors, multiple)
+  entries = crossed(row.entries, pivot, pivot_row.entries, multiple)
+  entries_are_weighted(matrix, row)
+  entries_are_weighted(matrix, pivot_row)
+  prove every other, value in entries { value == weighted(factors, matrix, other) } by {
+    weighted_is_linear(
+      matrix,
+      other,
+      values_of(row.factors),
+      pivot,
+      values_of(pivot_row.factors),
+      -multiple,
+      factors,
+    )
+  }
+
+  pivot_is_a_minor(matrix, pivot_row, column)
+  prove every other in 0..=column {
+    entries[other] == if other == at { pivot * divisor } else { 0 }
+  }
+
+  reduced_factors_divide(matrix, factors, at, column + 1, divisor)
+  quotients = factors.map(factor => factor / divisor)
+  prove every other, factor in factors { factor == quotients[other] * divisor }
+  prove every other, value in entries { value % divisor == 0 } by {
+    weighted_is_linear(matrix, other, quotients, divisor, quotients, 0, factors)
+    multiple_has_no_remainder(value, weighted(quotients, matrix, other), divisor)
+  }
+}
