@@ -1,114 +1,166 @@
 // Decides where the cents go that are left when every cell of a table is rounded down.
 //
-// They flow through a network, from their rows to the columns, and at most one passes through each
-// cell. The leftover fractions are themselves such a flow, so there's always one in whole cents
-// that gives each column its exact total, rounded down or up.
+// They go from their rows to the columns, and at most one passes through each cell. The leftover
+// fractions already go that way, so there's always a way in whole cents that gives each column its
+// exact total, rounded down or up.
+part proofs/odd_cents
+
 import big { Integer }
-import graph
+import ./closest_cells
+import ./exact {
+  inside, inside_by_rows_or_columns, is_near, no_part_exceeds_the_sum, sum_is_linear,
+}
 import ./matrix { Fractions }
+import ./placement { Cell, Placement, is_blocked, received }
 
-// A cell that lost part of a cent. Its `shortfall` is how far it is below the next whole cent.
-pub data Cell { row: Size, column: Size, shortfall: u32 }
-
-// Shortfalls are counted in this many parts of a cent. They only choose among sound roundings.
-const shortfall_scale = 1_000_000
-
-// A column's room for some cents. Where there's a choice, room with a lower `rank` fills first.
-data Room { column: Size, cents: u32, rank: u32 = 0 }
-
-data Edge { from: Int, to: Int, capacity: u32, cost: u32 }
-
-// `leftovers` has the fraction of a cent that each cell lost. Each row adds up to whole cents.
-pub fn cells_to_round_up(leftovers: Fractions, columns: Size) -> List<Cell> {
-  cells = inexact_cells(leftovers)
-  row_cents = leftovers.numerators.map(row => divide(matrix.sum(row), leftovers.denominator).0)
-
-  // The totals matter most, so settle them first, with no regard to any cell's shortfall.
-  level_cells = cells.map(cell => Cell { ..cell, shortfall: 0 })
-  var settled = List.filled_by(columns, column => Room { column, cents: 0 })
-  for cell in route(row_cents, level_cells, column_rooms(leftovers, columns), columns) {
-    settled[cell.column].cents += 1
+// Whether each is a fraction of a cent, and each row adds up to whole cents.
+pub spec fn are_leftovers(leftovers: Fractions, columns: Int) -> Bool {
+  cent = leftovers.denominator.value()
+  cent > 0 and every row in leftovers.numerators {
+    row.size == columns
+      and every leftover in row { 0 <= leftover.value() < cent }
+      and row.sum(leftover => leftover.value()) % cent == 0
   }
-
-  route(row_cents, cells, settled, columns)
 }
 
-fn inexact_cells(leftovers: Fractions) -> List<Cell> {
-  var cells = List<Cell>()
-  for row, numerators in leftovers.numerators {
-    for column, numerator in numerators {
-      if numerator.is_zero() { continue }
-      missing = leftovers.denominator.sub(numerator).mul_int(shortfall_scale)
-      cells.push(Cell { row, column, shortfall: divide(missing, leftovers.denominator).0 })
+// Whether the cells that are rounded up make good each row's leftovers exactly, and each column's
+// to within a cent.
+pub spec fn make_good(cells: [List<Cell>], leftovers: Fractions, columns: Int) -> Bool {
+  cent = leftovers.denominator.value()
+  match_leftovers(cells, leftovers, columns)
+    and every at, row in cells {
+      row.sum(cell => cell.cents) * cent == left_in_row(leftovers, at)
     }
-  }
-
-  cells
+    and every column in 0..columns {
+      is_near(received(cells, column), left_in_column(leftovers, column), cent)
+    }
 }
 
-// Each column has room for the whole cents that its leftovers add up to. If a fraction remains, it
-// has room for one more, ranked by the largest remainder and then by position.
-fn column_rooms(leftovers: Fractions, columns: Size) -> List<Room> {
-  var rooms = List<Room>(), remainders = List<(Size, Integer)>()
-  for column in 0..columns {
-    leftover = matrix.sum(leftovers.numerators.map(row => row[column]))
-    (cents, remainder) = divide(leftover, leftovers.denominator)
-    rooms.push(Room { column, cents })
-    if not remainder.is_zero() { remainders.push((column, remainder)) }
-  }
-
-  remainders.sort_with((a, b) => a.1.compare(b.1) > 0)
-  for place, (column, _) in remainders {
-    rooms.push(Room { column, cents: 1, rank: u32(place + 1) })
-  }
-
-  rooms
+// Whether the tables have one shape, and the whole cells are those that lost nothing.
+pub spec fn match_leftovers(cells: [List<Cell>], leftovers: Fractions, columns: Int) -> Bool {
+  cells.size == leftovers.numerators.size
+    and every row in leftovers.numerators { row.size == columns }
+    and every at, row in cells {
+      row.size == columns and every column, cell in row {
+        (cell == :whole) == (leftovers.numerators[at][column].value() == 0)
+      }
+    }
 }
 
-// Sends every row's cents into the rooms at the least cost, and returns the cells that carry one.
-fn route(row_cents: [u32], cells: [Cell], rooms: [Room], columns: Size) -> List<Cell> {
-  first_column = row_cents.size
-  source = first_column + columns
-  sink = source + 1
+pub spec fn left_in_row(leftovers: Fractions, row: Int) -> Int {
+  require 0 <= row < leftovers.numerators.size
 
-  // The cells come first, so that a cell and its edge have the same number.
-  var edges = cells.map(cell => Edge {
-    from: cell.row,
-    to: first_column + cell.column,
-    capacity: 1,
-    cost: cell.shortfall,
-  })
-
-  for row, cents in row_cents {
-    edges.push(Edge { from: source, to: row, capacity: cents, cost: 0 })
-  }
-
-  for room in rooms {
-    edges.push(Edge {
-      from: first_column + room.column,
-      to: sink,
-      capacity: room.cents,
-      cost: room.rank,
-    })
-  }
-
-  network = graph.Network.from_edges(sink + 1, edges.map(edge => (edge.from, edge.to)))
-    else panic("the table has more cells than a network can hold")
-  capacities = edges.map(edge => edge.capacity)
-  costs = edges.map(edge => edge.cost)
-  flow = network.min_cost_flow(source, sink, capacities, costs, Int.max_value())
-
-  var carriers = List<Cell>()
-  for at, cell in cells {
-    if flow.edge_flows[at] > 0 { carriers.push(cell) }
-  }
-
-  carriers
+  leftovers.numerators[row].sum(leftover => leftover.value())
 }
 
-// Returns the quotient and the remainder.
-fn divide(numerator: Integer, denominator: Integer) -> (u32, Integer) {
-  division = numerator.div_rem_floor(denominator) else panic("a denominator is never 0")
-  quotient = division.quotient.to_int() else panic("each leftover is less than a cent")
-  (u32(quotient), division.remainder)
+pub spec fn left_in_column(leftovers: Fractions, column: Int) -> Int {
+  require every row in leftovers.numerators { 0 <= column < row.size }
+
+  leftovers.numerators.sum(row => row[column].value())
+}
+
+// `leftovers` has the fraction of a cent that each cell lost.
+pub fn round_cells(leftovers: Fractions, columns: Size) -> List<List<Cell>> {
+  proved require are_leftovers(leftovers, columns)
+  claim make_good(result, leftovers, columns)
+
+  // The totals matter most, so settle them first, with no regard to how close each cell comes.
+  closest_cells.with_same_totals(settle_totals(leftovers, columns), leftovers, columns)
+}
+
+// The whole cents that some leftovers add up to, and the fraction that remains.
+data Due { cents: Size, remainder: Integer }
+
+spec fn Due.splits(self, total: Int, cent: Int) -> Bool {
+  @cents * cent + @remainder.value() == total and 0 <= @remainder.value() < cent
+}
+
+fn due_from(leftovers: [Integer], cent: Integer) -> Due {
+  proved require cent.value() > 0,
+    every leftover in leftovers { 0 <= leftover.value() < cent.value() }
+  claim result.splits(leftovers.sum(leftover => leftover.value()), cent.value())
+
+  proof sum_bounds(leftovers, leftover => leftover.value(), 0, cent.value())
+  division = matrix.sum(leftovers).div_rem_floor(cent) else never
+  prove 0 <= division.quotient.value() <= leftovers.size
+  Due { cents: Size(division.quotient.to_int() else never), remainder: division.remainder }
+}
+
+fn Due.rounded_up(self) -> Int {
+  @cents + if @remainder.is_zero() { 0 } else { 1 }
+}
+
+// Each column gets the whole cents that its leftovers add up to. Then those with a fraction
+// remaining get one more if they can, by the largest remainder and then by position.
+fn settle_totals(leftovers: Fractions, columns: Size) -> List<List<Cell>> {
+  proved require are_leftovers(leftovers, columns)
+  claim make_good(result, leftovers, columns)
+
+  dues = List.filled_by(columns, column => due_to_column(leftovers, columns, column))
+  var placement = unplaced(leftovers, columns)
+  for column, due in dues {
+    invariant places(placement, leftovers, columns)
+    invariant every at, other in dues {
+      received(placement.cells, at) == if at < column { other.cents } else { 0 }
+    }
+
+    spec before = placement
+    placement.fill(column, due.cents)
+    proof rearranging_keeps_places(before, placement, leftovers, columns)
+    proof whole_cents_always_arrive(placement, leftovers, dues, column)
+  }
+
+  queue = by_largest_remainder(dues)
+  for served, column in queue {
+    invariant places(placement, leftovers, columns)
+    invariant every at, due in dues {
+      due.cents <= received(placement.cells, at) <= due.rounded_up()
+    }
+
+    invariant every earlier in 0..served { has_all_it_can(placement, dues, queue[earlier]) }
+
+    spec before = placement
+    placement.fill(column, dues[column].rounded_up())
+    proof rearranging_keeps_places(before, placement, leftovers, columns)
+  }
+
+  proof no_cent_is_spare(placement, leftovers, dues)
+  proof totals_are_near(placement, leftovers, dues)
+  placement.cells
+}
+
+fn due_to_column(leftovers: Fractions, columns: Size, column: Size) -> Due {
+  proved require are_leftovers(leftovers, columns), column < columns
+  claim result.splits(left_in_column(leftovers, column), leftovers.denominator.value())
+
+  due_from(leftovers.numerators.map(row => row[column]), leftovers.denominator)
+}
+
+fn unplaced(leftovers: Fractions, columns: Size) -> Placement {
+  proved require are_leftovers(leftovers, columns)
+  claim places(result, leftovers, columns)
+  claim every column in 0..columns { received(result.cells, column) == 0 }
+
+  Placement {
+    cells: leftovers.numerators.map(row => row.map(leftover => if leftover.is_zero() {
+      Cell.whole
+    } else {
+      Cell.down
+    })),
+    column_count: columns,
+    spare: leftovers.numerators.map(row => due_from(row, leftovers.denominator).cents),
+    exhausted: List.filled(leftovers.numerators.size, false),
+  }
+}
+
+// The sort is stable, so a tie goes to the earlier column.
+fn by_largest_remainder(dues: [Due]) -> List<Int> {
+  claim every column in result { 0 <= column < dues.size }
+  claim every column in 0..dues.size { result.has(column) }
+
+  var queue = List.filled_by(dues.size, column => Int(column))
+  spec unsorted = queue
+  queue.sort_with((a, b) => dues[a].remainder.compare(dues[b].remainder) > 0)
+  prove every column in 0..dues.size { unsorted[column] == column and unsorted.has(column) }
+  queue
 }

@@ -70,6 +70,15 @@ pub spec fn Placement.rearranges(self, before: Placement) -> Bool {
     }
 }
 
+// Whether only this column's total has changed, and the columns that were blocked still are.
+pub spec fn Placement.leaves_the_others(self, before: Placement, column: Int) -> Bool {
+  @rearranges(before) and every other in 0..@column_count {
+    (other == column or received(@cells, other) == received(before.cells, other))
+      and (is_blocked(@cells, @exhausted, other)
+        or not is_blocked(before.cells, before.exhausted, other))
+  }
+}
+
 // Gives the column cents until it has `limit`, or there's no way to give it more without taking
 // from another column.
 pub fn Placement.fill(edit self, column: Size, limit: Int) {
@@ -80,26 +89,12 @@ pub fn Placement.fill(edit self, column: Size, limit: Int) {
   claim received(before.cells, column)
     <= received(@cells, column)
     <= max(limit, received(before.cells, column))
-  claim every other in 0..@column_count {
-    (other == column or received(@cells, other) == received(before.cells, other))
-      and if is_blocked(before.cells, before.exhausted, other) {
-        is_blocked(@cells, @exhausted, other)
-      } else {
-        true
-      }
-  }
+  claim @leaves_the_others(before, column)
 
   first = cents_in_column(@cells, column)
   for count in first..max(limit, first) {
     invariant @is_settled() and @rearranges(before) and received(@cells, column) == count
-    invariant every other in 0..@column_count {
-      (other == column or received(@cells, other) == received(before.cells, other))
-        and if is_blocked(before.cells, before.exhausted, other) {
-          is_blocked(@cells, @exhausted, other)
-        } else {
-          true
-        }
-    }
+    invariant @leaves_the_others(before, column)
 
     // A search that succeeds passes over rows that a later one may need.
     exhausted = copy @exhausted
@@ -121,16 +116,7 @@ fn Placement.pull_cent(edit self, column: Size) -> Bool {
     @has_searched(old self, -1) and is_blocked(@cells, @exhausted, column)
   }
 
-  for row in 0..@cells.size {
-    invariant self == old self
-    invariant every earlier in 0..row { @cells[earlier][column] != :down or @spare[earlier] == 0 }
-
-    if @cells[row][column] == :down and @spare[row] > 0 {
-      @cells[row][column] = :up
-      @spare[row] -= 1
-      return true
-    }
-  }
+  if @take_spare(column) { return true }
 
   for row in 0..@cells.size {
     invariant @continues(old self) and @has_searched(old self, -1)
@@ -138,6 +124,18 @@ fn Placement.pull_cent(edit self, column: Size) -> Bool {
 
     if @cells[row][column] != :down or @exhausted[row] { continue }
     @exhausted[row] = true
+
+    // Try every short trade before any long one, or the search wanders.
+    spec flagged = self
+    for other in 0..@column_count {
+      invariant self == flagged
+
+      if @cells[row][other] == :up and @take_spare(other) {
+        @move_cent(row, other, column)
+        return true
+      }
+    }
+
     for other in 0..@column_count {
       invariant @continues(old self) and @has_searched(old self, row) and @exhausted[row]
       invariant every earlier in 0..row { @cells[earlier][column] != :down or @exhausted[earlier] }
@@ -147,12 +145,60 @@ fn Placement.pull_cent(edit self, column: Size) -> Bool {
 
       proof flagging_leaves_fewer(old @exhausted, @exhausted, row)
       if @cells[row][other] == :up and @pull_cent(other) {
-        @cells[row][other] = :down
-        @cells[row][column] = :up
+        @move_cent(row, other, column)
         return true
       }
     }
   }
 
   false
+}
+
+fn Placement.move_cent(edit self, row: Size, from: Size, to: Size) {
+  proved require row < @cells.size, from < @column_count, to < @column_count
+
+  @cells[row][from] = :down
+  @cells[row][to] = :up
+}
+
+fn Placement.take_spare(edit self, column: Size) -> Bool {
+  proved require column < @column_count, @has_spent_the_exhausted()
+  claim @continues(old self)
+  claim if result {
+    @has_gained(old self, column)
+  } else {
+    self == old self and every at, row in @cells { row[column] != :down or @spare[at] == 0 }
+  }
+
+  giver = @richest_giver(column) else return false
+  @cells[giver][column] = :up
+  @spare[giver] -= 1
+  true
+}
+
+// Any row with a spare cent would do. But if the rows run out together, few cents need trading.
+fn Placement.richest_giver(self, column: Size) -> Size? {
+  proved require column < @column_count
+  claim if result is some(row) {
+    row < @cells.size and @cells[row][column] == :down and @spare[row] > 0
+  } else {
+    every at, row in @cells { row[column] != :down or @spare[at] == 0 }
+  }
+
+  var richest: Size? = none, most = 0
+  for row, spare in @spare {
+    invariant if richest is some(best) {
+      best < row and @cells[best][column] == :down and @spare[best] == most and most > 0
+    } else {
+      most == 0
+        and every earlier in 0..row { @cells[earlier][column] != :down or @spare[earlier] == 0 }
+    }
+
+    if spare > most and @cells[row][column] == :down {
+      richest = row
+      most = spare
+    }
+  }
+
+  richest
 }

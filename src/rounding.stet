@@ -1,10 +1,13 @@
 // Rounds a table of exact amounts to whole cents, so that it still adds up both ways. Statisticians
 // call this controlled rounding. Rounding each row by itself could give every row's odd cent to the
 // same column.
+part proofs/rounding
+
 import big { Integer }
-import ./exact { is_near }
+import ./exact { is_near, sum_is_linear }
 import ./matrix { Fractions }
-import ./odd_cents
+import ./odd_cents { are_leftovers, left_in_column, left_in_row, make_good }
+import ./placement { Cell, received }
 
 spec fn is_rounding_of(rounded: [List<Int>], exact: Fractions, columns: Int) -> Bool {
   denominator = exact.denominator.value()
@@ -56,6 +59,16 @@ pub fn split(amounts: [Int], shares: Fractions, columns: Size) -> List<List<Int>
       == range_list(0, amounts.size).sum(at => shares.numerators[at][column].value() * amounts[at])
   }
 
+  prove every at, row in numerators {
+    row.sum(number => number.value()) % shares.denominator.value() == 0
+  } by {
+    matrix.multiple_has_no_remainder(
+      row.sum(number => number.value()),
+      amounts[at],
+      shares.denominator.value(),
+    )
+  }
+
   round_table(Fractions { numerators, denominator: shares.denominator }, columns)
 }
 
@@ -67,16 +80,23 @@ fn scale(row: [Integer], factor: Int) -> List<Integer> {
   row.map(number => number.mul_int(factor))
 }
 
-// `exact` is in cents, and each of its rows has to add up to a whole number.
+// Whether the table has this many columns, and each of its rows adds up to a whole number.
+spec fn has_whole_rows(exact: Fractions, columns: Int) -> Bool {
+  exact.denominator.value() > 0 and every row in exact.numerators {
+    row.size == columns and row.sum(number => number.value()) % exact.denominator.value() == 0
+  }
+}
+
+// `exact` is in cents.
 fn round_table(exact: Fractions, columns: Size) -> List<List<Int>> {
-  require exact.numerators.all(row => row.size == columns)
+  proved require has_whole_rows(exact, columns)
   claim is_rounding_of(result, exact, columns)
 
   divisions = exact.numerators.map(row => row.map(numerator => {
-    numerator.div_rem_floor(exact.denominator) else panic("a denominator is never 0")
+    numerator.div_rem_floor(exact.denominator) else never
   }))
 
-  var rounded = divisions.map(row => row.map(division => {
+  floors = divisions.map(row => row.map(division => {
     division.quotient.to_int() else panic("the costs were validated to fit")
   }))
 
@@ -85,49 +105,12 @@ fn round_table(exact: Fractions, columns: Size) -> List<List<Int>> {
     denominator: exact.denominator,
   }
 
-  for cell in odd_cents.cells_to_round_up(leftovers, columns) {
-    rounded[cell.row][cell.column] += 1
-  }
+  proof rounding_down_leaves_leftovers(exact, floors, leftovers, columns)
+  cells = odd_cents.round_cells(leftovers, columns)
+  rounded = List.filled_by(floors.size, row => {
+    List.filled_by(columns, column => floors[row][column] + cells[row][column].cents)
+  })
 
-  if not is_sound(rounded, exact, columns) { panic("the rounded table doesn't add up") }
+  proof making_good_is_rounding(exact, floors, leftovers, cells, rounded, columns)
   rounded
-}
-
-// The search for the odd cents isn't proved, so its answer is checked.
-fn is_sound(rounded: [List<Int>], exact: Fractions, columns: Size) -> Bool {
-  require exact.numerators.all(row => row.size == columns)
-  claim if result { is_rounding_of(rounded, exact, columns) }
-
-  if rounded.size != exact.numerators.size or rounded.any(row => row.size != columns) {
-    return false
-  }
-
-  for at, row in rounded {
-    if not is_line_sound(row, exact.numerators[at], exact.denominator) { return false }
-  }
-
-  for column in 0..columns {
-    cents = rounded.map(row => row[column])
-    numerators = exact.numerators.map(row => row[column])
-    if not is_line_sound(cents, numerators, exact.denominator) { return false }
-  }
-
-  true
-}
-
-fn is_line_sound(cents: [Int], numerators: [Integer], denominator: Integer) -> Bool {
-  require cents.size == numerators.size
-  claim result == is_line_near(cents, numerators, denominator.value())
-
-  for at, numerator in numerators {
-    if not is_within_a_cent(cents[at], numerator, denominator) { return false }
-  }
-
-  is_within_a_cent(cents.sum(), matrix.sum(numerators), denominator)
-}
-
-fn is_within_a_cent(cents: Int, numerator: Integer, denominator: Integer) -> Bool {
-  claim result == is_near(cents, numerator.value(), denominator.value())
-
-  denominator.mul_int(cents).sub(numerator).abs().compare(denominator) < 0
 }

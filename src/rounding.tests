@@ -84,13 +84,3 @@ fn expect_right_rounding(rows: [List<Int>], denominator: Int) {
   exact = rows.map(row => row.map(numerator => ratio(numerator, denominator)))
   expect_best_rounding(exact, rounded, rows[0].size)
 }
-
-test "the check rejects a wrong shape, row, column or cell" {
-  halves = fractions([[1, 1], [1, 1]], 2)
-  expect is_sound([[1, 0], [0, 1]], halves, 2)
-  expect not is_sound([[1, 0]], halves, 2)
-  expect not is_sound([[1, 0], [0, 1, 0]], halves, 2)
-  expect not is_sound([[1, 1], [0, 0]], halves, 2)
-  expect not is_sound([[1, 0], [1, 0]], halves, 2)
-  expect not is_sound([[2, -1], [-1, 2]], halves, 2)
-}

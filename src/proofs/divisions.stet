@@ -129,7 +129,7 @@ spec fn Row.divides_exactly(self, column: Int, pivot_row: Row, divisor: Int) -> 
     and are_multiples(crossed(@factors, pivot, pivot_row.factors, multiple), divisor)
 }
 
-proof fn multiple_has_no_remainder(value: Int, quotient: Int, divisor: Int) {
+pub proof fn multiple_has_no_remainder(value: Int, quotient: Int, divisor: Int) {
   require divisor > 0, value == quotient * divisor
   claim value % divisor == 0
 }

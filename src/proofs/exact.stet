@@ -22,13 +22,13 @@ pub proof fn no_part_exceeds_the_sum(parts: [Int]) {
 }
 
 // The part of a row that goes to the group.
-spec fn inside(row: [Int], group: [Bool], count: Int) -> Int {
+pub spec fn inside(row: [Int], group: [Bool], count: Int) -> Int {
   require 0 <= count <= group.size <= row.size
 
   range_list(0, count).sum(user => if group[user] { row[user] } else { 0 })
 }
 
-proof fn inside_by_rows_or_columns(charges: [List<Int>], group: [Bool], count: Int) {
+pub proof fn inside_by_rows_or_columns(charges: [List<Int>], group: [Bool], count: Int) {
   require 0 <= count <= group.size, every row in charges { group.size <= row.size }
   claim charges.sum(row => inside(row, group, count))
     == range_list(0, count).sum(user => if group[user] { charges.sum(row => row[user]) } else { 0 })

@@ -20,11 +20,8 @@ spec fn Placement.continues(self, before: Placement) -> Bool {
 spec fn Placement.has_gained(self, before: Placement, column: Int) -> Bool {
   @rearranges(before) and every other in 0..@column_count {
     received(@cells, other) == received(before.cells, other) + (if other == column { 1 } else { 0 })
-      and if is_blocked(before.cells, before.exhausted, other) {
-        every at, row in @cells { row[other] == before.cells[at][other] }
-      } else {
-        true
-      }
+      and (not is_blocked(before.cells, before.exhausted, other)
+        or every at, row in @cells { row[other] == before.cells[at][other] })
   }
 }
 
