@@ -2,6 +2,9 @@
 // This is the library's public face. The types are described where they're declared.
 pub module
 
+// Sound figures have to get an answer, so every index, sum and conversion is proved.
+must only panic explicitly
+
 import ./src/allocation
 import ./src/company
 import ./src/comparison

@@ -4,10 +4,10 @@ part proofs/allocation
 import json { Json }
 import ./charges
 import ./clearing { cleared_in_turn, solving_is_clearing }
-import ./company { BusinessUnit, Company, InputError, Money, SupportDepartment }
+import ./company { BusinessUnit, Company, InputError, Money, SupportDepartment, magnitude }
 import ./exact {
-  ExactShares, are_alike, is_near, is_solvable, no_part_exceeds_the_sum, shares_follow_routes,
-  solution_is_unique, sum_is_linear,
+  ExactShares, are_alike, is_near, rounding_stays_in_bounds, is_part_of, is_solvable,
+  no_part_exceeds_the_sum, shares_follow_routes, solution_is_unique, sum_is_linear,
 }
 import ./matrix { Fractions }
 import ./rounding
@@ -32,7 +32,8 @@ pub Allocation is Json
 pub fn Allocation.total(self) -> Money {
   claim result.units == @units.sum(unit => unit.total.units)
 
-  @units.sum(unit => unit.total)
+  cents = Int.of(@units.sum(unit => i128(unit.total.units)))
+  Money.units(cents else panic("these totals didn't come from allocating one company"))
 }
 
 // The figures are well formed, but some cost can't get to a business unit.
@@ -108,6 +109,7 @@ pub fn allocate(given: Company, method: Method) -> Allocation {
   given.validate()
   shares = charges.unit_shares(chargeable_services(given, method))
   prove shares.as_exact().solve(usage_of(given, method))
+  proof no_share_is_negative(given, method, shares)
   allocated = apportion(given, shares)
   proof one_solution_will_do(allocated, given, method, shares.as_exact())
   proof no_share_is_unfair(allocated, given, method, shares.as_exact())
@@ -144,8 +146,6 @@ pub spec fn Allocation.keeps_shares_in_bounds(self, given: Company) -> Bool {
     }
   }
 }
-
-pub spec fn is_part_of(part: Int, whole: Int) -> Bool { min(whole, 0) <= part <= max(whole, 0) }
 
 // Whether every share, and every unit's total, is less than a cent from its exact amount.
 pub spec fn rounds(allocated: Allocation, exact: ExactShares, given: Company) -> Bool {
@@ -258,12 +258,14 @@ fn check_no_closed_group(given: Company, services: Services) {
 // Divides each support department's direct cost among the units, by its row of `shares`.
 fn apportion(given: Company, shares: Fractions) -> Allocation {
   proved require shares.are_shares(given.support.size, given.business_units.size)
+  proved require shares.are_fractions_of_one(), given.gross_cents() <= Int.max_value()
   claim result.recovers_all_costs(given), result.traces_every_cent(given)
   claim rounds(result, shares.as_exact(), given)
 
   costs = given.support.map(origin => origin.direct_cost.units)
   cents = rounding.split(costs, shares, given.business_units.size)
   units = List.filled_by(given.business_units.size, at => {
+    proof one_unit_fits(given, at)
     itemize(given.business_units[at], given.support, cents.map(row => row[at]))
   })
 
@@ -286,6 +288,8 @@ fn apportion(given: Company, shares: Fractions) -> Allocation {
 
 fn itemize(unit: BusinessUnit, origins: [SupportDepartment], cents: [Int]) -> UnitCost {
   require cents.size == origins.size
+  proved require every at, origin in origins { is_part_of(cents[at], origin.direct_cost.units) }
+  proved require magnitude(unit.direct_cost.units) + gross_of(origins) <= Int.max_value()
   claim result.is_itemized(unit, origins)
   claim every at, share in result.shares { share.amount.units == cents[at] }
 
@@ -294,6 +298,7 @@ fn itemize(unit: BusinessUnit, origins: [SupportDepartment], cents: [Int]) -> Un
     amount: Money.units(cents[at]),
   })
 
+  proof shares_fit(shares, origins, shares.size)
   total = unit.direct_cost + shares.sum(share => share.amount)
   UnitCost { name: unit.name, direct_cost: unit.direct_cost, shares, total }
 }

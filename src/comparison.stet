@@ -1,7 +1,12 @@
 // Both methods' allocations, and the difference between them.
+part proofs/comparison
+
 import json { Json }
-import ./allocation { Allocation, RoutingError, Share, UnitCost, allocate, is_sound }
-import ./company { Company, InputError }
+import ./allocation {
+  Allocation, RoutingError, Share, UnitCost, allocate, gross_of, is_sound, one_unit_fits,
+}
+import ./company { Company, InputError, SupportDepartment, magnitude }
+import ./exact { is_part_of }
 
 // Each amount in `difference` is the simultaneous one minus the step-down one.
 pub data Comparison { step_down: Allocation, simultaneous: Allocation, difference: Allocation }
@@ -55,16 +60,14 @@ pub fn compare(given: Company) -> Comparison {
 
   step_down = allocate(given, :step_down)
   simultaneous = allocate(given, :simultaneous)
+  proof differences_fit(given, simultaneous, step_down)
   difference = subtract(simultaneous, step_down)
   Comparison { step_down, simultaneous, difference }
 }
 
 fn subtract(allocated: Allocation, other: Allocation) -> Allocation {
   require allocated.units.size == other.units.size
-  proved require every at, unit in allocated.units {
-    unit.shares.size == other.units[at].shares.size
-  }
-
+  proved require every at, unit in allocated.units { can_subtract(unit, other.units[at]) }
   claim is_difference(result, allocated, other)
   claim result.units.sum(unit => unit.total.units)
     == allocated.units.sum(unit => unit.total.units) - other.units.sum(unit => unit.total.units)
@@ -87,7 +90,7 @@ fn subtract(allocated: Allocation, other: Allocation) -> Allocation {
 }
 
 fn subtract_unit(unit: UnitCost, other: UnitCost) -> UnitCost {
-  require unit.shares.size == other.shares.size
+  proved require can_subtract(unit, other)
   claim is_unit_difference(result, unit, other)
 
   shares = List.filled_by(unit.shares.size, at => Share {

@@ -78,3 +78,6 @@ pub spec fn is_shared_by(charges: [Int], quantities: [Int]) -> Bool {
 pub spec fn is_near(cents: Int, numerator: Int, denominator: Int) -> Bool {
   -denominator < cents * denominator - numerator < denominator
 }
+
+// Whether `part` is between 0 and `whole`, which may be negative.
+pub spec fn is_part_of(part: Int, whole: Int) -> Bool { min(whole, 0) <= part <= max(whole, 0) }

@@ -15,6 +15,12 @@ pub spec fn Fractions.are_shares(self, rows: Int, columns: Int) -> Bool {
   }
 }
 
+pub spec fn Fractions.are_fractions_of_one(self) -> Bool {
+  every row in @numerators {
+    every share in row { 0 <= share.value() <= @denominator.value() }
+  }
+}
+
 pub spec fn Fractions.as_exact(self) -> ExactShares {
   ExactShares {
     numerators: @numerators.map(row => row.map(share => share.value())),

@@ -142,15 +142,21 @@ fn unplaced(leftovers: Fractions, columns: Size) -> Placement {
   claim every column in 0..columns { received(result.cells, column) == 0 }
 
   Placement {
-    cells: leftovers.numerators.map(row => row.map(leftover => if leftover.is_zero() {
-      Cell.whole
-    } else {
-      Cell.down
-    })),
+    cells: leftovers.numerators.map(row => all_down(row, columns)),
     column_count: columns,
     spare: leftovers.numerators.map(row => due_from(row, leftovers.denominator).cents),
     exhausted: List.filled(leftovers.numerators.size, false),
   }
+}
+
+fn all_down(leftovers: [Integer], columns: Size) -> List<Cell> {
+  proved require leftovers.size == columns
+  claim result.size == columns
+  claim every at, cell in result {
+    cell != :up and (cell == :whole) == (leftovers[at].value() == 0)
+  }
+
+  List.filled_by(columns, at => if leftovers[at].is_zero() { Cell.whole } else { Cell.down })
 }
 
 // The sort is stable, so a tie goes to the earlier column.

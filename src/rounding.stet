@@ -4,7 +4,7 @@
 part proofs/rounding
 
 import big { Integer }
-import ./exact { is_near, sum_is_linear }
+import ./exact { is_near, is_part_of, rounding_stays_in_bounds, sum_is_linear }
 import ./matrix { Fractions }
 import ./odd_cents { are_leftovers, left_in_column, left_in_row, make_good }
 import ./placement { Cell, received }
@@ -32,7 +32,11 @@ spec fn is_line_near(cents: [Int], numerators: [Integer], denominator: Int) -> B
 
 // Divides each amount of cents among the columns, by its row of `shares`.
 pub fn split(amounts: [Int], shares: Fractions, columns: Size) -> List<List<Int>> {
-  proved require shares.are_shares(amounts.size, columns)
+  proved require shares.are_shares(amounts.size, columns), shares.are_fractions_of_one()
+  claim every at, row in result {
+    every cents in row { is_part_of(cents, amounts[at]) }
+  }
+
   claim result.size == amounts.size
   claim every at, row in result { row.size == columns and row.sum() == amounts[at] }
   claim every at, row in result {
@@ -69,7 +73,29 @@ pub fn split(amounts: [Int], shares: Fractions, columns: Size) -> List<List<Int>
     )
   }
 
-  round_table(Fractions { numerators, denominator: shares.denominator }, columns)
+  prove every at, row in numerators {
+    every column, number in row { fits_an_int(number.value(), shares.denominator.value()) }
+  } by {
+    part_of_an_int_fits(
+      amounts[at],
+      shares.numerators[at][column].value(),
+      shares.denominator.value(),
+    )
+  }
+
+  rounded = round_table(Fractions { numerators, denominator: shares.denominator }, columns)
+  prove every at, row in rounded {
+    every column, cents in row { is_part_of(cents, amounts[at]) }
+  } by {
+    rounding_stays_in_bounds(
+      cents,
+      amounts[at],
+      shares.numerators[at][column].value(),
+      shares.denominator.value(),
+    )
+  }
+
+  rounded
 }
 
 fn scale(row: [Integer], factor: Int) -> List<Integer> {
@@ -87,30 +113,62 @@ spec fn has_whole_rows(exact: Fractions, columns: Int) -> Bool {
   }
 }
 
+spec fn fits_an_int(numerator: Int, denominator: Int) -> Bool {
+  Int.min_value() * denominator <= numerator <= Int.max_value() * denominator
+}
+
 // `exact` is in cents.
 fn round_table(exact: Fractions, columns: Size) -> List<List<Int>> {
   proved require has_whole_rows(exact, columns)
+  proved require every row in exact.numerators {
+    every number in row { fits_an_int(number.value(), exact.denominator.value()) }
+  }
+
   claim is_rounding_of(result, exact, columns)
 
-  divisions = exact.numerators.map(row => row.map(numerator => {
-    numerator.div_rem_floor(exact.denominator) else never
-  }))
-
-  floors = divisions.map(row => row.map(division => {
-    division.quotient.to_int() else panic("the costs were validated to fit")
-  }))
-
+  divisions = exact.numerators.map(row => round_down(row, exact.denominator))
+  floors = divisions.map(row => row.map(division => division.cents))
   leftovers = Fractions {
-    numerators: divisions.map(row => row.map(division => division.remainder)),
+    numerators: divisions.map(row => row.map(division => division.leftover)),
     denominator: exact.denominator,
   }
 
   proof rounding_down_leaves_leftovers(exact, floors, leftovers, columns)
   cells = odd_cents.round_cells(leftovers, columns)
-  rounded = List.filled_by(floors.size, row => {
-    List.filled_by(columns, column => floors[row][column] + cells[row][column].cents)
-  })
-
+  rounded = List.filled_by(floors.size, row => round_up(floors[row], cells[row]))
   proof making_good_is_rounding(exact, floors, leftovers, cells, rounded, columns)
   rounded
+}
+
+data RoundedDown { cents: Int, leftover: Integer }
+
+fn round_down(row: [Integer], cent: Integer) -> List<RoundedDown> {
+  proved require cent.value() > 0, every amount in row { fits_an_int(amount.value(), cent.value()) }
+  claim result.size == row.size,
+    every at, down in result { down.is_from(row[at].value(), cent.value()) }
+
+  List.filled_by(row.size, at => round_one_down(row[at], cent))
+}
+
+spec fn RoundedDown.is_from(self, amount: Int, cent: Int) -> Bool {
+  amount == @cents * cent + @leftover.value()
+    and 0 <= @leftover.value() < cent
+    and (@leftover.value() == 0 or @cents < Int.max_value())
+}
+
+fn round_one_down(amount: Integer, cent: Integer) -> RoundedDown {
+  proved require cent.value() > 0, fits_an_int(amount.value(), cent.value())
+  claim result.is_from(amount.value(), cent.value())
+
+  division = amount.div_rem_floor(cent) else never
+  RoundedDown { cents: division.quotient.to_int() else never, leftover: division.remainder }
+}
+
+fn round_up(floors: [Int], cells: [Cell]) -> List<Int> {
+  require floors.size == cells.size
+  proved require every at, cell in cells { cell == :whole or floors[at] < Int.max_value() }
+  claim result.size == floors.size,
+    every at, cents in result { cents == floors[at] + cells[at].cents }
+
+  List.filled_by(floors.size, at => floors[at] + cells[at].cents)
 }

@@ -47,6 +47,7 @@ pub fn Services.of_company(given: Company) -> Services {
 fn service_of(given: Company, provider: Size) -> Service {
   proved require given.has_sound_measures(), provider < given.support.size
   claim result.to_support.size == given.support.size
+  claim result.to_units.size == given.business_units.size
   claim result.weights() == usage_of(given, :simultaneous).quantities[provider]
 
   quantities = given.measures[given.support[provider].allocate_by]
@@ -62,6 +63,8 @@ fn service_of(given: Company, provider: Size) -> Service {
 }
 
 fn weight_of(department: Str, quantities: Map<Text, company.Quantity>) -> Weight {
+  proved require every _, quantity in quantities { quantity >= 0 }
+
   if quantities.get(department) is some(quantity) { quantity.units } else { 0 }
 }
 
@@ -137,6 +140,9 @@ pub fn Services.stepped_down(self) -> Services {
 }
 
 fn Service.without_first(self, cleared: Size) -> Service {
+  require cleared <= @to_support.size
+  claim result.to_support.size == @to_support.size, result.to_units.size == @to_units.size
+
   var to_support = copy @to_support
   for user in 0..cleared { to_support[user] = 0 }
   Service { to_support, to_units: @to_units }
@@ -158,6 +164,7 @@ pub spec fn Services.has_closed_group(self) -> Bool {
 
 // Flags the support departments whose costs have no way to reach a business unit.
 pub fn Services.closed_group(self) -> List<Bool> {
+  claim terminates
   claim @is_closed(result)
 
   // No department that belongs to such a group is missed.
@@ -167,6 +174,8 @@ pub fn Services.closed_group(self) -> List<Bool> {
 
   var suspects = List.filled(@providers.size, true)
   loop {
+    decreases suspects.count(is_suspect => is_suspect)
+
     // A member of a closed group serves nobody outside the suspects, so it's never let off.
     invariant every group: List<Bool> {
       if @is_closed(group) { is_within(group, suspects) }

@@ -178,7 +178,45 @@ proof fn no_share_is_unfair(
   }
 }
 
-proof fn rounding_stays_in_bounds(cents: Int, cost: Int, numerator: Int, whole: Int) {
-  require 0 <= numerator <= whole, is_near(cents, numerator * cost, whole)
-  claim is_part_of(cents, cost), cents == 0 or numerator != 0
+proof fn no_share_is_negative(given: Company, method: Method, shares: Fractions) {
+  spec exact = shares.as_exact()
+
+  require is_sound(given, method), exact.solve(usage_of(given, method))
+  require shares.are_shares(given.support.size, given.business_units.size)
+
+  claim shares.are_fractions_of_one()
+
+  sound_figures_are_solvable(given, method)
+  shares_follow_routes(usage_of(given, method), exact)
+  prove every origin, row in shares.numerators {
+    every unit, share in row { 0 <= share.value() <= exact.whole }
+  } by {
+    no_part_exceeds_the_sum(exact.numerators[origin])
+    prove share.value() == exact.numerators[origin][unit]
+  }
+}
+
+pub spec fn gross_of(origins: [SupportDepartment]) -> Int {
+  origins.sum(origin => magnitude(origin.direct_cost.units))
+}
+
+pub proof fn one_unit_fits(given: Company, unit: Int) {
+  require given.gross_cents() <= Int.max_value(), 0 <= unit < given.business_units.size
+  claim magnitude(given.business_units[unit].direct_cost.units) + gross_of(given.support)
+    <= Int.max_value()
+
+  no_part_exceeds_the_sum(given.business_units.map(other => magnitude(other.direct_cost.units)))
+}
+
+proof fn shares_fit(shares: [Share], origins: [SupportDepartment], count: Int) {
+  require shares.size == origins.size, 0 <= count <= shares.size
+  require every at, share in shares {
+    is_part_of(share.amount.units, origins[at].direct_cost.units)
+  }
+
+  claim every done in 0..=count {
+    magnitude(shares[..done].sum(share => share.amount.units)) <= gross_of(origins[..count])
+  }
+
+  if count > 0 { shares_fit(shares, origins, count - 1) }
 }

@@ -282,3 +282,8 @@ pub proof fn shares_follow_routes(used: Usage, exact: ExactShares) {
     }
   }
 }
+
+pub proof fn rounding_stays_in_bounds(cents: Int, cost: Int, numerator: Int, whole: Int) {
+  require 0 <= numerator <= whole, is_near(cents, numerator * cost, whole)
+  claim is_part_of(cents, cost), cents == 0 or numerator != 0
+}

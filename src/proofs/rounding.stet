@@ -107,3 +107,8 @@ proof fn making_good_is_rounding(
     prove rounded.sum(row => row[column]) == floor + received(cells, column)
   }
 }
+
+proof fn part_of_an_int_fits(amount: Int, numerator: Int, denominator: Int) {
+  require Int.min_value() <= amount <= Int.max_value(), 0 <= numerator <= denominator
+  claim fits_an_int(numerator * amount, denominator)
+}
