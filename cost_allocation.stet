@@ -1,5 +1,6 @@
 // Builds each business unit's full operating cost when support departments also serve one another.
-// This is the library's public face. The types are described where they're declared.
+// This is the library's public face. The types are described where they're declared, and the
+// claims' terms are defined in src/promises.stet.
 pub module
 
 // Sound figures have to get an answer, so every index, sum and conversion is proved.
@@ -36,12 +37,16 @@ pub fn allocate(given: Company, method: Method) -> Allocation fails InputError |
     reason.is_true_of(given, method) and given.is_well_formed()
   }
 
+  // The cents add up, by unit and by origin.
   claim if succeeds {
     result.recovers_all_costs(given) and result.traces_every_cent(given)
   }
 
+  // Each amount is less than a cent from what the method gives.
   claim if succeeds { result.rounds_the_solution(given, method) }
   claim if succeeds and method == :step_down { result.rounds_clearing_in_turn(given) }
+
+  // No unit pays for what can't reach it, and no share has the wrong sign or exceeds its cost.
   claim if succeeds {
     result.charges_only_by_routes(given, method) and result.keeps_shares_in_bounds(given)
   }

@@ -1,13 +1,13 @@
 // Builds each business unit's full operating cost by one method. comparison.stet runs both.
-part proofs/allocation
+part promises, proofs/allocation
 
 import json { Json }
 import ./charges
 import ./clearing { cleared_in_turn, solving_is_clearing }
 import ./company { BusinessUnit, Company, InputError, Money, SupportDepartment, magnitude }
 import ./exact {
-  ExactShares, are_alike, is_near, rounding_stays_in_bounds, is_part_of, is_solvable,
-  no_part_exceeds_the_sum, shares_follow_routes, solution_is_unique, sum_is_linear,
+  ExactShares, are_alike, is_near, is_part_of, is_solvable, no_part_exceeds_the_sum,
+  rounding_stays_in_bounds, shares_follow_routes, solution_is_unique, sum_is_linear,
 }
 import ./matrix { Fractions }
 import ./rounding
@@ -57,37 +57,6 @@ pub RoutingError is Shown {
   }
 }
 
-// Whether what the error says of the figures is true.
-pub spec fn RoutingError.is_true_of(self, given: Company, method: Method) -> Bool {
-  all_use = usage_of(given, :simultaneous)
-  match self {
-    :unused_service(department) => names_unused(department, given, all_use)
-    :serve_only_one_another(departments) =>
-      departments.size > 0 and departments == trapped_names(given, given.support.size)
-    :serves_only_cleared(department) => method == :step_down
-      and names_unused(department, given, usage_of(given, :step_down))
-      and not all_use.has_closed_group()
-  }
-}
-
-spec fn names_unused(name: Text, given: Company, used: Usage) -> Bool {
-  any at in 0..given.support.size { given.support[at].name == name and used.is_unused(at) }
-}
-
-// Those of the first `count` support departments that belong to a closed group.
-spec fn trapped_names(given: Company, count: Int) -> [Text] {
-  require 0 <= count <= given.support.size
-
-  range_list(0, count)
-    .filter(at => usage_of(given, :simultaneous).is_trapped(at))
-    .map(at => given.support[at].name)
-}
-
-// Whether the figures are well formed, and the method has a way to take every cost to a unit.
-pub spec fn is_sound(given: Company, method: Method) -> Bool {
-  given.is_well_formed() and not usage_of(given, method).has_closed_group()
-}
-
 // Fails with a company.InputError or a RoutingError.
 pub fn allocate(given: Company, method: Method) -> Allocation {
   claim succeeds == is_sound(given, method)
@@ -114,81 +83,6 @@ pub fn allocate(given: Company, method: Method) -> Allocation {
   proof one_solution_will_do(allocated, given, method, shares.as_exact())
   proof no_share_is_unfair(allocated, given, method, shares.as_exact())
   allocated
-}
-
-// Whether the method's equations have a solution, and the amounts are near to any that they have.
-pub spec fn Allocation.rounds_the_solution(self, given: Company, method: Method) -> Bool {
-  used = usage_of(given, method)
-  any exact: ExactShares { exact.solve(used) } and every exact: ExactShares {
-    if exact.solve(used) { rounds(self, exact, given) }
-  }
-}
-
-pub spec fn Allocation.rounds_clearing_in_turn(self, given: Company) -> Bool {
-  used = usage_of(given, :step_down)
-  used.is_valid() and rounds(self, cleared_in_turn(used), given)
-}
-
-// Whether a unit pays nothing of a cost that can't reach it, not even an odd cent.
-pub spec fn Allocation.charges_only_by_routes(self, given: Company, method: Method) -> Bool {
-  every at, unit in @units {
-    every origin, share in unit.shares {
-      if usage_of(given, method).has_no_route(origin, at) { share.amount.units == 0 }
-    }
-  }
-}
-
-// Whether no cost turns into a credit or the reverse, and no share is more than the whole.
-pub spec fn Allocation.keeps_shares_in_bounds(self, given: Company) -> Bool {
-  every unit in @units {
-    unit.shares.size == given.support.size and every at, share in unit.shares {
-      is_part_of(share.amount.units, given.support[at].direct_cost.units)
-    }
-  }
-}
-
-// Whether every share, and every unit's total, is less than a cent from its exact amount.
-pub spec fn rounds(allocated: Allocation, exact: ExactShares, given: Company) -> Bool {
-  exact.numerators.size == given.support.size
-    and every row in exact.numerators { row.size == allocated.units.size }
-    and every at, unit in allocated.units { unit.is_near_to(due_to(at, exact, given), exact.whole) }
-}
-
-// The cents that a unit is due from each origin, over `exact.whole`.
-pub spec fn due_to(unit: Int, exact: ExactShares, given: Company) -> [Int] {
-  require exact.numerators.size == given.support.size
-  require every row in exact.numerators { 0 <= unit < row.size }
-
-  range_list(0, given.support.size)
-    .map(origin => exact.numerators[origin][unit] * given.support[origin].direct_cost.units)
-}
-
-pub spec fn UnitCost.is_near_to(self, due: [Int], whole: Int) -> Bool {
-  @shares.size == due.size
-    and every at, share in @shares { is_near(share.amount.units, due[at], whole) }
-    and is_near(@total.units - @direct_cost.units, due.sum(), whole)
-}
-
-pub spec fn Allocation.recovers_all_costs(self, given: Company) -> Bool {
-  @units.sum(unit => unit.total.units)
-    == given.support.sum(department => department.direct_cost.units)
-      + given.business_units.sum(unit => unit.direct_cost.units)
-}
-
-pub spec fn Allocation.traces_every_cent(self, given: Company) -> Bool {
-  @units.size == given.business_units.size
-    and every at, unit in @units { unit.is_itemized(given.business_units[at], given.support) }
-    and every at, origin in given.support {
-      @units.sum(unit => unit.shares[at].amount.units) == origin.direct_cost.units
-    }
-}
-
-pub spec fn UnitCost.is_itemized(self, unit: BusinessUnit, origins: [SupportDepartment]) -> Bool {
-  @name == unit.name
-    and @direct_cost == unit.direct_cost
-    and @shares.size == origins.size
-    and every at, origin in origins { @shares[at].origin == origin.name }
-    and @total.units == @direct_cost.units + @shares.sum(share => share.amount.units)
 }
 
 // The two methods differ only in which services are charged for. With none running backward, the
