@@ -76,6 +76,22 @@ test "mistakes in the input are explained, and never rounded or skipped" with sc
   })
 }
 
+test "each kind of mistake in the figures has its own message" with scenarios {
+  with_tool(() => {
+    expect run_command("-", input: `{"support": [], "business_units": [], "measures": {}}`)
+      == refusal("there are no business units to receive the costs")
+    expect run_edited([("Wholesale", " ")]) == refusal("a department's name is blank")
+    expect run_edited([("Wholesale", "retail")])
+      == refusal("more than one department is named 'retail'")
+    expect run_edited([(`"tickets"}`, `"calls"}`)])
+      == refusal("'Computing' is allocated by 'calls', which isn't one of the measures")
+    expect run_edited([("2400", "-0.000001")])
+      == refusal("the measure 'floor_space' is negative for 'Retail'")
+    expect run_edited([("600000", "92233720368547758.07")])
+      == refusal("the direct costs, ignoring signs, add up to more than 92233720368547758.07")
+  })
+}
+
 test "a name can't add a line to the report" with scenarios {
   with_tool(() => {
     output = run_edited([("Retail", `Re\ntail`)]).stdout

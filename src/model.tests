@@ -1,11 +1,10 @@
 // Checks the library against both methods as a textbook gives them. The model shares no code with
 // the library: it clears departments one at a time, or uses Cramer's rule.
-import random
 import ./allocation { Allocation, Method, RoutingError, allocate }
-import ./company { Company, Money, Quantity }
+import ./company { Company, Money }
 import ./odd_cents_model { expect_best_rounding }
 import ./ratio { Ratio, ratio, total_of }
-import ./samples { company_of }
+import ./samples { company_of, random_company }
 
 // Departments are numbered with the support departments first, and then the business units.
 data Model { given: Company, support_count: Size, names: List<Text> }
@@ -198,39 +197,6 @@ test "every pattern of service among three departments agrees with the model" {
 
 test "companies of every shape and scale agree with the model" (seed: u64) {
   expect_agreement(random_company(seed))
-}
-
-// It has up to five support departments and five units. Departments may share a measure, and a
-// measure lists its users in any order, or leaves them out.
-fn random_company(seed: u64) -> Company {
-  var rng = random.new(seed)
-  support_count = rng.below(6)
-  unit_count = 1 + rng.below(5)
-  cost_limit = random_limit(edit rng, Int.max_value() / (support_count + unit_count))
-  costs = List.filled_by(support_count + unit_count, _ => {
-    Money.units(rng.below(cost_limit) * if rng.below(4) == 0 { -1 } else { 1 })
-  })
-
-  var given =
-    company_of(costs[..support_count].map(cost => (cost, List<Int>())), costs[support_count..])
-  names = model_of(given).names
-  for edit department in given.support {
-    var users = copy names[..if rng.below(4) == 0 { support_count } else { names.size }]
-    rng.shuffle(edit users)
-    quantity_limit = random_limit(edit rng, Int.max_value())
-    for user in users[rng.below(users.size / 2 + 1)..] {
-      given.measures[department.allocate_by][user] = Quantity.units(rng.below(quantity_limit))
-    }
-
-    if rng.below(4) == 0 { department.allocate_by = "m{rng.below(support_count)}" }
-  }
-
-  given
-}
-
-// Small numbers make ties and common factors, and the largest ones try the arithmetic.
-fn random_limit(edit rng: random.Rng, largest: Int) -> Int {
-  [4, 100, 1_000_000_000, largest][rng.below(4)]
 }
 
 test "random companies are often allocated, and are refused for each reason" {

@@ -1,4 +1,5 @@
 // Companies that several modules' tests share.
+import random
 import ./company { BusinessUnit, Company, Money, Quantity, SupportDepartment }
 
 // Builds a company with support departments S0, S1… and business units U0, U1…. Each support
@@ -27,4 +28,37 @@ pub fn company_of(support: [(Money, List<Int>)], unit_costs: [Money]) -> Company
 // S0 gives 20% of its service to S1, which gives 10% of its own back.
 pub fn mutual_pair() -> Company {
   company_of([(600_000, [0, 1600, 2400, 4000]), (116_000, [200, 0, 1600, 200])], [400_000, 200_000])
+}
+
+// It has up to five support departments and five units. Departments may share a measure, and a
+// measure lists its users in any order, or leaves them out.
+pub fn random_company(seed: u64) -> Company {
+  var rng = random.new(seed)
+  support_count = rng.below(6)
+  unit_count = 1 + rng.below(5)
+  cost_limit = random_limit(edit rng, Int.max_value() / (support_count + unit_count))
+  costs = List.filled_by(support_count + unit_count, _ => {
+    Money.units(rng.below(cost_limit) * if rng.below(4) == 0 { -1 } else { 1 })
+  })
+
+  var given =
+    company_of(costs[..support_count].map(cost => (cost, List<Int>())), costs[support_count..])
+  names = given.support.map(origin => origin.name) + given.business_units.map(unit => unit.name)
+  for edit department in given.support {
+    var users = copy names[..if rng.below(4) == 0 { support_count } else { names.size }]
+    rng.shuffle(edit users)
+    quantity_limit = random_limit(edit rng, Int.max_value())
+    for user in users[rng.below(users.size / 2 + 1)..] {
+      given.measures[department.allocate_by][user] = Quantity.units(rng.below(quantity_limit))
+    }
+
+    if rng.below(4) == 0 { department.allocate_by = "m{rng.below(support_count)}" }
+  }
+
+  given
+}
+
+// Small numbers make ties and common factors, and the largest ones try the arithmetic.
+fn random_limit(edit rng: random.Rng, largest: Int) -> Int {
+  [4, 100, 1_000_000_000, largest][rng.below(4)]
 }

@@ -1,5 +1,5 @@
 #!/usr/bin/env python3
-"""Runs the built program on a large company, and checks each amount against Python's fractions."""
+"""Runs the built program on large companies, and checks each amount against Python's fractions."""
 import json
 import os
 import random
@@ -11,14 +11,14 @@ UNITS = [f"U{at}" for at in range(100)]
 CENT = Fraction(1, 100)
 
 
-def make_input():
+def make_input(draw_cents, draw_quantity):
     rng = random.Random(1)
 
     def department(name):
-        return {"name": name, "direct_cost": rng.randrange(-10**8, 10**10) / 100}
+        return {"name": name, "direct_cost": draw_cents(rng) / 100}
 
     def measure():
-        return {name: rng.randrange(50_000) / 10 for name in SUPPORT + UNITS if rng.random() < 0.7}
+        return {name: draw_quantity(rng) for name in SUPPORT + UNITS if rng.random() < 0.7}
 
     return json.dumps({
         "support": [{**department(name), "allocate_by": name} for name in SUPPORT],
@@ -69,12 +69,42 @@ def check(company, units, exact):
         assert abs(unit["total"] - unit["direct_cost"] - sum(due.values())) < CENT
 
 
-def main():
-    text = make_input()
+def amounts_of(allocation):
+    return [
+        amount
+        for unit in allocation["units"]
+        for amount in [unit["direct_cost"], unit["total"], *(s["amount"] for s in unit["shares"])]
+    ]
+
+
+def check_comparison(text):
     output = subprocess.check_output([os.environ["PROGRAM"], "--json", "-"], input=text, text=True)
     company, answer = parse(text), parse(output)
     for method in ["step_down", "simultaneous"]:
         check(company, answer[method]["units"], exact_shares(company, method))
+    pairs = zip(amounts_of(answer["simultaneous"]), amounts_of(answer["step_down"]))
+    assert amounts_of(answer["difference"]) == [after - before for after, before in pairs]
+
+
+def check_lost_output(text):
+    with open("/dev/full", "w") as full:
+        run = subprocess.run(
+            [os.environ["PROGRAM"], "-"], input=text, text=True, stdout=full, stderr=subprocess.PIPE
+        )
+    assert run.returncode == 3 and run.stderr.startswith("allocate: output was lost"), run
+
+
+def main():
+    typical = make_input(
+        lambda rng: rng.randrange(-10**8, 10**10), lambda rng: rng.randrange(50_000) / 10
+    )
+    check_comparison(typical)
+
+    # With a few cents each and equal use, nearly every cent is an odd one.
+    check_comparison(make_input(lambda rng: rng.randrange(-20, 100), lambda rng: 1))
+
+    if os.path.exists("/dev/full"):
+        check_lost_output(typical)
 
 
 main()
