@@ -77,7 +77,6 @@ pub fn allocate(given: Company, method: Method) -> Allocation {
 
   given.validate()
   shares = charges.unit_shares(chargeable_services(given, method))
-  prove shares.as_exact().solve(usage_of(given, method))
   proof no_share_is_negative(given, method, shares)
   allocated = apportion(given, shares)
   proof one_solution_will_do(allocated, given, method, shares.as_exact())

@@ -77,8 +77,6 @@ fn by_cheapest_flow(
     else panic("the table has more cells than a network can hold")
   var cells = copy settled
   for at, choice in choices {
-    invariant match_leftovers(cells, leftovers, columns)
-
     cells[choice.row][choice.column] = if flows[at] > 0 { :up } else { :down }
   }
 

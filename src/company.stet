@@ -134,7 +134,6 @@ fn check_names(names: [Text]) {
 
   var seen = Set<Text>()
   for at, name in names {
-    invariant are_distinct(names[..at])
     invariant every key: Text {
       seen.has(key) == any earlier in 0..at { unicode.name_key(names[earlier]) == key }
     }

@@ -73,18 +73,7 @@ fn subtract(allocated: Allocation, other: Allocation) -> Allocation {
     == allocated.units.sum(unit => unit.total.units) - other.units.sum(unit => unit.total.units)
 
   var units = List<UnitCost>()
-  for at, minuend in allocated.units {
-    invariant units.size == at
-    invariant every done, unit in units {
-      is_unit_difference(unit, allocated.units[done], other.units[done])
-    }
-
-    invariant units.sum(unit => unit.total.units)
-      == allocated.units[..at].sum(unit => unit.total.units)
-        - other.units[..at].sum(unit => unit.total.units)
-
-    units.push(subtract_unit(minuend, other.units[at]))
-  }
+  for at, minuend in allocated.units { units.push(subtract_unit(minuend, other.units[at])) }
 
   Allocation { units }
 }

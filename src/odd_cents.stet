@@ -99,6 +99,7 @@ fn settle_totals(leftovers: Fractions, columns: Size) -> List<List<Cell>> {
   dues = List.filled_by(columns, column => due_to_column(leftovers, columns, column))
   var placement = unplaced(leftovers, columns)
   for column, due in dues {
+    // Every cent is either placed or spare, and no column has more than its whole cents.
     invariant places(placement, leftovers, columns)
     invariant every at, other in dues {
       received(placement.cells, at) == if at < column { other.cents } else { 0 }
@@ -112,16 +113,15 @@ fn settle_totals(leftovers: Fractions, columns: Size) -> List<List<Cell>> {
 
   queue = by_largest_remainder(dues)
   for served, column in queue {
-    invariant places(placement, leftovers, columns)
+    // Each total stays its exact value, rounded down or up.
     invariant every at, due in dues {
       due.cents <= received(placement.cells, at) <= due.rounded_up()
     }
 
+    invariant places(placement, leftovers, columns)
     invariant every earlier in 0..served { has_all_it_can(placement, dues, queue[earlier]) }
 
-    spec before = placement
     placement.fill(column, dues[column].rounded_up())
-    proof rearranging_keeps_places(before, placement, leftovers, columns)
   }
 
   proof no_cent_is_spare(placement, leftovers, dues)
@@ -165,8 +165,6 @@ fn by_largest_remainder(dues: [Due]) -> List<Int> {
   claim every column in 0..dues.size { result.has(column) }
 
   var queue = List.filled_by(dues.size, column => Int(column))
-  spec unsorted = queue
   queue.sort_with((a, b) => dues[a].remainder.compare(dues[b].remainder) > 0)
-  prove every column in 0..dues.size { unsorted[column] == column and unsorted.has(column) }
   queue
 }

@@ -64,16 +64,6 @@ pub fn split(amounts: [Int], shares: Fractions, columns: Size) -> List<List<Int>
   }
 
   prove every at, row in numerators {
-    row.sum(number => number.value()) % shares.denominator.value() == 0
-  } by {
-    matrix.multiple_has_no_remainder(
-      row.sum(number => number.value()),
-      amounts[at],
-      shares.denominator.value(),
-    )
-  }
-
-  prove every at, row in numerators {
     every column, number in row { fits_an_int(number.value(), shares.denominator.value()) }
   } by {
     part_of_an_int_fits(

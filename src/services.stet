@@ -88,18 +88,11 @@ fn common_factor(weights: [Weight]) -> Int {
 
   var common = 0
   for at, weight in weights {
-    invariant common >= 0
     invariant every done in weights[..at] {
       if common == 0 { done == 0 } else { done % common == 0 }
     }
 
-    spec before = common
     common = common.gcd(weight)
-    prove every done in weights[..at] {
-      if before > 0 { done % common == 0 }
-    } by {
-      divisors_chain(common, before, done)
-    }
   }
 
   max(common, 1)

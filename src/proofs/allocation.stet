@@ -42,14 +42,7 @@ proof fn closed_groups_by_method(given: Company) {
     if forward.is_closed(group) and group.has(true) {
       any at in 0..given.support.size { forward.is_unused(at) }
     }
-  } by {
-    if group.find_last_where(is_member => is_member) is some(last) { prove forward.is_unused(last) }
   }
-}
-
-proof fn sound_figures_are_solvable(given: Company, method: Method) {
-  require is_sound(given, method)
-  claim is_solvable(usage_of(given, method))
 }
 
 proof fn one_solution_will_do(
@@ -65,7 +58,6 @@ proof fn one_solution_will_do(
   claim allocated.rounds_the_solution(given, method)
   claim if method == :step_down { allocated.rounds_clearing_in_turn(given) }
 
-  sound_figures_are_solvable(given, method)
   prove every exact: ExactShares {
     if exact.solve(used) { rounds(allocated, exact, given) }
   } by {
@@ -73,6 +65,7 @@ proof fn one_solution_will_do(
     equal_fractions_round_alike(allocated, given, found, exact)
   }
 
+  // Clearing in turn gives the same fractions, over another denominator.
   if method == :step_down {
     solving_is_clearing(used, found)
     equal_fractions_round_alike(allocated, given, found, cleared_in_turn(used))
@@ -95,10 +88,6 @@ proof fn equal_fractions_round_alike(
     spec other = due_to(at, second, given)
     prove every origin, department in given.support {
       one[origin] * second.whole == other[origin] * first.whole
-    } by {
-      spec cost = department.direct_cost.units
-      prove first.numerators[origin][at] * second.whole * cost
-        == second.numerators[origin][at] * first.whole * cost
     }
 
     equal_amounts_round_alike(unit, one, first.whole, other, second.whole)
@@ -123,15 +112,7 @@ proof fn equal_amounts_round_alike(
   }
 
   common = first.map(amount => amount * second_whole)
-  sum_is_linear(first, second_whole, second, 0, common)
   sum_is_linear(first, 0, second, first_whole, common)
-  nearness_carries_over(
-    unit.total.units - unit.direct_cost.units,
-    first.sum(),
-    first_whole,
-    second.sum(),
-    second_whole,
-  )
 }
 
 proof fn nearness_carries_over(
@@ -160,7 +141,6 @@ proof fn no_share_is_unfair(
 
   claim allocated.charges_only_by_routes(given, method), allocated.keeps_shares_in_bounds(given)
 
-  sound_figures_are_solvable(given, method)
   shares_follow_routes(used, exact)
   prove every at, unit in allocated.units {
     every origin, share in unit.shares {
@@ -168,7 +148,6 @@ proof fn no_share_is_unfair(
         and (share.amount.units == 0 or exact.numerators[origin][at] != 0)
     }
   } by {
-    no_part_exceeds_the_sum(exact.numerators[origin])
     rounding_stays_in_bounds(
       share.amount.units,
       given.support[origin].direct_cost.units,
@@ -186,14 +165,7 @@ proof fn no_share_is_negative(given: Company, method: Method, shares: Fractions)
 
   claim shares.are_fractions_of_one()
 
-  sound_figures_are_solvable(given, method)
   shares_follow_routes(usage_of(given, method), exact)
-  prove every origin, row in shares.numerators {
-    every unit, share in row { 0 <= share.value() <= exact.whole }
-  } by {
-    no_part_exceeds_the_sum(exact.numerators[origin])
-    prove share.value() == exact.numerators[origin][unit]
-  }
 }
 
 pub spec fn gross_of(origins: [SupportDepartment]) -> Int {
@@ -204,8 +176,6 @@ pub proof fn one_unit_fits(given: Company, unit: Int) {
   require given.gross_cents() <= Int.max_value(), 0 <= unit < given.business_units.size
   claim magnitude(given.business_units[unit].direct_cost.units) + gross_of(given.support)
     <= Int.max_value()
-
-  no_part_exceeds_the_sum(given.business_units.map(other => magnitude(other.direct_cost.units)))
 }
 
 proof fn shares_fit(shares: [Share], origins: [SupportDepartment], count: Int) {

@@ -194,7 +194,6 @@ proof fn rates_solve(services: Services, used: Usage, rates: Fractions, shares: 
   spec exact = shares.as_exact()
   claim exact.solve(used)
 
-  prove exact.fit(used)
   prove every origin, row in rates.numerators {
     any ledger: Ledger { exact.are_from(ledger, origin, used) }
   } by {
@@ -240,9 +239,6 @@ proof fn rates_need_a_source(services: Services, coefficients: [List<Integer>], 
     department_count: rates.size + services.unit_count,
   }
 
-  prove every at, service in services.providers { service.scales_to(used.quantities[at], 1) }
-  same_dead_ends(services, used)
-  prove is_solvable(used)
   everyone_is_used(used)
 
   charges = range_list(0, rates.size)
@@ -265,7 +261,6 @@ proof fn rates_need_a_source(services: Services, coefficients: [List<Integer>], 
       prove used.quantities[at].sum() == whole_weight(services.providers[at])
       prove coefficients[at][user].value()
         == (if at == user { used.quantities[at].sum() } else { 0 }) - weight
-      cases at == user
     }
 
     net_of_charges(net, charges.map(row => row[user]), user, sent.sum())

@@ -33,7 +33,6 @@ proof fn later_users_are_all(used: Usage, provider: Int) {
   claim used.quantities[provider].sum() > 0
 
   everyone_is_used(used)
-  prove used.quantities[provider][..provider + 1].sum() == 0
 }
 
 proof fn wholes_are_positive(used: Usage, cleared: Int) {
@@ -64,7 +63,6 @@ proof fn nothing_arrives_late(used: Usage, ledger: Ledger, provider: Int) {
 
   everyone_is_used(used)
   prove every later in provider..ledger.charges.size { ledger.charges[later][provider] == 0 }
-  prove ledger.charges[provider..].sum(row => row[provider]) == 0
 }
 
 proof fn clearing_follows_the_ledger(used: Usage, ledger: Ledger, cleared: Int) {
@@ -90,12 +88,7 @@ proof fn clearing_follows_the_ledger(used: Usage, ledger: Ledger, cleared: Int) 
     } by {
       spec quantity = used.quantities[provider][department]
       spec charge = ledger.charges[provider][department]
-      prove received(ledger, cleared, department) == received(ledger, provider, department) + charge
       prove charge * total * whole == ledger.held(provider) * quantity * whole
-      prove held_after(used, provider, ledger.origin, provider) * ledger.direct_cost * quantity
-        == ledger.held(provider) * whole * quantity
-      prove held_after(used, provider, ledger.origin, department) * ledger.direct_cost * total
-        == received(ledger, provider, department) * whole * total
     }
   }
 }

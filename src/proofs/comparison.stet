@@ -36,7 +36,6 @@ proof fn differences_fit(given: Company, allocated: Allocation, other: Allocatio
   claim every at, unit in allocated.units { can_subtract(unit, other.units[at]) }
 
   prove every at, unit in allocated.units { can_subtract(unit, other.units[at]) } by {
-    one_unit_fits(given, at)
     shares_differ_by_little(unit.shares, other.units[at].shares, given.support)
   }
 }

@@ -23,9 +23,6 @@ proof fn weighted_by_head(
     shorter = values[..values.size - 1]
     weighted_by_head(shorter, matrix, column, count, at)
     weighted_by_last(values, matrix, column)
-    prove shorter[..count] == values[..count]
-  } else {
-    prove values[..count] == values
   }
 }
 
@@ -35,14 +32,9 @@ proof fn nothing_positive_vanishes(matrix: [List<Integer>], values: [Int]) {
   claim every value in values { value <= 0 }
 
   padded = Multipliers { values: values + range_list(values.size, matrix.size).map(_ => 0) }
-  prove padded.values[..values.size] == values
-  prove padded.keeps_a_positive(matrix)
   prove every column in 0..values.size { weighted(padded.values, matrix, column) == 0 } by {
     weighted_by_head(padded.values, matrix, column, values.size, -1)
   }
-
-  prove every value in padded.values { value <= 0 }
-  prove every at, value in values { value == padded.values[at] }
 }
 
 proof fn only_cramers_rule_fits(
@@ -72,7 +64,6 @@ proof fn only_cramers_rule_fits(
 
   nothing_positive_vanishes(matrix, over)
   nothing_positive_vanishes(matrix, under)
-  prove every at in 0..values.size { over[at] <= 0 and under[at] <= 0 }
 }
 
 proof fn entries_are_weighted(matrix: [List<Integer>], row: Row) {
@@ -169,18 +160,9 @@ proof fn reduced_factors_divide(
       == target[column].value() * leading_minor(matrix, count) * -divisor
   } by {
     weighted_by_head(factors, matrix, column, count, at)
-    cases at < count
   }
 
   only_cramers_rule_fits(matrix, target, -divisor, head)
-  prove every row, factor in factors { factor % divisor == 0 } by {
-    if row < count {
-      prove factor == head[row]
-      multiple_has_no_remainder(factor, -cramers_rule(matrix, count, target)[row], divisor)
-    } else if row == at {
-      multiple_has_no_remainder(factor, leading_minor(matrix, count), divisor)
-    }
-  }
 }
 
 proof fn divisions_are_exact(
@@ -224,9 +206,7 @@ proof fn divisions_are_exact(
 
   reduced_factors_divide(matrix, factors, at, column + 1, divisor)
   quotients = factors.map(factor => factor / divisor)
-  prove every other, factor in factors { factor == quotients[other] * divisor }
   prove every other, value in entries { value % divisor == 0 } by {
     weighted_is_linear(matrix, other, quotients, divisor, quotients, 0, factors)
-    multiple_has_no_remainder(value, weighted(quotients, matrix, other), divisor)
   }
 }

@@ -12,7 +12,6 @@ pub proof fn everyone_is_used(used: Usage) {
 
   prove every provider, row in used.quantities { row.sum() > 0 } by {
     if used.is_unused(provider) { unused_is_closed(used, provider) }
-    no_part_exceeds_the_sum(row)
   }
 }
 
@@ -53,7 +52,6 @@ proof fn the_rest_goes_outside(row: [Int], group: [Bool]) {
   outside = range_list(0, group.size).map(user => if group[user] { 0 } else { row[user] })
   no_part_exceeds_the_sum(outside)
   no_part_exceeds_the_sum(row[group.size..])
-  prove inside(row, group, group.size) + outside.sum() == row[..group.size].sum()
 }
 
 proof fn shares_have_one_sign(charges: [Int], quantities: [Int]) {
@@ -83,22 +81,11 @@ pub proof fn nothing_comes_from_nothing(used: Usage, charges: [List<Int>]) {
       (charge > 0) == (group[provider] and used.quantities[provider][user] > 0)
         and (charge >= 0 or not group[provider])
     }
-  } by {
-    shares_have_one_sign(row, used.quantities[provider])
   }
 
   leaks = charges.map(row => max(row.sum(), 0) - inside(row, group, count))
   prove every provider, row in charges { leaks[provider] >= 0 } by {
-    if group[provider] {
-      the_rest_goes_outside(row, group)
-    } else {
-      sum_bounds(
-        range_list(0, count),
-        user => if group[user] { min(row[user], 0) } else { 0 },
-        0,
-        0,
-      )
-    }
+    if group[provider] { the_rest_goes_outside(row, group) }
   }
 
   inside_by_rows_or_columns(charges, group, count)
@@ -108,7 +95,6 @@ pub proof fn nothing_comes_from_nothing(used: Usage, charges: [List<Int>]) {
     user => if group[user] { charges.sum(row => row[user]) } else { 0 },
   )
   prove leaks.sum() <= 0
-  no_part_exceeds_the_sum(leaks)
   prove every provider, row in charges {
     if group[provider] {
       every user, charge in row { charge == 0 or user < count and group[user] }
@@ -145,14 +131,6 @@ proof fn mixing_keeps_proportion(first: [Int], x: Int, second: [Int], y: Int, qu
 
   spec both = mixed(first, x, second, y)
   claim is_shared_by(both, quantities), both.sum() == first.sum() * x + second.sum() * y
-
-  sum_is_linear(first, x, second, y, both)
-  prove every user, charge in both {
-    charge * quantities.sum() == both.sum() * quantities[user]
-  } by {
-    prove first[user] * quantities.sum() * x == first.sum() * quantities[user] * x
-    prove second[user] * quantities.sum() * y == second.sum() * quantities[user] * y
-  }
 }
 
 // Balanced ledgers can be added up. If that leaves no direct cost, then nobody holds any.
@@ -173,16 +151,6 @@ proof fn no_cost_no_charge(used: Usage, first: Ledger, x: Int, second: Ledger, y
 
   prove every user in 0..used.department_count {
     first.held(user) * x + second.held(user) * y <= charges.sum(row => row[user])
-  } by {
-    sum_is_linear(
-      first.charges.map(row => row[user]),
-      x,
-      second.charges.map(row => row[user]),
-      y,
-      charges.map(row => row[user]),
-    )
-    prove charges.sum(row => row[user])
-      == first.charges.sum(row => row[user]) * x + second.charges.sum(row => row[user]) * y
   }
 
   nothing_comes_from_nothing(used, charges)
@@ -192,8 +160,6 @@ proof fn no_cost_no_charge(used: Usage, first: Ledger, x: Int, second: Ledger, y
   } by {
     shares_have_one_sign(row, used.quantities[at])
   }
-
-  prove every user in 0..used.department_count { charges.sum(row => row[user]) <= 0 }
 }
 
 pub proof fn solution_is_unique(used: Usage, first: ExactShares, second: ExactShares) {

@@ -45,12 +45,7 @@ proof fn expand_twice(rows: [List<Integer>], others: [Int], a: Int, b: Int, term
   claim expansion(rows, others + [b], a, terms)
     == expanded_twice(rows, others, a, b, rows.size - 1, terms)
 
-  if terms > 0 {
-    expand_twice(rows, others, a, b, terms - 1)
-    prove (others + [b])[..others.size] == others
-    prove minor(rows.without(terms - 1), others + [b])
-      == expansion(rows.without(terms - 1), others, b, rows.size - 1)
-  }
+  if terms > 0 { expand_twice(rows, others, a, b, terms - 1) }
 }
 
 proof fn take_out_a_row(
@@ -70,11 +65,6 @@ proof fn take_out_a_row(
     at = terms - 1
     take_out_a_row(rows, others, a, b, last, at)
     prove rows.without(at).without(last - 1) == rows.without(last).without(at)
-    rest = minor(rows.without(last).without(at), others)
-    prove expansion(rows.without(at), others, b, last)
-      == entry(rows[last], b) * rest - expansion(rows.without(at), others, b, last - 1)
-    prove expansion(rows.without(last), others, a, terms)
-      == entry(rows[at], a) * rest - expansion(rows.without(last), others, a, at)
   }
 }
 
@@ -115,12 +105,9 @@ proof fn repeated_column_gives_zero(rows: [List<Integer>], columns: [Int], repea
 
   others = columns[..columns.size - 1]
   last = columns[columns.size - 1]
-  prove columns == others + [last]
   expand_twice(rows, others, repeated, last, rows.size)
-  expand_twice(rows, others, last, repeated, rows.size)
   swapping_negates(rows, others, repeated, last, rows.size)
   if last != repeated {
-    prove (others + [repeated])[..others.size] == others
     prove every at in 0..rows.size { minor(rows.without(at), others + [repeated]) == 0 } by {
       repeated_column_gives_zero(rows.without(at), others, repeated)
     }
@@ -140,7 +127,6 @@ proof fn expansion_is_linear(rows: [List<Integer>], others: [Int], column: Int, 
     before = cofactors(rows, others, at)
     negated = before.map(cofactor => -cofactor)
     weighted_is_linear(rows, column, before, -1, before, 0, negated)
-    prove cofactors(rows, others, terms)[..at] == negated
     weighted_by_last(cofactors(rows, others, terms), rows, column)
   }
 }
@@ -214,12 +200,8 @@ proof fn cramers_rule_holds(
   expansion_is_linear(rows, columns, column, size)
   prove rows.without(size) == matrix[..size]
   prove weighted(multiples, rows, column) == weighted(multiples, matrix, column)
-  prove missing == expansion(rows, columns, column, size + 1)
   if column < size {
     prove columns[column] == column
     repeated_column_gives_zero(rows, columns, column)
-  } else if column == size and target == matrix[size] {
-    prove rows == matrix[..size + 1]
-    prove range_list(0, size + 1)[..size] == columns
   }
 }

@@ -64,31 +64,6 @@ proof fn excesses_add_up(placement: Placement, leftovers: Fractions) {
     table.sum(row => row[column])
       == received(placement.cells, column) * cent - left_in_column(leftovers, column)
   }
-
-  prove every at, row in table { row.sum() == -placement.spare[at] * cent } by {
-    sum_is_linear(
-      placement.cells[at].map(cell => cell.cents),
-      cent,
-      leftovers.numerators[at].map(leftover => leftover.value()),
-      -1,
-      row,
-    )
-    prove row.sum()
-      == placement.cells[at].sum(cell => cell.cents) * cent - left_in_row(leftovers, at)
-  }
-
-  prove every column in 0..placement.column_count {
-    table.sum(row => row[column])
-      == received(placement.cells, column) * cent - left_in_column(leftovers, column)
-  } by {
-    sum_is_linear(
-      placement.cells.map(row => row[column].cents),
-      cent,
-      leftovers.numerators.map(row => row[column].value()),
-      -1,
-      table.map(row => row[column]),
-    )
-  }
 }
 
 spec fn blocked_columns(placement: Placement) -> [Bool] {
@@ -168,7 +143,6 @@ proof fn whole_cents_always_arrive(
     at => if blocked[at] { table.sum(row => row[at]) } else { 0 },
     at => short[at],
   )
-  no_part_exceeds_the_sum(short)
   prove short[column] == 0
 }
 
@@ -185,7 +159,6 @@ proof fn no_cent_is_spare(placement: Placement, leftovers: Fractions, dues: [Due
   blocked_columns_have_their_due(placement, leftovers)
   prove every column, due in dues { blocked[column] or table.sum(row => row[column]) >= 0 } by {
     if not blocked[column] {
-      prove has_all_it_can(placement, dues, column)
       mul_monotonic(
         due.rounded_up(),
         received(placement.cells, column),
@@ -198,9 +171,7 @@ proof fn no_cent_is_spare(placement: Placement, leftovers: Fractions, dues: [Due
   inside_by_rows_or_columns(table, all, all.size)
   unplaced_cents = table.map(row => -row.sum())
   prove every row in table { inside(row, all, all.size) == row.sum() }
-  prove unplaced_cents.sum() <= 0
   no_part_exceeds_the_sum(unplaced_cents)
-  prove every at, spare in placement.spare { unplaced_cents[at] == 0 and spare == 0 }
 }
 
 proof fn totals_are_near(placement: Placement, leftovers: Fractions, dues: [Due]) {
@@ -211,14 +182,4 @@ proof fn totals_are_near(placement: Placement, leftovers: Fractions, dues: [Due]
   }
 
   claim make_good(placement.cells, leftovers, dues.size)
-
-  prove every column, due in dues {
-    is_near(
-      received(placement.cells, column),
-      left_in_column(leftovers, column),
-      leftovers.denominator.value(),
-    )
-  } by {
-    cases received(placement.cells, column) == due.cents
-  }
 }

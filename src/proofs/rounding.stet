@@ -80,11 +80,6 @@ proof fn making_good_is_rounding(
   claim is_rounding_of(rounded, exact, columns)
 
   cent = exact.denominator.value()
-  prove every at, row in rounded {
-    every column, cents in row { is_near(cents, exact.numerators[at][column].value(), cent) }
-  } by {
-    cases cells[at][column]
-  }
 
   prove every at, row in rounded { is_line_near(row, exact.numerators[at], cent) } by {
     row_splits(exact, floors, leftovers, columns, at)
