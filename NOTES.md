@@ -12,6 +12,8 @@
 4. Support departments that serve only one another are reported as an error, and no others are.
 5. The mutual charges are solved exactly: each support department charges out its direct cost plus all that it's charged, in proportion to use.
 6. Rounding never moves a share, or a unit's total, by as much as a cent.
+7. A unit pays nothing of a cost that can't reach it. A share never has the opposite sign to its department's cost, and is never larger.
+8. Well-formed figures get an answer, unless the method leaves some cost with no way to a business unit.
 
 ## Other rules
 - A difference is the simultaneous amount minus the step-down one, after each is rounded.

@@ -80,11 +80,27 @@ With every department serving every other, a comparison takes about 0.1 s for 30
 
 ## How sure it is
 
-**Proved,** for every call that returns:
-- The exact solution balances: each support department charges out its direct cost plus all that it's charged, in proportion to use. Before rounding, all of its direct cost arrives in the business units.
-- In the table of use that step-down solves, a department that's already cleared has no share of a later one's cost.
-- The search for support departments that serve only one another finds all of them and no others, and refuses the figures exactly when there are some.
+The claims are on the public `allocate` and `compare`, in [cost_allocation.stet](cost_allocation.stet). They go from the company that's passed in to the amounts that come back.
 
-**Checked on every call:** the rounded amounts are each less than a cent from the exact ones, and so are their sums. A failed check would panic. Given that check, it's proved that the units' totals equal all the direct costs to the cent, that the shares add up by unit and by department, and that the differences between the units' totals add up to zero. The solver also checks that its pivots are positive and its divisions exact.
+**Proved,** for every company:
+- The units' totals equal all the direct costs, to the cent. Each total is the unit's own cost plus its shares, each department's shares add up to its cost, and every amount is under the right name.
+- Every share and every total is less than a cent from its exact value. That's the one answer in which each support department charges out its direct cost plus all that it's charged, in proportion to the company's measure of use.
+- The step-down amounts are also less than a cent from those of clearing the departments one at a time, where a cleared department receives nothing more.
+- A unit pays nothing of a cost that has no route to it, not even an odd cent. No share has the opposite sign to its department's cost, or is larger than that cost.
+- Figures are refused exactly when they have a mistake, or when the method leaves some cost with no way to a business unit. What the error says is true, and the one for departments that serve only one another names all of them and no others.
+- A comparison has each method's own answer under its name, and each difference is the simultaneous amount minus the step-down one. The differences between the totals add up to zero. It's refused exactly when one of the methods is.
+- The library's own code gets sound figures to an answer: the solver never meets a zero pivot or an inexact division, every odd cent finds a place, and no index or sum goes out of range.
 
-**Only tested,** mostly against a textbook model and Python's fractions: that those checks never fail; validating the figures and turning the measures into the table of use; that each amount and each error is reported under the right name; the other refusals; who gets an odd cent; the individual differences; and the command's input and output.
+**Where the proofs stop:**
+- They take as given what Stet's own packages claim, including some claims that those only assume. Whether two names look alike is left to `unicode.name_key`.
+- It isn't proved that those packages never panic, or that the minimum-cost flow from `graph` ends. Nor is it proved that memory and the stack suffice. The search for odd cents can go one call deeper for each support department.
+- Two panics are written in the library. One is for a table of about a billion shares or more, which the flow's network can't hold. The other is in `Allocation.total`, for hand-built totals whose sum is too large for `Money`.
+
+**Checked on every call:** the flow proposes which shares to round up so that they move least. Its proposal is used only if it keeps every total. Otherwise the proved rounding stands, so nothing above depends on the flow being right.
+
+**Only tested:**
+- Which units get the odd cents, and that the shares are rounded as closely as they can be. A model that tries every rounding judges generated companies and tables.
+- Which error is reported when several are true, and the errors' wording.
+- The command: reading JSON, the printed table and JSON, and the exit codes.
+
+The tests also compare both methods with a textbook model, on generated companies with up to five support departments and five units, and with costs and quantities up to their limits. A script checks 30 departments and 100 units against Python's fractions.
