@@ -3,27 +3,39 @@
 import json
 import os
 import random
+import resource
 import subprocess
 from fractions import Fraction
 
-SUPPORT = [f"S{at}" for at in range(30)]
-UNITS = [f"U{at}" for at in range(100)]
 CENT = Fraction(1, 100)
 
+# No company here needs much more than a second, so this leaves room for a slow machine.
+CPU_SECONDS = 15
 
-def make_input(draw_cents, draw_quantity):
+
+def most_departments(rng, at, support, units):
+    return [name for name in support + units if rng.random() < 0.7]
+
+
+def a_few_units(rng, at, support, units):
+    return rng.sample(units, 3)
+
+
+def make_input(support_count, unit_count, draw_users, draw_cents, draw_quantity):
     rng = random.Random(1)
+    support = [f"S{at}" for at in range(support_count)]
+    units = [f"U{at}" for at in range(unit_count)]
 
     def department(name):
         return {"name": name, "direct_cost": draw_cents(rng) / 100}
 
-    def measure():
-        return {name: draw_quantity(rng) for name in SUPPORT + UNITS if rng.random() < 0.7}
+    def measure(at):
+        return {name: draw_quantity(rng) for name in draw_users(rng, at, support, units)}
 
     return json.dumps({
-        "support": [{**department(name), "allocate_by": name} for name in SUPPORT],
-        "business_units": [department(name) for name in UNITS],
-        "measures": {name: measure() for name in SUPPORT},
+        "support": [{**department(name), "allocate_by": name} for name in support],
+        "business_units": [department(name) for name in units],
+        "measures": {name: measure(at) for at, name in enumerate(support)},
     })
 
 
@@ -35,7 +47,7 @@ def exact_shares(company, method):
     """Maps each origin to the amounts of its cost that end up in each unit."""
     usage = {name: dict(quantities) for name, quantities in company["measures"].items()}
     held = {each["name"]: {each["name"]: each["direct_cost"]} for each in company["support"]}
-    for provider in SUPPORT:
+    for provider in held:
         users = usage.pop(provider)
         users.pop(provider, None)
         for amounts in held.values():
@@ -58,13 +70,13 @@ def pass_on(amounts, provider, users):
 
 
 def check(company, units, exact):
-    assert [unit["name"] for unit in units] == UNITS
+    assert [unit["name"] for unit in units] == [unit["name"] for unit in company["business_units"]]
     departments = company["support"] + company["business_units"]
     assert sum(unit["total"] for unit in units) == sum(each["direct_cost"] for each in departments)
     for at, origin in enumerate(company["support"]):
         assert sum(unit["shares"][at]["amount"] for unit in units) == origin["direct_cost"]
     for unit in units:
-        due = {origin: exact[origin].get(unit["name"], 0) for origin in SUPPORT}
+        due = {origin: exact[origin].get(unit["name"], 0) for origin in exact}
         assert all(abs(share["amount"] - due[share["origin"]]) < CENT for share in unit["shares"])
         assert abs(unit["total"] - unit["direct_cost"] - sum(due.values())) < CENT
 
@@ -77,8 +89,13 @@ def amounts_of(allocation):
     ]
 
 
+def limit_time():
+    resource.setrlimit(resource.RLIMIT_CPU, (CPU_SECONDS, CPU_SECONDS))
+
+
 def check_comparison(text):
-    output = subprocess.check_output([os.environ["PROGRAM"], "--json", "-"], input=text, text=True)
+    command = [os.environ["PROGRAM"], "--json", "-"]
+    output = subprocess.check_output(command, input=text, text=True, preexec_fn=limit_time)
     company, answer = parse(text), parse(output)
     for method in ["step_down", "simultaneous"]:
         check(company, answer[method]["units"], exact_shares(company, method))
@@ -94,14 +111,25 @@ def check_lost_output(text):
     assert run.returncode == 3 and run.stderr.startswith("allocate: output was lost"), run
 
 
+def typical_cents(rng):
+    return rng.randrange(-10**8, 10**10)
+
+
 def main():
     typical = make_input(
-        lambda rng: rng.randrange(-10**8, 10**10), lambda rng: rng.randrange(50_000) / 10
+        30, 100, most_departments, typical_cents, lambda rng: rng.randrange(50_000) / 10
     )
     check_comparison(typical)
 
     # With a few cents each and equal use, nearly every cent is an odd one.
-    check_comparison(make_input(lambda rng: rng.randrange(-20, 100), lambda rng: 1))
+    check_comparison(
+        make_input(30, 100, most_departments, lambda rng: rng.randrange(-20, 100), lambda rng: 1)
+    )
+
+    # Hundreds of support departments take little time if they have little to do with one another.
+    check_comparison(
+        make_input(600, 20, a_few_units, typical_cents, lambda rng: rng.randrange(1, 5000))
+    )
 
     if os.path.exists("/dev/full"):
         check_lost_output(typical)
