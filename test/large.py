@@ -9,7 +9,7 @@ from fractions import Fraction
 
 CENT = Fraction(1, 100)
 
-# No company here needs much more than a second, so this leaves room for a slow machine.
+# No company here needs more than about two seconds, so this leaves room for a slow machine.
 CPU_SECONDS = 15
 
 
@@ -17,8 +17,21 @@ def most_departments(rng, at, support, units):
     return [name for name in support + units if rng.random() < 0.7]
 
 
-def a_few_units(rng, at, support, units):
-    return rng.sample(units, 3)
+# Companies with few services between departments. Each has a number of support departments, and
+# whom the one at a position serves, apart from a few units. A single chain is shorter, since there
+# each cost passes through all the later departments, and the exact answer is far larger.
+SPARSE_SHAPES = {
+    "nobody": (600, lambda rng, at, support: []),
+    "its team of five": (600, lambda rng, at, support: support[at - at % 5:][:5]),
+    "the one above it in a tree": (600, lambda rng, at, support: support[at // 3:][:1]),
+    "the three below it in a tree": (600, lambda rng, at, support: support[3 * at + 1:][:3]),
+    "any later one": (600, lambda rng, at, support: [rng.choice(support[at:])]),
+    "the next one": (300, lambda rng, at, support: support[at + 1:][:1]),
+}
+
+
+def with_a_few_units(draw_support):
+    return lambda rng, at, support, units: draw_support(rng, at, support) + rng.sample(units, 3)
 
 
 def make_input(support_count, unit_count, draw_users, draw_cents, draw_quantity):
@@ -63,8 +76,8 @@ def exact_shares(company, method):
 
 
 def pass_on(amounts, provider, users):
-    rate = amounts.pop(provider, 0) / sum(users.values())
-    if rate:
+    if provider in amounts:
+        rate = amounts.pop(provider) / sum(users.values())
         for user, quantity in users.items():
             amounts[user] = amounts.get(user, 0) + rate * quantity
 
@@ -127,9 +140,12 @@ def main():
     )
 
     # Hundreds of support departments take little time if they have little to do with one another.
-    check_comparison(
-        make_input(600, 20, a_few_units, typical_cents, lambda rng: rng.randrange(1, 5000))
-    )
+    for shape, (count, draw_support) in SPARSE_SHAPES.items():
+        print(f"each department serves {shape}", flush=True)
+        draw_users = with_a_few_units(draw_support)
+        check_comparison(
+            make_input(count, 20, draw_users, typical_cents, lambda rng: rng.randrange(1, 5000))
+        )
 
     if os.path.exists("/dev/full"):
         check_lost_output(typical)
