@@ -58,7 +58,14 @@ spec fn charged_to_support(services: Services, rates: [Integer], user: Int) -> I
 spec fn charged_to_unit(services: Services, rates: [Integer], unit: Int) -> Int {
   require rates.size == services.providers.size, 0 <= unit < services.unit_count
 
-  range_list(0, rates.size).sum(at => rates[at].value() * services.providers[at].to_units[unit])
+  charged_by_first(rates.size, services, rates, unit)
+}
+
+spec fn charged_by_first(providers: Int, services: Services, rates: [Integer], unit: Int) -> Int {
+  require 0 <= providers <= rates.size, rates.size == services.providers.size
+  require 0 <= unit < services.unit_count
+
+  range_list(0, providers).sum(at => rates[at].value() * services.providers[at].to_units[unit])
 }
 
 spec fn are_charged_to_units(charges: [Integer], services: Services, rates: [Integer]) -> Bool {
@@ -118,20 +125,19 @@ fn charge_units(services: Services, rates: [Integer]) -> List<Integer> {
   require rates.size == services.providers.size
   claim are_charged_to_units(result, services, rates)
 
-  List.filled_by(services.unit_count, unit => charge_unit(services, rates, unit))
-}
-
-fn charge_unit(services: Services, rates: [Integer], unit: Size) -> Integer {
-  require rates.size == services.providers.size, unit < services.unit_count
-  claim result.value() == charged_to_unit(services, rates, unit)
-
-  var charge = Integer.from_int(0)
+  var charges = List.filled(services.unit_count, Integer.from_int(0))
   for provider, rate in rates {
-    invariant charge.value() == range_list(0, provider)
-      .sum(at => rates[at].value() * services.providers[at].to_units[unit])
+    invariant charges.size == services.unit_count
+    invariant every unit, charge in charges {
+      charge.value() == charged_by_first(provider, services, rates, unit)
+    }
 
-    charge = charge.add(rate.mul_int(services.providers[provider].to_units[unit]))
+    // In a large company, most costs pass through only a few of the departments.
+    if rate.is_zero() { continue }
+    weights = services.providers[provider].to_units
+    charges =
+      List.filled_by(services.unit_count, unit => charges[unit].add(rate.mul_int(weights[unit])))
   }
 
-  charge
+  charges
 }

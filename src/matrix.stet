@@ -29,7 +29,10 @@ pub spec fn Fractions.as_exact(self) -> ExactShares {
 }
 
 // A row under elimination. Its `entries` are the sum of the original rows, each times its factor.
-data Row { entries: List<Integer>, factors: List<Integer> }
+// Bareiss multiplies every row by each pivot, even one with nothing to eliminate. In a sparse
+// matrix that's nearly all the work, so here such a row waits, and `scale` is the last pivot that
+// it met.
+data Row { entries: List<Integer>, factors: List<Integer>, scale: Integer }
 
 pub spec fn is_square(matrix: [List<Integer>], size: Int) -> Bool {
   matrix.size == size and every row in matrix { row.size == size }
@@ -91,44 +94,53 @@ pub fn invert(matrix: [List<Integer>]) -> Fractions {
   for column in 0..matrix.size {
     invariant rows.size == matrix.size and diagonal.value() > 0
     invariant diagonal.value() == leading_minor(matrix, column)
-    invariant every at, row in rows {
-      row.is_made_from(matrix) and row.is_reduced(at, column, diagonal.value())
-    }
+    invariant every at, row in rows { row.is_made_from(matrix) and row.is_reduced(at, column) }
 
-    pivot_row = copy rows[column]
+    proof rescaling_is_exact(matrix, rows[column], column, column)
+    pivot_row = rows[column].rescaled(diagonal)
     pivot = pivot_row.entries[column]
-    proof pivot_is_positive(matrix, pivot_row, column, diagonal.value())
+    proof rescaling_is_sound(matrix, rows[column], column, column, pivot_row)
+    proof pivot_is_positive(matrix, pivot_row, column)
     proof pivot_is_a_minor(matrix, pivot_row, column)
 
     for at in 0..matrix.size {
-      invariant rows.size == matrix.size and rows[column] == pivot_row
+      invariant rows.size == matrix.size
       invariant every other, row in rows {
         row.is_made_from(matrix)
           and if other < at {
-            row.is_reduced(other, column + 1, pivot.value())
+            row.is_reduced(other, column + 1)
           } else {
-            row.is_reduced(other, column, diagonal.value())
+            row.is_reduced(other, column)
           }
       }
 
-      if at != column {
+      if at == column {
+        rows[at] = Row { ..pivot_row, scale: pivot }
+      } else if not rows[at].entries[column].is_zero() {
         spec before = rows[at]
         proof divisions_are_exact(matrix, before, at, pivot_row, column)
-        rows[at] = rows[at].eliminate(column, pivot_row, diagonal)
-        proof elimination_keeps_origin(matrix, before, pivot_row, column, diagonal, rows[at])
-        proof elimination_reduces(before, at, pivot_row, column, diagonal, rows[at])
+        rows[at] = rows[at].eliminate(column, pivot_row)
+        proof combining_keeps_origin(matrix, before, pivot_row, before.entries[column], rows[at])
+        proof elimination_reduces(before, at, pivot_row, column, rows[at])
       }
     }
 
     diagonal = pivot
   }
 
-  Fractions { numerators: rows.map(row => row.factors), denominator: diagonal }
+  numerators = List.filled_by(matrix.size, at => {
+    proof rescaling_is_exact(matrix, rows[at], at, matrix.size)
+    row = rows[at].rescaled(diagonal)
+    proof rescaling_is_sound(matrix, rows[at], at, matrix.size, row)
+    row.factors
+  })
+
+  Fractions { numerators, denominator: diagonal }
 }
 
 fn original_row(matrix: [List<Integer>], at: Size) -> Row {
   proved require is_square(matrix, matrix.size), at < matrix.size
-  claim result.is_made_from(matrix), result.is_reduced(at, 0, 1)
+  claim result.is_made_from(matrix), result.is_reduced(at, 0)
 
   var factors = List.filled(matrix.size, Integer.from_int(0))
   factors[at] = Integer.from_int(1)
@@ -143,20 +155,34 @@ fn original_row(matrix: [List<Integer>], at: Size) -> Row {
     )
   }
 
-  Row { entries: matrix[at], factors }
+  Row { entries: matrix[at], factors, scale: Integer.from_int(1) }
 }
 
-// Makes the entry in `column` 0. Dividing by the previous pivot keeps the numbers from doubling in
+// Catches up with the pivots that the row has sat out.
+fn Row.rescaled(self, scale: Integer) -> Row {
+  proved require @rescales_exactly(scale.value())
+  claim result.is_rescaling_of(self), result.scale == scale
+
+  zero = Integer.from_int(0)
+  Row {
+    entries: combine(@entries, scale, @entries, zero, @scale),
+    factors: combine(@factors, scale, @factors, zero, @scale),
+    scale,
+  }
+}
+
+// Makes the entry in `column` 0. Dividing by the row's old scale keeps the numbers from doubling in
 // length at each step.
-fn Row.eliminate(self, column: Size, pivot_row: Row, previous_pivot: Integer) -> Row {
-  proved require @divides_exactly(column, pivot_row, previous_pivot.value())
-  claim result.is_elimination_of(self, column, pivot_row, previous_pivot)
+fn Row.eliminate(self, column: Size, pivot_row: Row) -> Row {
+  proved require @divides_exactly(column, pivot_row)
+  claim result.is_elimination_of(self, column, pivot_row)
 
   pivot = pivot_row.entries[column]
   multiple = @entries[column]
   Row {
-    entries: combine(@entries, pivot, pivot_row.entries, multiple, previous_pivot),
-    factors: combine(@factors, pivot, pivot_row.factors, multiple, previous_pivot),
+    entries: combine(@entries, pivot, pivot_row.entries, multiple, @scale),
+    factors: combine(@factors, pivot, pivot_row.factors, multiple, @scale),
+    scale: pivot,
   }
 }
 

@@ -18,3 +18,9 @@ test "numbers may outgrow a machine word" {
   expect inverse.denominator == Integer.from_int(large).pow(3).sub_int(1)
   expect inverse.numerators[0][0] == Integer.from_int(large).pow(2)
 }
+
+test "a row that sits out some pivots still gets the common denominator" {
+  inverse = invert(whole([[2, 0, -1], [0, 3, 0], [-1, 0, 5]]))
+  expect inverse.numerators == whole([[15, 0, 3], [0, 9, 0], [3, 0, 6]])
+  expect inverse.denominator == Integer.from_int(27)
+}

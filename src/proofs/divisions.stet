@@ -75,7 +75,8 @@ proof fn entries_are_weighted(matrix: [List<Integer>], row: Row) {
 
 proof fn pivot_is_a_minor(matrix: [List<Integer>], row: Row, column: Int) {
   require keeps_a_positive(matrix), 0 <= column < matrix.size
-  require row.is_made_from(matrix), row.is_reduced(column, column, leading_minor(matrix, column))
+  require row.is_made_from(matrix), row.is_reduced(column, column)
+  require row.scale.value() == leading_minor(matrix, column)
   claim row.entries[column].value() == leading_minor(matrix, column + 1)
 
   factors = values_of(row.factors)
@@ -110,14 +111,19 @@ spec fn are_multiples(values: [Int], divisor: Int) -> Bool {
   divisor > 0 and every value in values { value % divisor == 0 }
 }
 
-spec fn Row.divides_exactly(self, column: Int, pivot_row: Row, divisor: Int) -> Bool {
-  pivot = entry(pivot_row.entries, column)
-  multiple = entry(@entries, column)
+// Whether the row can be brought to a new scale, less a multiple of `other`, in whole numbers.
+spec fn Row.combines_exactly(self, scale: Int, other: Row, multiple: Int) -> Bool {
+  @entries.size == other.entries.size
+    and @factors.size == other.factors.size
+    and are_multiples(crossed(@entries, scale, other.entries, multiple), @scale.value())
+    and are_multiples(crossed(@factors, scale, other.factors, multiple), @scale.value())
+}
+
+spec fn Row.rescales_exactly(self, scale: Int) -> Bool { @combines_exactly(scale, self, 0) }
+
+spec fn Row.divides_exactly(self, column: Int, pivot_row: Row) -> Bool {
   0 <= column < @entries.size
-    and @entries.size == pivot_row.entries.size
-    and @factors.size == pivot_row.factors.size
-    and are_multiples(crossed(@entries, pivot, pivot_row.entries, multiple), divisor)
-    and are_multiples(crossed(@factors, pivot, pivot_row.factors, multiple), divisor)
+    and @combines_exactly(entry(pivot_row.entries, column), pivot_row, entry(@entries, column))
 }
 
 pub proof fn multiple_has_no_remainder(value: Int, quotient: Int, divisor: Int) {
@@ -165,6 +171,62 @@ proof fn reduced_factors_divide(
   only_cramers_rule_fits(matrix, target, -divisor, head)
 }
 
+// A combination that leaves row `at` with `count` columns reduced has no remainder.
+proof fn reduced_row_is_whole(
+  matrix: [List<Integer>],
+  row: Row,
+  at: Int,
+  count: Int,
+  other: Row,
+  multiple: Int,
+) {
+  require keeps_a_positive(matrix), 0 <= count <= matrix.size, 0 <= at < matrix.size
+  require row.is_made_from(matrix), other.is_made_from(matrix), row.scale.value() > 0
+
+  spec scale = leading_minor(matrix, count)
+  spec divisor = row.scale.value()
+  spec factors = crossed(row.factors, scale, other.factors, multiple)
+  spec entries = crossed(row.entries, scale, other.entries, multiple)
+
+  require every column in 0..count {
+    entries[column] == if column == at { scale * divisor } else { 0 }
+  }
+
+  require every later in count..matrix.size {
+    factors[later] == if later == at { scale * divisor } else { 0 }
+  }
+
+  claim row.combines_exactly(scale, other, multiple)
+
+  entries_are_weighted(matrix, row)
+  entries_are_weighted(matrix, other)
+  prove every column, value in entries { value == weighted(factors, matrix, column) } by {
+    weighted_is_linear(
+      matrix,
+      column,
+      values_of(row.factors),
+      scale,
+      values_of(other.factors),
+      -multiple,
+      factors,
+    )
+  }
+
+  reduced_factors_divide(matrix, factors, at, count, divisor)
+  quotients = factors.map(factor => factor / divisor)
+  prove every column, value in entries { value % divisor == 0 } by {
+    weighted_is_linear(matrix, column, quotients, divisor, quotients, 0, factors)
+  }
+}
+
+proof fn rescaling_is_exact(matrix: [List<Integer>], row: Row, at: Int, count: Int) {
+  require keeps_a_positive(matrix), 0 <= count <= matrix.size, 0 <= at < matrix.size
+  require row.is_made_from(matrix), row.is_reduced(at, count)
+  claim row.rescales_exactly(leading_minor(matrix, count))
+
+  reduced_row_is_whole(matrix, row, at, count, row, 0)
+}
+
 proof fn divisions_are_exact(
   matrix: [List<Integer>],
   row: Row,
@@ -173,40 +235,10 @@ proof fn divisions_are_exact(
   column: Int,
 ) {
   require keeps_a_positive(matrix), 0 <= column < matrix.size, 0 <= at < matrix.size, at != column
+  require row.is_made_from(matrix), row.is_reduced(at, column)
+  require pivot_row.is_made_from(matrix), pivot_row.is_reduced(column, column)
+  require pivot_row.entries[column].value() == leading_minor(matrix, column + 1)
+  claim row.divides_exactly(column, pivot_row)
 
-  spec divisor = leading_minor(matrix, column)
-
-  require divisor > 0, row.is_made_from(matrix), row.is_reduced(at, column, divisor)
-  require pivot_row.is_made_from(matrix), pivot_row.is_reduced(column, column, divisor)
-
-  claim row.divides_exactly(column, pivot_row, divisor)
-
-  pivot = pivot_row.entries[column].value()
-  multiple = row.entries[column].value()
-  factors = crossed(row.factors, pivot, pivot_row.factors, multiple)
-  entries = crossed(row.entries, pivot, pivot_row.entries, multiple)
-  entries_are_weighted(matrix, row)
-  entries_are_weighted(matrix, pivot_row)
-  prove every other, value in entries { value == weighted(factors, matrix, other) } by {
-    weighted_is_linear(
-      matrix,
-      other,
-      values_of(row.factors),
-      pivot,
-      values_of(pivot_row.factors),
-      -multiple,
-      factors,
-    )
-  }
-
-  pivot_is_a_minor(matrix, pivot_row, column)
-  prove every other in 0..=column {
-    entries[other] == if other == at { pivot * divisor } else { 0 }
-  }
-
-  reduced_factors_divide(matrix, factors, at, column + 1, divisor)
-  quotients = factors.map(factor => factor / divisor)
-  prove every other, value in entries { value % divisor == 0 } by {
-    weighted_is_linear(matrix, other, quotients, divisor, quotients, 0, factors)
-  }
+  reduced_row_is_whole(matrix, row, at, column + 1, pivot_row, row.entries[column].value())
 }

@@ -8,21 +8,22 @@ spec fn Row.is_made_from(self, matrix: [List<Integer>]) -> Bool {
 }
 
 // Whether the first `columns` entries are 0, and so are the factors from there on, apart from the
-// one at `at`, which is `diagonal`.
-spec fn Row.is_reduced(self, at: Int, columns: Int, diagonal: Int) -> Bool {
+// one at `at`, which is the row's scale.
+spec fn Row.is_reduced(self, at: Int, columns: Int) -> Bool {
   0 <= columns <= @entries.size
+    and @scale.value() > 0
     and @factors.size == @entries.size
     and every column in 0..columns {
-      @entries[column].value() == if column == at { diagonal } else { 0 }
+      @entries[column].value() == if column == at { @scale.value() } else { 0 }
     }
     and every later in columns..@factors.size {
-      @factors[later].value() == if later == at { diagonal } else { 0 }
+      @factors[later].value() == if later == at { @scale.value() } else { 0 }
     }
 }
 
-proof fn pivot_is_positive(matrix: [List<Integer>], row: Row, column: Int, diagonal: Int) {
-  require keeps_a_positive(matrix), 0 <= column < matrix.size, diagonal > 0
-  require row.is_made_from(matrix), row.is_reduced(column, column, diagonal)
+proof fn pivot_is_positive(matrix: [List<Integer>], row: Row, column: Int) {
+  require keeps_a_positive(matrix), 0 <= column < matrix.size
+  require row.is_made_from(matrix), row.is_reduced(column, column)
   claim row.entries[column].value() > 0
 
   factors = Multipliers { values: row.factors.map(factor => factor.value()) }
@@ -46,43 +47,55 @@ spec fn is_combination(
   }
 }
 
-spec fn Row.is_elimination_of(
-  self,
-  row: Row,
-  column: Size,
-  pivot_row: Row,
-  divisor: Integer,
-) -> Bool {
-  pivot = pivot_row.entries.get(column) else return false
-  multiple = row.entries.get(column) else return false
-  is_combination(@entries, row.entries, pivot, pivot_row.entries, multiple, divisor)
-    and is_combination(@factors, row.factors, pivot, pivot_row.factors, multiple, divisor)
+// Whether this is `row` at a new scale, less a multiple of `other`.
+spec fn Row.combines(self, row: Row, other: Row, multiple: Integer) -> Bool {
+  is_combination(@entries, row.entries, @scale, other.entries, multiple, row.scale)
+    and is_combination(@factors, row.factors, @scale, other.factors, multiple, row.scale)
 }
 
-proof fn elimination_keeps_origin(
+spec fn Row.is_rescaling_of(self, row: Row) -> Bool { @combines(row, row, Integer.from_int(0)) }
+
+proof fn rescaling_is_sound(
   matrix: [List<Integer>],
   before: Row,
-  pivot_row: Row,
-  column: Size,
-  divisor: Integer,
+  at: Int,
+  columns: Int,
   after: Row,
 ) {
-  require is_square(matrix, matrix.size), divisor.value() > 0
-  require before.is_made_from(matrix), pivot_row.is_made_from(matrix)
-  require after.is_elimination_of(before, column, pivot_row, divisor)
+  require is_square(matrix, matrix.size), after.is_rescaling_of(before), after.scale.value() > 0
+  require before.is_made_from(matrix), before.is_reduced(at, columns)
+  claim after.is_made_from(matrix), after.is_reduced(at, columns)
+
+  combining_keeps_origin(matrix, before, before, Integer.from_int(0), after)
+}
+
+spec fn Row.is_elimination_of(self, row: Row, column: Size, pivot_row: Row) -> Bool {
+  pivot = pivot_row.entries.get(column) else return false
+  multiple = row.entries.get(column) else return false
+  @scale == pivot and @combines(row, pivot_row, multiple)
+}
+
+proof fn combining_keeps_origin(
+  matrix: [List<Integer>],
+  before: Row,
+  other: Row,
+  multiple: Integer,
+  after: Row,
+) {
+  require is_square(matrix, matrix.size), before.scale.value() > 0
+  require before.is_made_from(matrix), other.is_made_from(matrix)
+  require after.combines(before, other, multiple)
   claim after.is_made_from(matrix)
 
-  pivot = pivot_row.entries[column]
-  multiple = before.entries[column]
   prove every at in 0..matrix.size {
     after.entries[at].value() == product(after.factors, matrix, at)
   } by {
     product_is_linear(
-      after.factors, before.factors, pivot, pivot_row.factors, multiple, divisor, matrix, at,
+      after.factors, before.factors, after.scale, other.factors, multiple, before.scale, matrix, at,
       matrix.size,
     )
-    prove after.entries[at].value() * divisor.value()
-      == product(after.factors, matrix, at) * divisor.value()
+    prove after.entries[at].value() * before.scale.value()
+      == product(after.factors, matrix, at) * before.scale.value()
   }
 }
 
@@ -126,17 +139,8 @@ proof fn product_is_linear(
   }
 }
 
-proof fn elimination_reduces(
-  before: Row,
-  at: Int,
-  pivot_row: Row,
-  column: Size,
-  divisor: Integer,
-  after: Row,
-) {
-  require at != column, divisor.value() > 0
-  require after.is_elimination_of(before, column, pivot_row, divisor)
-  require before.is_reduced(at, column, divisor.value())
-  require pivot_row.is_reduced(column, column, divisor.value())
-  claim after.is_reduced(at, column + 1, pivot_row.entries[column].value())
+proof fn elimination_reduces(before: Row, at: Int, pivot_row: Row, column: Size, after: Row) {
+  require at != column, after.is_elimination_of(before, column, pivot_row), after.scale.value() > 0
+  require before.is_reduced(at, column), pivot_row.is_reduced(column, column)
+  claim after.is_reduced(at, column + 1)
 }
