@@ -1,6 +1,6 @@
 // The exact inverse of a matrix of whole numbers, by Bareiss's form of Gauss-Jordan elimination.
 // All the fractions share one denominator, so no time goes on reducing them.
-part proofs/divisions, proofs/matrix, proofs/minors
+part proofs/divisions, proofs/matrix, proofs/minors, proofs/turning
 
 import big { Integer }
 import ./exact { ExactShares }
@@ -43,6 +43,18 @@ pub spec fn product(row: [Integer], matrix: [List<Integer>], column: Int) -> Int
   range_list(0, matrix.size).sum(at => row[at].value() * matrix[at][column].value())
 }
 
+pub spec fn Fractions.is_inverse_of(self, matrix: [List<Integer>]) -> Bool {
+  require is_square(matrix, matrix.size)
+
+  is_square(@numerators, matrix.size)
+    and @denominator.value() > 0
+    and every at, row in @numerators {
+      every column in 0..matrix.size {
+        product(row, matrix, column) == if column == at { @denominator.value() } else { 0 }
+      }
+    }
+}
+
 pub fn sum(numbers: [Integer]) -> Integer {
   claim result.value() == numbers.sum(number => number.value())
 
@@ -77,15 +89,33 @@ pub spec fn weighted(values: [Int], matrix: [List<Integer>], column: Int) -> Int
   range_list(0, values.size).sum(at => values[at] * matrix[at][column].value())
 }
 
-// This never swaps rows, as it never meets a pivot of 0.
+// Eliminates from the last column to the first. Services mostly run from earlier departments to
+// later ones, and in step-down they all do. In this order, each of those takes one elimination, and
+// in the other, each pair of departments with a chain of services between them would.
 pub fn invert(matrix: [List<Integer>]) -> Fractions {
   proved require is_square(matrix, matrix.size), keeps_a_positive(matrix)
-  claim is_square(result.numerators, matrix.size), result.denominator.value() > 0
-  claim every at, row in result.numerators {
-    every column in 0..matrix.size {
-      product(row, matrix, column) == if column == at { result.denominator.value() } else { 0 }
-    }
-  }
+  claim result.is_inverse_of(matrix)
+
+  turned = half_turn(matrix)
+  proof turning_keeps_a_positive(matrix, turned)
+  inverse = invert_in_order(turned)
+  numerators = half_turn(inverse.numerators)
+  proof turning_keeps_products(matrix, turned, inverse.numerators, numerators)
+  Fractions { numerators, denominator: inverse.denominator }
+}
+
+// Reverses both the rows and the columns.
+fn half_turn(matrix: [List<Integer>]) -> List<List<Integer>> {
+  proved require is_square(matrix, matrix.size)
+  claim is_half_turn(result, matrix)
+
+  List.filled_by(matrix.size, at => matrix[matrix.size - 1 - at].reversed())
+}
+
+// This never swaps rows, as it never meets a pivot of 0.
+fn invert_in_order(matrix: [List<Integer>]) -> Fractions {
+  proved require is_square(matrix, matrix.size), keeps_a_positive(matrix)
+  claim result.is_inverse_of(matrix)
 
   var rows = List<Row>()
   for at in 0..matrix.size { rows.push(original_row(matrix, at)) }
