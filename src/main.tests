@@ -76,6 +76,18 @@ test "mistakes in the input are explained, and never rounded or skipped" with sc
   })
 }
 
+test "a bad quantity is named by its measure and department, even on one line" with scenarios {
+  (quantity, reason) = each(
+    ("0.3333333", "must have at most 6 digits after the point"),
+    ("1e13", "is out of range"),
+    ("null", "is null"),
+  )
+  with_tool(() => {
+    expect run_edited([("\n", ""), ("2400", quantity)])
+      == refusal("\"measures.floor_space.Retail\": {reason}")
+  })
+}
+
 test "each kind of mistake in the figures has its own message" with scenarios {
   with_tool(() => {
     expect run_command("-", input: `{"support": [], "business_units": [], "measures": {}}`)
