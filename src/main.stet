@@ -44,7 +44,16 @@ fn main() -> u8 {
     return report_error(exit_unreadable, "{e}")
   }
 
-  output = output_for(input, options) catch e { return report_error(exit_refused, "{e}") }
+  output = output_for(input, options) catch e {
+    // A JSON error's usual text is meant for a log, and hides the measure and the department.
+    message = match e {
+      json.Error(problem) => problem.public_message()
+      else => "{e}"
+    }
+
+    return report_error(exit_refused, message)
+  }
+
   io.write_stdout(output) catch e {
     return report_error(exit_output_lost, "output was lost: {e}")
   }

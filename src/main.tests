@@ -72,7 +72,7 @@ test "mistakes in the input are explained, and never rounded or skipped" with sc
     expect run_edited([("600000", "1.005")])
       == refusal(`"support[0].direct_cost": must have at most 2 digits after the point`)
     expect run_edited([(`"Retail": 2400`, `"Computing": 2400`)])
-      == refusal(`"measures.*.*, line 11": appears twice`)
+      == refusal(`"measures.floor_space.Computing": appears twice`)
   })
 }
 
