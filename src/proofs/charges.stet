@@ -258,7 +258,6 @@ proof fn rates_need_a_source(services: Services, coefficients: [List<Integer>], 
     } by {
       spec weight = services.providers[at].to_support[user]
       prove row[user] == rates[at] * weight
-      prove used.quantities[at].sum() == whole_weight(services.providers[at])
       prove coefficients[at][user].value()
         == (if at == user { used.quantities[at].sum() } else { 0 }) - weight
     }
@@ -266,6 +265,7 @@ proof fn rates_need_a_source(services: Services, coefficients: [List<Integer>], 
     net_of_charges(net, charges.map(row => row[user]), user, sent.sum())
   }
 
+  // A department charges something out just when its rate is positive.
   prove every at, row in charges { (row.sum() > 0) == (rates[at] > 0) }
   nothing_comes_from_nothing(used, charges)
 }
