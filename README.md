@@ -76,7 +76,7 @@ fn main() {
 
 `compare(company)` returns both allocations and their difference. Either call fails with an `InputError` for a mistake in the figures, or a `RoutingError` if some cost can't reach a business unit. [cost_allocation.stet](cost_allocation.stet) lists the whole interface, and [NOTES.md](NOTES.md) has the finer rules.
 
-With every department serving every other, a comparison takes about 0.1 s for 30 support departments and 200 units, and 6 s for 100 and 1,000. The time grows with roughly the fourth to fifth power of the number of support departments.
+With every department serving every other, a comparison takes about 0.1 s for 30 support departments and 200 units, and 6 s for 100 and 1,000. The time grows with roughly the fourth to fifth power of the number of support departments, so 200 take 15 s or more. It's the same whenever most of them can reach one another through chains of services. If each serves only a few others, and those that serve one another form small groups, 600 take about a second.
 
 ## How sure it is
 
@@ -101,6 +101,7 @@ The claims are on the public `allocate` and `compare`, in [cost_allocation.stet]
 **Only tested:**
 - Which units get the odd cents, and that the shares are rounded as closely as they can be. A model that tries every rounding judges generated companies and tables.
 - Which error is reported when several are true, and the errors' wording.
+- How long a call takes.
 - The command: reading JSON, the printed table and JSON, and the exit codes.
 
-The tests also compare both methods with a textbook model, on generated companies with up to five support departments and five units, and with costs and quantities up to their limits. A script checks 30 departments and 100 units against Python's fractions.
+The tests also compare both methods with a textbook model, on generated companies with up to five support departments and five units, and with costs and quantities up to their limits. A script checks larger companies against Python's fractions, and limits their time: 30 support departments that serve one another, and up to 600 that each serve only a few.
