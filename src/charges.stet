@@ -47,6 +47,17 @@ pub fn unit_shares(services: Services) -> Fractions {
   fractions
 }
 
+// Returns the cents that each support department (a row) charges each department (a column), when
+// the support departments have these direct costs.
+pub fn between_departments(services: Services, costs: [Int]) -> Fractions {
+  proved require not services.has_closed_group(), costs.size == services.providers.size
+
+  by_origin = solve_rates(services)
+  rates = rates_for(costs, by_origin)
+  numerators = List.filled_by(costs.size, at => charge_users(services.providers[at], rates[at]))
+  Fractions { numerators, denominator: by_origin.denominator }
+}
+
 spec fn whole_weight(service: Service) -> Int { service.to_support.sum() + service.to_units.sum() }
 
 spec fn charged_to_support(services: Services, rates: [Integer], user: Int) -> Int {
@@ -140,4 +151,20 @@ fn charge_units(services: Services, rates: [Integer]) -> List<Integer> {
   }
 
   charges
+}
+
+// Adds up the origins' rates, each times its direct cost.
+fn rates_for(costs: [Int], by_origin: Fractions) -> List<Integer> {
+  proved require matrix.is_square(by_origin.numerators, costs.size)
+
+  var rates = List.filled(costs.size, Integer.from_int(0))
+  for origin, added in by_origin.numerators {
+    rates = List.filled_by(costs.size, at => rates[at].add(added[at].mul_int(costs[origin])))
+  }
+
+  rates
+}
+
+fn charge_users(service: Service, rate: Integer) -> List<Integer> {
+  (service.to_support + service.to_units).map(weight => rate.mul_int(weight))
 }

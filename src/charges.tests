@@ -26,3 +26,14 @@ test "weights may add up to more than an Int holds" {
   service = Service { to_support: [0], to_units: List.filled(3, Int.max_value()) }
   expect are_equal(unit_shares(Services { providers: [service], unit_count: 3 }), [[1, 1, 1]], 3)
 }
+
+// By hand, S0's full cost is (49 + 0.1 × 98) / (1 - 0.2 × 0.1), which is 60, and S1's is 110.
+test "a mutual pair charges out its full costs" {
+  charged = between_departments(Services.of_company(mutual_pair()), [49, 98])
+  expect are_equal(charged, [[0, 12, 18, 30], [11, 0, 88, 11]], 1)
+}
+
+test "a credit can cancel what a department is charged" {
+  charged = between_departments(Services.of_company(mutual_pair()), [5, -1])
+  expect are_equal(charged, [[0, 10, 15, 25], [0, 0, 0, 0]], 10)
+}
