@@ -7,12 +7,16 @@ import ./odd_cents { are_leftovers, make_good, match_leftovers }
 import ./placement { Cell, cents_in_column, cents_in_row, received }
 
 // Shortfalls are counted in this many parts of a cent. They only choose among sound roundings.
-const shortfall_scale = 1_000_000
+pub const shortfall_scale = 1_000_000
 
 // A cell that lost part of a cent.
-data Choice { row: Size, column: Size, shortfall: u32 }
+pub data Choice { row: Size, column: Size, shortfall: u32 }
 
-data Edge { from: Int, to: Int, capacity: Size, cost: u32 }
+// The nodes are numbered with the rows first, then the columns, and then any detour's.
+pub data Edge { from: Int, to: Int, capacity: Size, cost: u32 }
+
+// A way for cents to get from one column to another.
+pub data Detour { node_count: Size = 0, edges: List<Edge> = [] }
 
 // The flow isn't proved, so it only replaces `settled` if its totals are the same.
 pub fn with_same_totals(
@@ -23,7 +27,8 @@ pub fn with_same_totals(
   proved require are_leftovers(leftovers, columns), make_good(settled, leftovers, columns)
   claim make_good(result, leftovers, columns)
 
-  closest = by_cheapest_flow(settled, leftovers, columns)
+  totals = List.filled_by(columns, column => cents_in_column(settled, column))
+  closest = by_cheapest_flow(settled, inexact_cells(leftovers, columns), totals)
   if have_same_totals(closest, settled, columns) { closest } else { settled }
 }
 
@@ -43,20 +48,31 @@ fn have_same_totals(cells: [List<Cell>], other: [List<Cell>], columns: Size) -> 
     }
 }
 
-fn by_cheapest_flow(
+// Proposes a rounding in which each row gives as many cents as in `settled`, and each column gets
+// its entry in `totals`, apart from any cents that have to take the detour.
+pub fn by_cheapest_flow(
   settled: [List<Cell>],
-  leftovers: Fractions,
-  columns: Size,
+  choices: [Choice],
+  totals: [Size],
+  detour: Detour = Detour {},
 ) -> List<List<Cell>> {
-  proved require are_leftovers(leftovers, columns), match_leftovers(settled, leftovers, columns)
-  claim match_leftovers(result, leftovers, columns)
+  proved require every row in settled { row.size == totals.size }
+  proved require every choice in choices {
+    choice.row < settled.size
+      and choice.column < totals.size
+      and settled[choice.row][choice.column] != :whole
+  }
+
+  claim result.size == settled.size and every at, row in result {
+    row.size == totals.size
+      and every column, cell in row { (cell == :whole) == (settled[at][column] == :whole) }
+  }
 
   first_column = settled.size
-  source = first_column + columns
+  source = first_column + totals.size + detour.node_count
   sink = source + 1
 
   // The cells come first, so that a cell and its edge have the same number.
-  choices = inexact_cells(leftovers, columns)
   var edges = choices.map(choice => Edge {
     from: choice.row,
     to: first_column + choice.column,
@@ -68,11 +84,11 @@ fn by_cheapest_flow(
     edges.push(Edge { from: source, to: row, capacity: cents_in_row(line), cost: 0 })
   }
 
-  for column in 0..columns {
-    capacity = cents_in_column(settled, column)
+  for column, capacity in totals {
     edges.push(Edge { from: first_column + column, to: sink, capacity, cost: 0 })
   }
 
+  edges.extend(detour.edges)
   flows = cheapest_flow(edges, source, sink)
     else panic("the table has more cells than a network can hold")
   var cells = copy settled
@@ -83,7 +99,7 @@ fn by_cheapest_flow(
   cells
 }
 
-fn inexact_cells(leftovers: Fractions, columns: Size) -> List<Choice> {
+pub fn inexact_cells(leftovers: Fractions, columns: Size) -> List<Choice> {
   proved require are_leftovers(leftovers, columns)
   claim every choice in result {
     choice.row < leftovers.numerators.size
