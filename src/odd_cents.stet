@@ -92,7 +92,7 @@ fn Due.rounded_up(self) -> Int {
 
 // Each column gets the whole cents that its leftovers add up to. Then those with a fraction
 // remaining get one more if they can, by the largest remainder and then by position.
-fn settle_totals(leftovers: Fractions, columns: Size) -> List<List<Cell>> {
+pub fn settle_totals(leftovers: Fractions, columns: Size) -> List<List<Cell>> {
   proved require are_leftovers(leftovers, columns)
   claim make_good(result, leftovers, columns)
 

@@ -1,0 +1,62 @@
+// Chooses which of a schedule's postings to round up. As few units as possible miss their totals,
+// and then the charges move as little as they can. balancing.stet describes the table.
+import ./closest_cells { Choice, Detour, Edge, by_cheapest_flow, inexact_cells, shortfall_scale }
+import ./matrix { Fractions }
+import ./odd_cents { are_leftovers }
+import ./placement { Cell, cents_in_column, cents_in_row }
+
+// `totals` has the odd cents that each column should get. The flow isn't proved, so it only
+// replaces `settled` if it balances too.
+pub fn with_totals_near(
+  take settled: List<List<Cell>>,
+  leftovers: Fractions,
+  totals: [Size],
+) -> List<List<Cell>> {
+  proved require are_leftovers(leftovers, totals.size)
+
+  choices = inexact_cells(leftovers, totals.size).map(choice => ignoring_full_cost(choice))
+  closest = by_cheapest_flow(settled, choices, totals, between_units(settled.size, totals.size))
+  if is_acceptable(closest, settled, totals) { closest } else { settled }
+}
+
+// Only the charges' distances count. A full cost, on the diagonal, is treated as if it were halfway
+// between two cents, so that it's as cheap to round up as down.
+fn ignoring_full_cost(choice: Choice) -> Choice {
+  if choice.row == choice.column {
+    Choice { ..choice, shortfall: shortfall_scale / 2 }
+  } else {
+    choice
+  }
+}
+
+// Lets each unit pass a cent to another, which gives both of them a rounding. To avoid that, the
+// flow could move a cent within each row, for less than a cent of shortfall each time. So the
+// detour costs a whole cent for each row, and is the last resort. It's a chain, as one edge's cost
+// has to fit in 32 bits.
+fn between_units(rows: Size, columns: Size) -> Detour {
+  start = rows + columns
+  var edges = List.filled_by(rows, link => Edge {
+    from: start + link,
+    to: start + link + 1,
+    capacity: columns,
+    cost: shortfall_scale,
+  })
+
+  for unit in rows..columns {
+    edges.push(Edge { from: rows + unit, to: start, capacity: 1, cost: 0 })
+    edges.push(Edge { from: start + rows, to: rows + unit, capacity: 1, cost: 0 })
+  }
+
+  Detour { node_count: rows + 1, edges }
+}
+
+// Whether every row keeps its cents, every support department gets its total, and no unit misses
+// by more than a cent.
+fn is_acceptable(cells: [List<Cell>], settled: [List<Cell>], totals: [Size]) -> Bool {
+  proved require cells.size == settled.size, every row in cells { row.size == totals.size }
+
+  every at, row in cells { cents_in_row(row) == cents_in_row(settled[at]) }
+    and every column, total in totals {
+      (cents_in_column(cells, column) - total).abs() <= if column < cells.size { 0 } else { 1 }
+    }
+}
