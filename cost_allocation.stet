@@ -9,6 +9,7 @@ must only panic explicitly
 import ./src/allocation
 import ./src/company
 import ./src/comparison
+import ./src/scheduling
 
 // What goes in.
 pub type Company = company.Company
@@ -23,10 +24,16 @@ pub type Allocation = allocation.Allocation
 pub type UnitCost = allocation.UnitCost
 pub type Share = allocation.Share
 pub type Comparison = comparison.Comparison
+pub type Schedule = scheduling.Schedule
+pub type SupportAccount = scheduling.SupportAccount
+pub type UnitAccount = scheduling.UnitAccount
+pub type Charge = scheduling.Charge
+pub type Rate = scheduling.Rate
 
 // Why a call can fail.
 pub type InputError = company.InputError
 pub type RoutingError = allocation.RoutingError
+pub type LimitError = scheduling.LimitError
 
 // Returns each business unit's total by one method, traced to the original departments.
 pub fn allocate(given: Company, method: Method) -> Allocation fails InputError | RoutingError {
@@ -74,4 +81,11 @@ pub fn compare(given: Company) -> Comparison fails InputError | RoutingError {
   claim if succeeds { result.difference.units.sum(unit => unit.total.units) == 0 }
 
   comparison.compare(given)
+}
+
+// Returns each support department's full cost, rate and charges by one method, in cents that
+// balance, and what each business unit is charged.
+pub fn schedule(given: Company, method: Method) -> Schedule
+    fails InputError | RoutingError | LimitError {
+  scheduling.schedule(given, method)
 }

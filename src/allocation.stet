@@ -86,7 +86,7 @@ pub fn allocate(given: Company, method: Method) -> Allocation {
 
 // The two methods differ only in which services are charged for. With none running backward, the
 // equations say just what clearing the departments in turn does, so one solver does for both.
-fn chargeable_services(given: Company, method: Method) -> Services {
+pub fn chargeable_services(given: Company, method: Method) -> Services {
   proved require given.has_sound_measures()
   claim fails == usage_of(given, method).has_closed_group()
   claim if fails reason { reason.is_true_of(given, method) }

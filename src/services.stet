@@ -44,7 +44,7 @@ pub fn Services.of_company(given: Company) -> Services {
   Services { providers, unit_count: given.business_units.size }
 }
 
-fn service_of(given: Company, provider: Size) -> Service {
+pub fn service_of(given: Company, provider: Size) -> Service {
   proved require given.has_sound_measures(), provider < given.support.size
   claim result.to_support.size == given.support.size
   claim result.to_units.size == given.business_units.size
@@ -132,7 +132,7 @@ pub fn Services.stepped_down(self) -> Services {
   Services { providers, unit_count: @unit_count }
 }
 
-fn Service.without_first(self, cleared: Size) -> Service {
+pub fn Service.without_first(self, cleared: Size) -> Service {
   require cleared <= @to_support.size
   claim result.to_support.size == @to_support.size, result.to_units.size == @to_units.size
 
