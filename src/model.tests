@@ -7,15 +7,15 @@ import ./ratio { Ratio, ratio, total_of }
 import ./samples { company_of, random_company }
 
 // Departments are numbered with the support departments first, and then the business units.
-data Model { given: Company, support_count: Size, names: List<Text> }
+pub data Model { given: Company, support_count: Size, names: List<Text> }
 
-fn model_of(given: Company) -> Model {
+pub fn model_of(given: Company) -> Model {
   names =
     given.support.map(department => department.name) + given.business_units.map(unit => unit.name)
   Model { given, support_count: given.support.size, names }
 }
 
-fn Model.use_of(self, provider: Int, user: Int) -> Ratio {
+pub fn Model.use_of(self, provider: Int, user: Int) -> Ratio {
   quantities = @given.measures[@given.support[provider].allocate_by]
   ratio((quantities.get(@names[user]) else 0).units, 1_000_000)
 }
@@ -70,7 +70,7 @@ fn Model.simultaneous(self, origin: Int) -> List<Ratio> {
   })
 }
 
-fn determinant(rows: [List<Ratio>]) -> Ratio {
+pub fn determinant(rows: [List<Ratio>]) -> Ratio {
   if rows.is_empty() { return ratio(1) }
 
   var total = ratio(0)

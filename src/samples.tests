@@ -58,6 +58,27 @@ pub fn random_company(seed: u64) -> Company {
   given
 }
 
+// It has three or four support departments, which each serve a few others. Only the first
+// has a cost, so the report can give its odd cents to any units, and a schedule often can't follow.
+pub fn branching_company(seed: u64) -> Company {
+  var rng = random.new(seed)
+  support_count = 3 + rng.below(2)
+  unit_count = 9
+  var usage = List.filled(support_count, List.filled(support_count + unit_count, 0))
+  for at in 1..support_count {
+    usage[0][at] = 1
+    if rng.below(4) == 0 { usage[at][rng.below(support_count)] = rng.below(20) }
+  }
+
+  for unit in 0..unit_count {
+    usage[1 + unit % (support_count - 1)][support_count + unit] = 1 + rng.below(20)
+  }
+
+  cost = Money.units((rng.below(2000) - 500) * (support_count - 1))
+  support = List.filled_by(support_count, at => (if at == 0 { cost } else { 0 }, usage[at]))
+  company_of(support, List.filled(unit_count, Money.units(0)))
+}
+
 // Small numbers make ties and common factors, and the largest ones try the arithmetic.
 fn random_limit(edit rng: random.Rng, largest: Int) -> Int {
   [4, 100, 1_000_000_000, largest][rng.below(4)]
