@@ -8,12 +8,14 @@ fn with_tool(scene: fn()) {
   scenarios.run(main, autostart: false, files: [("company.json", example.utf8_lossy())], scene)
 }
 
-// Runs the command on the example, with some of its text replaced.
-fn run_edited(edits: [(Str, Str)]) -> CommandResult {
+// The example, with some of its text replaced.
+fn edited(edits: [(Str, Str)]) -> Text {
   var input = example.utf8_lossy()
   for (from, to) in edits { input = input.replace(from, to) }
-  run_command("-", input: input)
+  input
 }
+
+fn run_edited(edits: [(Str, Str)]) -> CommandResult { run_command("-", input: edited(edits)) }
 
 fn refusal(message: Str) -> CommandResult {
   CommandResult { exit_code: 1, stderr: "allocate: {message}\n" }
@@ -123,4 +125,111 @@ test "damaged input is refused or allocated, without a panic" (position: u16, by
   var input = copy example
   input[Int(position) % example.size] = byte
   _ = report.of_comparison(compare(json.decode_strict<Company>(input))) catch _ { return }
+}
+
+const schedule_examples = embed "../examples/schedules/"
+
+fn schedule_example(name: Str) -> Text {
+  (_, contents) =
+    schedule_examples.first_where(((file, _)) => file == name) else panic("no such example")
+  contents.utf8_lossy()
+}
+
+fn run_schedule(method: Str, input: Str) -> CommandResult {
+  run_command("--schedule --method {method} -", input: input)
+}
+
+test "a schedule is printed in place of the report" with scenarios {
+  with_tool(() => {
+    expect run_command("company.json --schedule --method simultaneous")
+      == CommandResult { stdout: schedule_example("company.txt") }
+  })
+}
+
+test "a schedule shows credits, odd cents and roundings" with scenarios {
+  (name, method) =
+    each(("credit", "step-down"), ("odd_cents", "simultaneous"), ("rounding", "step-down"))
+  with_tool(() => {
+    expect run_schedule(method, schedule_example("{name}.json"))
+      == CommandResult { stdout: schedule_example("{name}.txt") }
+  })
+}
+
+test "a schedule can be printed as JSON" with scenarios {
+  expected: List<Text> = [
+    `{"support":[{"name":"Facilities","direct_cost":600000.00,"full_cost":600000.00,`,
+    `"measure":"floor_space","quantity":8000.000000,"rate":75.000000,"charges":[`,
+    `{"user":"Computing","quantity":1600.000000,"amount":120000.00},`,
+    `{"user":"Retail","quantity":2400.000000,"amount":180000.00},`,
+    `{"user":"Wholesale","quantity":4000.000000,"amount":300000.00}]},`,
+    `{"name":"Computing","direct_cost":116000.00,"full_cost":236000.00,`,
+    `"measure":"tickets","quantity":1800.000000,"rate":131.111111,"charges":[`,
+    `{"user":"Retail","quantity":1600.000000,"amount":209777.78},`,
+    `{"user":"Wholesale","quantity":200.000000,"amount":26222.22}]}],"units":[`,
+    `{"name":"Retail","direct_cost":400000.00,"charged":389777.78,"rounding":0.00,`,
+    `"total":789777.78},`,
+    `{"name":"Wholesale","direct_cost":200000.00,"charged":326222.22,"rounding":0.00,`,
+    `"total":526222.22}]}`,
+    "\n",
+  ]
+  with_tool(() => {
+    expect run_command("company.json --schedule --method step-down --json")
+      == CommandResult { stdout: expected.join("") }
+  })
+}
+
+test "a schedule needs a method, whatever the file holds" with scenarios {
+  with_tool(() => {
+    for ran in [run_command("company.json --schedule"), run_command("--schedule -", input: "")] {
+      expect ran.exit_code == 2 and ran.stdout == ""
+      expect ran.stderr.contains("--schedule needs --method")
+    }
+  })
+}
+
+test "a schedule is refused as the report is" with scenarios {
+  method = each("step-down", "simultaneous")
+  input = each(
+    edited([("Wholesale", "retail")]),
+    edited([("600000", "1.005")]),
+    edited([no_floor_space_for_units, no_tickets_from_units]),
+    // This one's quantities are also too large for a schedule.
+    edited([
+      no_tickets_from_units,
+      (`"Facilities": 200`, ""),
+      ("2400", "9e12"),
+      ("4000}", "9e12}"),
+    ]),
+  )
+  with_tool(() => {
+    refused = run_command("--method {method} -", input: input)
+    expect refused.exit_code == 1 and run_schedule(method, input) == refused
+  })
+}
+
+test "a schedule by step-down never charges a cleared department" with scenarios {
+  with_tool(() => {
+    expect run_schedule("step-down", edited([no_tickets_from_units])) == refusal(
+      "step-down has already cleared everyone that 'Computing' serves, so list it earlier"
+    )
+  })
+}
+
+test "a figure that's too large for a schedule is named by its department" with scenarios {
+  with_tool(() => {
+    expect run_schedule("simultaneous", schedule_example("too_large.json"))
+      == refusal("'Facilities' has an amount beyond the limit of 92233720368547758.07")
+    expect run_schedule("step-down", edited([("116000", "9e16")]))
+      == refusal("'Computing' has a rate beyond the limit of 9223372036854.775807")
+    expect run_schedule("step-down", edited([("2400", "9e12"), ("4000}", "9e12}")]))
+      == refusal("'Facilities' has a total quantity beyond the limit of 9223372036854.775807")
+  })
+}
+
+test "a large rate has commas, and a name can't add a line to the schedule" with scenarios {
+  with_tool(() => {
+    output = run_schedule("step-down", edited([("600000", "6e7"), ("Retail", `Re\ntail`)])).stdout
+    expect output.contains(" 8,000  7,500.000000  60,000,000.00\n")
+    expect output.count("\n") == run_schedule("step-down", edited([])).stdout.count("\n")
+  })
 }

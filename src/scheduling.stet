@@ -49,10 +49,12 @@ pub type LimitError =
 pub LimitError is Shown {
   fn text(self) -> Text {
     match self {
-      :amount_too_large(department) => "an amount for '{department}', ignoring its sign, is more than {Money.units(Int.max_value())}"
+      :amount_too_large(department) =>
+        "'{department}' has an amount beyond the limit of {Money.units(Int.max_value())}"
       :rate_too_large(department) =>
-        "the rate of '{department}', ignoring its sign, is more than {Rate.units(Int.max_value())}"
-      :quantity_too_large(department) => "the quantities that '{department}' charges for add up to more than {Quantity.units(Int.max_value())}"
+        "'{department}' has a rate beyond the limit of {Rate.units(Int.max_value())}"
+      :quantity_too_large(department) =>
+        "'{department}' has a total quantity beyond the limit of {Quantity.units(Int.max_value())}"
     }
   }
 }
