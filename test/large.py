@@ -1,6 +1,7 @@
 #!/usr/bin/env python3
 """Runs the built program on large companies, and checks each amount against Python's fractions."""
 import json
+import math
 import os
 import random
 import resource
@@ -106,14 +107,149 @@ def limit_time():
     resource.setrlimit(resource.RLIMIT_CPU, (CPU_SECONDS, CPU_SECONDS))
 
 
+def answer_to(text, *options):
+    command = [os.environ["PROGRAM"], *options, "--json", "-"]
+    return parse(subprocess.check_output(command, input=text, text=True, preexec_fn=limit_time))
+
+
 def check_comparison(text):
-    command = [os.environ["PROGRAM"], "--json", "-"]
-    output = subprocess.check_output(command, input=text, text=True, preexec_fn=limit_time)
-    company, answer = parse(text), parse(output)
+    company, answer = parse(text), answer_to(text)
     for method in ["step_down", "simultaneous"]:
         check(company, answer[method]["units"], exact_shares(company, method))
     pairs = zip(amounts_of(answer["simultaneous"]), amounts_of(answer["step_down"]))
     assert amounts_of(answer["difference"]) == [after - before for after, before in pairs]
+
+
+def charged_use(company, method):
+    """Maps each support department to the quantities that it charges for, in the lists' order."""
+    names = [each["name"] for each in company["support"] + company["business_units"]]
+    usage = {}
+    for at, provider in enumerate(company["support"]):
+        measure = company["measures"][provider["allocate_by"]]
+        users = names[at + 1:] if method == "step-down" else names[:at] + names[at + 1:]
+        usage[provider["name"]] = {user: measure[user] for user in users if measure.get(user)}
+    return usage
+
+
+def exact_rates(company, usage):
+    """Solves for the rates by Gaussian elimination. An equation has its direct cost under None."""
+    equations = {each["name"]: {None: -each["direct_cost"]} for each in company["support"]}
+    for provider, users in usage.items():
+        equations[provider][provider] = sum(users.values())
+        for user in users.keys() & equations.keys():
+            equations[user][provider] = -users[user]
+
+    solved = []
+    while equations:
+        name, equation = equations.popitem()
+        pivot = equation.pop(name)
+        solved.append((name, {term: -factor / pivot for term, factor in equation.items()}))
+        for other in equations.values():
+            if multiple := other.pop(name, 0):
+                for term, factor in solved[-1][1].items():
+                    other[term] = other.get(term, 0) + multiple * factor
+
+    rates = {None: 1}
+    for name, terms in reversed(solved):
+        rates[name] = sum(factor * rates[term] for term, factor in terms.items())
+    return rates
+
+
+def check_schedule(text, method):
+    """Returns how many units have a rounding."""
+    company, answer = parse(text), answer_to(text, "--schedule", "--method", method)
+    usage = charged_use(company, method)
+    rates = exact_rates(company, usage)
+    received = {each["name"]: 0 for each in answer["support"] + answer["units"]}
+    for account in answer["support"]:
+        users, rate, charges = usage[account["name"]], rates[account["name"]], account["charges"]
+        assert [(charge["user"], charge["quantity"]) for charge in charges] == list(users.items())
+        assert account["quantity"] == sum(users.values())
+        millionths = math.floor(abs(rate) * 10**6 + Fraction(1, 2))
+        assert account["rate"] * 10**6 == (millionths if rate > 0 else -millionths)
+        assert abs(account["full_cost"] - rate * account["quantity"]) < CENT
+        assert account["full_cost"] == sum(charge["amount"] for charge in charges)
+        for charge in charges:
+            assert abs(charge["amount"] - rate * charge["quantity"]) < CENT
+            received[charge["user"]] += charge["amount"]
+
+    for given, account in zip(company["support"], answer["support"], strict=True):
+        assert account["full_cost"] == given["direct_cost"] + received[given["name"]]
+    report = answer_to(text, "--method", method)
+    for unit, reported in zip(answer["units"], report["units"], strict=True):
+        assert unit["charged"] == received[reported["name"]] and abs(unit["rounding"]) <= CENT
+        assert unit["direct_cost"] + unit["charged"] + unit["rounding"] == unit["total"]
+        assert (unit["direct_cost"], unit["total"]) == (reported["direct_cost"], reported["total"])
+
+    check_nothing_is_better(answer, rates)
+    return sum(unit["rounding"] != 0 for unit in answer["units"])
+
+
+def check_nothing_is_better(answer, rates):
+    """Any other sound schedule differs by cents that go round in circles. None may be a gain."""
+    # One rounding outweighs any distance. Distances are in millionths of a cent.
+    rounding_cost = 10**18
+    moves = []
+
+    def add_move(source, target, amount, exact, counts):
+        for step, ends in [(CENT, (source, target)), (-CENT, (target, source))]:
+            if abs(amount + step - exact) < CENT:
+                before, after = (math.floor((x - exact) * 10**8) for x in (amount, amount + step))
+                moves.append((*ends, abs(after) - abs(before) if counts else 0))
+
+    for account in answer["support"]:
+        name, rate = account["name"], rates[account["name"]]
+        add_move(name, (name, "out"), account["full_cost"], rate * account["quantity"], False)
+        for charge in account["charges"]:
+            exact = rate * charge["quantity"]
+            add_move((name, "out"), charge["user"], charge["amount"], exact, True)
+    for unit in answer["units"]:
+        for step, ends in [(CENT, (None, unit["name"])), (-CENT, (unit["name"], None))]:
+            if abs(unit["rounding"] + step) <= CENT:
+                moves.append((*ends, -rounding_cost if unit["rounding"] else rounding_cost))
+
+    # Bellman-Ford settles unless there's a circle with a negative cost.
+    least = {end: 0 for move in moves for end in move[:2]}
+    for _ in range(len(least) + 1):
+        before = dict(least)
+        for source, target, cost in moves:
+            least[target] = min(least[target], least[source] + cost)
+        if least == before:
+            return
+    raise AssertionError("there's a schedule with fewer roundings, or with closer charges")
+
+
+def check_schedules():
+    def check_both(text):
+        return sum(check_schedule(text, method) for method in ["step-down", "simultaneous"])
+
+    def everyone(rng, at, support, units):
+        return support + units
+
+    print("schedules for 30 departments that all serve one another", flush=True)
+    check_both(
+        make_input(30, 200, everyone, typical_cents, lambda rng: rng.randrange(1, 50_000) / 10)
+    )
+    check_both(make_input(30, 200, everyone, lambda rng: rng.randrange(-20, 100), lambda rng: 1))
+
+    print("schedules for departments that each serve a few", flush=True)
+    draw_users = with_a_few_units(SPARSE_SHAPES["the three below it in a tree"][1])
+    check_both(make_input(600, 20, draw_users, typical_cents, lambda rng: rng.randrange(1, 5000)))
+
+    # The first department serves the others equally, and each of those has units of its own. The
+    # report's odd cents can then go to any units, and the charges can't follow them all.
+    branches = json.loads(
+        make_input(
+            41,
+            200,
+            lambda rng, at, support, units: units[5 * at - 5:][:5] if at else [],
+            lambda rng: 0,
+            lambda rng: rng.randrange(1, 5000),
+        )
+    )
+    branches["support"][0]["direct_cost"] = 4000
+    branches["measures"]["S0"] = {f"S{at}": 1 for at in range(1, 41)}
+    assert check_both(json.dumps(branches)) > 0
 
 
 def check_lost_output(text):
@@ -146,6 +282,8 @@ def main():
         check_comparison(
             make_input(count, 20, draw_users, typical_cents, lambda rng: rng.randrange(1, 5000))
         )
+
+    check_schedules()
 
     if os.path.exists("/dev/full"):
         check_lost_output(typical)
