@@ -166,5 +166,10 @@ fn rates_for(costs: [Int], by_origin: Fractions) -> List<Integer> {
 }
 
 fn charge_users(service: Service, rate: Integer) -> List<Integer> {
-  (service.to_support + service.to_units).map(weight => rate.mul_int(weight))
+  // Most weights are 0 in a large company, and their products would each keep the rate's memory.
+  (service.to_support + service.to_units).map(weight => if weight == 0 {
+    Integer.from_int(0)
+  } else {
+    rate.mul_int(weight)
+  })
 }
