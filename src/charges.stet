@@ -4,10 +4,14 @@
 // are right when every department charges out just what it has: its direct cost, plus what the
 // others charge it. Those equations are linear, so we solve them for each *origin*, as if that
 // department had a direct cost of 1 and the rest had none. That's what lets a cost be traced.
-part proofs/charges
+part proofs/charges, proofs/full_costs
 
 import big { Integer }
-import ./exact { Ledger, everyone_is_used, is_shared_by, is_solvable, nothing_comes_from_nothing }
+import ./exact_charges { ExactCharges }
+import ./exact {
+  ExactShares, Ledger, everyone_is_used, is_shared_by, is_solvable, nothing_comes_from_nothing,
+  sum_is_linear,
+}
 import ./matrix { Fractions, Multipliers }
 import ./services { Service, Services, Weight, same_dead_ends }
 import ./usage { Usage }
@@ -41,7 +45,7 @@ pub fn unit_shares(services: Services) -> Fractions {
   prove every used: Usage {
     if services.follow(used) { fractions.as_exact().solve(used) }
   } by {
-    rates_solve(services, used, solved, fractions)
+    rates_solve(services, used, solved, fractions.as_exact())
   }
 
   fractions
@@ -52,10 +56,27 @@ pub fn unit_shares(services: Services) -> Fractions {
 pub fn between_departments(services: Services, costs: [Int]) -> Fractions {
   proved require not services.has_closed_group(), costs.size == services.providers.size
 
+  // They solve the equations, and give each unit what its shares do.
+  claim every used: Usage {
+    if services.follow(used) {
+      any shares: ExactShares { result.as_charges().agree_with(shares, used, costs) }
+    }
+  }
+
   by_origin = solve_rates(services)
   rates = rates_for(costs, by_origin)
   numerators = List.filled_by(costs.size, at => charge_users(services.providers[at], rates[at]))
-  Fractions { numerators, denominator: by_origin.denominator }
+  spec solved = by_origin
+  charged = Fractions { numerators, denominator: by_origin.denominator }
+  prove every used: Usage {
+    if services.follow(used) {
+      any shares: ExactShares { charged.as_charges().agree_with(shares, used, costs) }
+    }
+  } by {
+    mixed_rates_solve(services, used, costs, solved, rates, charged.as_charges())
+  }
+
+  charged
 }
 
 spec fn whole_weight(service: Service) -> Int { service.to_support.sum() + service.to_units.sum() }
@@ -156,9 +177,12 @@ fn charge_units(services: Services, rates: [Integer]) -> List<Integer> {
 // Adds up the origins' rates, each times its direct cost.
 fn rates_for(costs: [Int], by_origin: Fractions) -> List<Integer> {
   proved require matrix.is_square(by_origin.numerators, costs.size)
+  claim are_mixed_from(result, by_origin.numerators, costs, costs.size)
 
   var rates = List.filled(costs.size, Integer.from_int(0))
   for origin, added in by_origin.numerators {
+    invariant are_mixed_from(rates, by_origin.numerators, costs, origin)
+
     rates = List.filled_by(costs.size, at => rates[at].add(added[at].mul_int(costs[origin])))
   }
 
@@ -166,10 +190,11 @@ fn rates_for(costs: [Int], by_origin: Fractions) -> List<Integer> {
 }
 
 fn charge_users(service: Service, rate: Integer) -> List<Integer> {
+  claim result.size == service.weights().size
+  claim every user, weight in service.weights() { result[user].value() == rate.value() * weight }
+
   // Most weights are 0 in a large company, and their products would each keep the rate's memory.
-  (service.to_support + service.to_units).map(weight => if weight == 0 {
-    Integer.from_int(0)
-  } else {
-    rate.mul_int(weight)
-  })
+  zero = Integer.from_int(0)
+  weights = service.to_support + service.to_units
+  weights.map(weight => if weight == 0 { zero } else { rate.mul_int(weight) })
 }

@@ -57,6 +57,7 @@ pub fn by_cheapest_flow(
   detour: Detour = Detour {},
 ) -> List<List<Cell>> {
   proved require every row in settled { row.size == totals.size }
+  proved require detour.node_count <= settled.size + 1
   proved require every choice in choices {
     choice.row < settled.size
       and choice.column < totals.size

@@ -4,6 +4,7 @@ part proofs/divisions, proofs/matrix, proofs/minors, proofs/turning
 
 import big { Integer }
 import ./exact { ExactShares }
+import ./exact_charges { ExactCharges }
 
 // A table of exact fractions.
 pub data Fractions { numerators: List<List<Integer>>, denominator: Integer }
@@ -24,6 +25,13 @@ pub spec fn Fractions.are_fractions_of_one(self) -> Bool {
 pub spec fn Fractions.as_exact(self) -> ExactShares {
   ExactShares {
     numerators: @numerators.map(row => row.map(share => share.value())),
+    whole: @denominator.value(),
+  }
+}
+
+pub spec fn Fractions.as_charges(self) -> ExactCharges {
+  ExactCharges {
+    numerators: @numerators.map(row => row.map(charge => charge.value())),
     whole: @denominator.value(),
   }
 }

@@ -180,18 +180,18 @@ proof fn one_rate_is_in_proportion(service: Service, quantities: [Int], rate: In
   }
 }
 
-proof fn rates_solve(services: Services, used: Usage, rates: Fractions, shares: Fractions) {
-  require services.follow(used),
-    shares.denominator == rates.denominator,
-    rates.denominator.value() > 0
+proof fn rates_solve(services: Services, used: Usage, rates: Fractions, exact: ExactShares) {
+  require services.follow(used), exact.whole == rates.denominator.value(), exact.whole > 0
   require rates.numerators.size == services.providers.size,
-    shares.numerators.size == services.providers.size
+    exact.numerators.size == services.providers.size
   require every origin, row in rates.numerators {
-    is_balanced(services, row, origin, rates.denominator.value())
-      and are_charged_to_units(shares.numerators[origin], services, row)
+    is_balanced(services, row, origin, exact.whole)
+      and exact.numerators[origin].size == services.unit_count
+      and every unit, share in exact.numerators[origin] {
+        share == charged_to_unit(services, row, unit)
+      }
   }
 
-  spec exact = shares.as_exact()
   claim exact.solve(used)
 
   prove every origin, row in rates.numerators {

@@ -1,0 +1,35 @@
+// What a schedule's exact figures are, as the claims see them. None of this runs.
+import ./exact { ExactShares, follow_use }
+import ./usage { Usage }
+
+// The cents that each support department (a row) charges each department (a column). Each is its
+// numerator over `whole`, and a row adds up to that department's full cost.
+pub spec data ExactCharges { numerators: List<List<Int>>, whole: Int }
+
+pub spec fn ExactCharges.received(self, department: Int) -> Int {
+  require every row in @numerators { 0 <= department < row.size }
+
+  @numerators.sum(row => row[department])
+}
+
+// Whether each support department charges out its direct cost plus all that it's charged, in
+// proportion to use.
+pub spec fn ExactCharges.solve(self, used: Usage, costs: [Int]) -> Bool {
+  @whole > 0
+    and costs.size == @numerators.size
+    and follow_use(@numerators, used)
+    and every provider, row in @numerators {
+      row.sum() == costs[provider] * @whole + @received(provider)
+    }
+}
+
+// Whether each unit's charges add up to its shares of the direct costs.
+pub spec fn ExactCharges.agree_with(self, shares: ExactShares, used: Usage, costs: [Int]) -> Bool {
+  @solve(used, costs)
+    and shares.solve(used)
+    and shares.whole == @whole
+    and every unit in 0..used.department_count - costs.size {
+      @received(costs.size + unit)
+        == range_list(0, costs.size).sum(origin => shares.numerators[origin][unit] * costs[origin])
+    }
+}
