@@ -2,8 +2,24 @@
 // and then the charges move as little as they can. balancing.stet describes the table.
 import ./closest_cells { Choice, Detour, Edge, by_cheapest_flow, inexact_cells, shortfall_scale }
 import ./matrix { Fractions }
-import ./odd_cents { are_leftovers }
-import ./placement { Cell, cents_in_column, cents_in_row }
+import ./odd_cents { are_leftovers, match_leftovers }
+import ./placement { Cell, cents_in_column, cents_in_row, received }
+
+// Whether a support department's column is just right, or a unit's is out by a cent at most.
+pub spec fn is_allowed_miss(miss: Int, column: Int, support_count: Int) -> Bool {
+  if column < support_count { miss == 0 } else { -1 <= miss <= 1 }
+}
+
+// Whether each row has as many cents as in `settled`, and no column misses by more than it may.
+pub spec fn balance(cells: [List<Cell>], settled: [List<Cell>], totals: [Size]) -> Bool {
+  cells.size == settled.size
+    and every at, row in cells {
+      row.size == totals.size and row.sum(cell => cell.cents) == settled[at].sum(cell => cell.cents)
+    }
+    and every column, total in totals {
+      is_allowed_miss(received(cells, column) - total, column, cells.size)
+    }
+}
 
 // `totals` has the odd cents that each column should get. The flow isn't proved, so it only
 // replaces `settled` if it balances too.
@@ -12,7 +28,9 @@ pub fn with_totals_near(
   leftovers: Fractions,
   totals: [Size],
 ) -> List<List<Cell>> {
-  proved require are_leftovers(leftovers, totals.size)
+  proved require are_leftovers(leftovers, totals.size), settled.size <= totals.size
+  proved require match_leftovers(settled, leftovers, totals.size), balance(settled, settled, totals)
+  claim match_leftovers(result, leftovers, totals.size), balance(result, old settled, totals)
 
   choices = inexact_cells(leftovers, totals.size).map(choice => ignoring_full_cost(choice))
   closest = by_cheapest_flow(settled, choices, totals, between_units(settled.size, totals.size))
@@ -34,6 +52,9 @@ fn ignoring_full_cost(choice: Choice) -> Choice {
 // detour costs a whole cent for each row, and is the last resort. It's a chain, as one edge's cost
 // has to fit in 32 bits.
 fn between_units(rows: Size, columns: Size) -> Detour {
+  proved require rows <= columns
+  claim result.node_count == rows + 1
+
   start = rows + columns
   var edges = List.filled_by(rows, link => Edge {
     from: start + link,
@@ -54,6 +75,7 @@ fn between_units(rows: Size, columns: Size) -> Detour {
 // by more than a cent.
 fn is_acceptable(cells: [List<Cell>], settled: [List<Cell>], totals: [Size]) -> Bool {
   proved require cells.size == settled.size, every row in cells { row.size == totals.size }
+  claim result == balance(cells, settled, totals)
 
   every at, row in cells { cents_in_row(row) == cents_in_row(settled[at]) }
     and every column, total in totals {
