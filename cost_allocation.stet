@@ -1,6 +1,6 @@
 // Builds each business unit's full operating cost when support departments also serve one another.
 // This is the library's public face. The types are described where they're declared, and the
-// claims' terms are defined in src/promises.stet.
+// claims' terms are defined in src/promises.stet and src/schedule_promises.stet.
 pub module
 
 // Sound figures have to get an answer, so every index, sum and conversion is proved.
@@ -87,5 +87,28 @@ pub fn compare(given: Company) -> Comparison fails InputError | RoutingError {
 // balance, and what each business unit is charged.
 pub fn schedule(given: Company, method: Method) -> Schedule
     fails InputError | RoutingError | LimitError {
+  // It refuses what `allocate` does, and otherwise only a figure that's too large.
+  claim (fails InputError(_) or fails RoutingError(_)) == not allocation.is_sound(given, method)
+  claim if fails InputError(mistake) { given.has_mistake(mistake) and not given.is_well_formed() }
+  claim if fails RoutingError(reason) {
+    reason.is_true_of(given, method) and given.is_well_formed()
+  }
+
+  claim if fails LimitError(reason) { reason.is_true_of(given, method) }
+
+  // Each support department charges the right users, and clears to zero.
+  claim if succeeds {
+    result.lists_every_use(given, method) and result.clears_every_department()
+  }
+
+  // Each unit comes to its total in the report.
+  claim if succeeds {
+    result.adds_up_to(allocate(given, method)) and result.has_harmless_roundings()
+  }
+
+  // Each charge and full cost is less than a cent from its exact value, and each rate is the
+  // nearest.
+  claim if succeeds { result.rounds_the_solution(given, method) }
+
   scheduling.schedule(given, method)
 }

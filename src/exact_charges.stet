@@ -1,5 +1,10 @@
 // What a schedule's exact figures are, as the claims see them. None of this runs.
-import ./exact { ExactShares, follow_use }
+part proofs/exact_charges
+
+import ./exact {
+  ExactShares, are_alike, everyone_is_used, follow_use, is_shared_by, is_solvable, mixed,
+  mixing_keeps_proportion, nothing_comes_from_nothing, shares_have_one_sign, sum_is_linear,
+}
 import ./usage { Usage }
 
 // The cents that each support department (a row) charges each department (a column). Each is its
@@ -32,4 +37,20 @@ pub spec fn ExactCharges.agree_with(self, shares: ExactShares, used: Usage, cost
       @received(costs.size + unit)
         == range_list(0, costs.size).sum(origin => shares.numerators[origin][unit] * costs[origin])
     }
+}
+
+// The equations have only one solution, though it can be written over any denominator.
+pub proof fn charges_are_unique(
+  used: Usage,
+  costs: [Int],
+  first: ExactCharges,
+  second: ExactCharges,
+) {
+  require is_solvable(used), first.solve(used, costs), second.solve(used, costs)
+  claim every provider, row in first.numerators {
+    are_alike(row, first.whole, second.numerators[provider], second.whole)
+  }
+
+  no_charge_is_larger(used, costs, first, second)
+  no_charge_is_larger(used, costs, second, first)
 }

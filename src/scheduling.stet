@@ -1,12 +1,21 @@
 // Builds the allocation schedule: each support department's full cost, its rate and its charges.
+part schedule_promises, proofs/scheduling
+
 import big { Integer }
 import json { Json }
-import ./allocation { Method, UnitCost, allocate, chargeable_services }
-import ./balancing
+import ./allocation {
+  Allocation, Method, RoutingError, UnitCost, allocate, chargeable_services, due_to, gross_of,
+  is_sound, one_unit_fits, rounds, shares_fit,
+}
+import ./balancing { are_near, column_total, gain_from, has_columns, is_fair_gain, row_total }
 import ./charges
-import ./company { Company, Money, Quantity, SupportDepartment }
-import ./matrix
+import ./closest_charges { is_allowed_miss }
+import ./company { Company, InputError, Money, Quantity, SupportDepartment, magnitude }
+import ./exact { ExactShares, everyone_is_used, is_near, is_shared_by, no_part_exceeds_the_sum }
+import ./exact_charges { ExactCharges }
+import ./matrix { Fractions }
 import ./services { Weight, service_of }
+import ./usage { Usage, usage_of }
 
 // An amount of money for each unit of a measure.
 pub type Rate = Decimal(6)
@@ -61,42 +70,96 @@ pub LimitError is Shown {
 
 // Fails as `allocate` does, or else with a LimitError.
 pub fn schedule(given: Company, method: Method) -> Schedule {
+  claim (fails InputError(_) or fails RoutingError(_)) == not is_sound(given, method)
+  claim if fails InputError(mistake) { given.has_mistake(mistake) and not given.is_well_formed() }
+  claim if fails RoutingError(reason) {
+    reason.is_true_of(given, method) and given.is_well_formed()
+  }
+
+  claim if fails LimitError(reason) { reason.is_true_of(given, method) }
+  claim if succeeds {
+    result.lists_every_use(given, method) and result.clears_every_department()
+  }
+
+  claim if succeeds {
+    result.adds_up_to(allocate(given, method)) and result.has_harmless_roundings()
+  }
+
+  claim if succeeds { result.rounds_the_solution(given, method) }
+
   allocated = allocate(given, method)
   costs = given.support.map(department => department.direct_cost.units)
   exact = charges.between_departments(chargeable_services(given, method), costs)
-  gains = costs.map(cost => -cost)
-    + allocated.units.map(unit => unit.total.units - unit.direct_cost.units)
+  gains = gains_of(given, allocated)
+  prove costs == costs_of(given)
+  proof the_report_is_near(given, method, allocated, exact, gains)
   cents = balancing.round_charges(exact, gains)
+  proof units_can_be_accounted(given, method, allocated, exact, gains, cents)
+  scheduled = Schedule {
+    support: support_accounts(given, method, exact, cents),
+    units: unit_accounts(allocated, cents),
+  }
+
+  proof the_books_balance(given, method, allocated, exact, gains, cents, scheduled)
+  scheduled
+}
+
+// What each department has to be charged, less what it charges out.
+fn gains_of(given: Company, allocated: Allocation) -> List<Int> {
+  proved require given.gross_cents() <= Int.max_value()
+  proved require allocated.traces_every_cent(given), allocated.keeps_shares_in_bounds(given)
+  claim are_gains(result, given, allocated)
+
+  proof gains_fit(given, allocated)
+  List.filled_by(given.support.size, at => -given.support[at].direct_cost.units) + List.filled_by(
+    allocated.units.size,
+    at => allocated.units[at].total.units - allocated.units[at].direct_cost.units,
+  )
+}
+
+fn support_accounts(
+  given: Company,
+  method: Method,
+  exact: Fractions,
+  cents: [List<Integer>],
+) -> List<SupportAccount> {
+  proved require is_sound(given, method), are_rounded(given, method, exact, cents)
+  claim if fails reason { reason.is_true_of(given, method) }
+  claim if succeeds {
+    result.size == given.support.size
+      and every at, account in result { account.shows(given, method, exact, cents, at) }
+  }
 
   names =
     given.support.map(department => department.name) + given.business_units.map(unit => unit.name)
-  var support = List<SupportAccount>()
+  var accounts = List<SupportAccount>()
   for at, department in given.support {
+    invariant accounts.size == at
+    invariant every done, account in accounts { account.shows(given, method, exact, cents, done) }
+
     quantities = charged_quantities(given, method, at)
-    quantity = total_quantity(quantities) else fail LimitError.quantity_too_large(department.name)
-    support.push(SupportAccount {
-      name: department.name,
-      direct_cost: department.direct_cost,
-      full_cost: amount_for(department.name, matrix.sum(cents[at])),
-      measure: department.allocate_by,
-      quantity,
-      rate: rate_of(matrix.sum(exact.numerators[at]), exact.denominator, quantity)
-        else fail LimitError.rate_too_large(department.name),
-      charges: list_charges(department.name, names, quantities, cents[at]),
-    })
+    proof one_row_is_rounded(given, method, exact, cents, at)
+    accounts.push(
+      support_account(
+        department,
+        names,
+        quantities,
+        exact.numerators[at],
+        exact.denominator,
+        cents[at],
+      )
+    )
   }
 
-  var units = List<UnitAccount>()
-  for at, unit in allocated.units {
-    units.push(unit_account(unit, matrix.sum(cents.map(row => row[support.size + at]))))
-  }
-
-  Schedule { support, units }
+  accounts
 }
 
 // The quantity that a support department charges each department for. Unlike the solver's weights,
 // these aren't in lowest terms.
 fn charged_quantities(given: Company, method: Method, provider: Size) -> List<Weight> {
+  proved require given.has_sound_measures(), provider < given.support.size
+  claim result == usage_of(given, method).quantities[provider]
+
   service = match method {
     :simultaneous => service_of(given, provider)
     :step_down => service_of(given, provider).without_first(provider + 1)
@@ -105,15 +168,70 @@ fn charged_quantities(given: Company, method: Method, provider: Size) -> List<We
   service.to_support + service.to_units
 }
 
+// The lists have an entry for every department. `exact` has the charges' numerators over `whole`,
+// and `cents` has them rounded.
+fn support_account(
+  department: SupportDepartment,
+  names: [Text],
+  quantities: [Weight],
+  exact: [Integer],
+  whole: Integer,
+  cents: [Integer],
+) -> SupportAccount {
+  proved require names.size == quantities.size,
+    is_rounded_row(cents, exact, whole.value(), quantities)
+  claim if fails reason {
+    reason.is_true_of_support(department.name, row_total(exact), whole.value(), quantities.sum())
+  }
+
+  claim if succeeds {
+    result.is_for(department)
+      and result.shows_row(names, quantities, cents)
+      and is_rate(result.rate.units, row_total(exact), whole.value(), quantities.sum())
+  }
+
+  proof large_amounts_need_a_large_full_cost(cents, exact, whole.value(), quantities)
+  quantity = total_quantity(quantities) else fail LimitError.quantity_too_large(department.name)
+  SupportAccount {
+    name: department.name,
+    direct_cost: department.direct_cost,
+    full_cost: amount_for(department.name, matrix.sum(cents)),
+    measure: department.allocate_by,
+    quantity,
+    rate: rate_of(matrix.sum(exact), whole, quantity)
+      else fail LimitError.rate_too_large(department.name),
+    charges: list_charges(department.name, names, quantities, cents),
+  }
+}
+
 fn total_quantity(quantities: [Weight]) -> Quantity? {
+  claim if result is some(total) {
+    total.units == quantities.sum()
+  } else {
+    quantities.sum() > Int.max_value()
+  }
+
   Quantity.units(try Int.of(quantities.sum(quantity => i128(quantity))))
 }
 
 // The full cost is `numerator / denominator` cents. Returns none if the rate is too large.
 fn rate_of(numerator: Integer, denominator: Integer, quantity: Quantity) -> Rate? {
+  proved require denominator.value() > 0, quantity > 0
+  claim if result is some(rate) {
+    is_rate(rate.units, numerator.value(), denominator.value(), quantity.units)
+  } else {
+    is_rate_too_large(numerator.value(), denominator.value(), quantity.units)
+  }
+
   // A cent is 10,000 of a rate's millionths, and the quantity is in millionths too.
   scaled = numerator.mul_int(10_000 * 1_000_000)
   millionths = scaled.div_rounded(denominator.mul_int(quantity.units), :half_up) else never
+  proof large_rates_round_from_large(
+    millionths.value(),
+    numerator.value(),
+    denominator.value(),
+    quantity.units,
+  )
   Rate.units(try within_limit(millionths))
 }
 
@@ -123,17 +241,75 @@ fn list_charges(
   quantities: [Weight],
   cents: [Integer],
 ) -> List<Charge> {
+  proved require names.size == quantities.size, cents.size == quantities.size
+  claim if fails reason {
+    reason is :amount_too_large(department)
+      and department == provider
+      and any amount in cents { magnitude(amount.value()) > Int.max_value() }
+  }
+
+  claim if succeeds {
+    lists_users(result, names, quantities) and has_amounts(result, quantities, cents)
+  }
+
+  users = List.filled_by(quantities.size, user => Int(user)).filter(user => quantities[user] > 0)
+  prove users == users_of(quantities)
   var listed = List<Charge>()
-  for user, quantity in quantities {
-    if quantity == 0 { continue }
+  for at, user in users {
+    invariant listed.size == at
+    invariant every done, charge in listed {
+      charge.user == names[users[done]]
+        and charge.quantity.units == quantities[users[done]]
+        and charge.amount.units == cents[users[done]].value()
+    }
+
     amount = amount_for(provider, cents[user])
-    listed.push(Charge { user: names[user], quantity: Quantity.units(quantity), amount })
+    listed.push(Charge { user: names[user], quantity: Quantity.units(quantities[user]), amount })
   }
 
   listed
 }
 
+fn unit_accounts(allocated: Allocation, cents: [List<Integer>]) -> List<UnitAccount> {
+  proved require has_columns(cents, cents.size + allocated.units.size)
+  proved require every at, unit in allocated.units {
+    can_account(unit, column_total(cents, cents.size + at))
+  }
+
+  claim if fails reason {
+    any at, unit in allocated.units {
+      names_large_amount(reason, unit.name, column_total(cents, cents.size + at))
+    }
+  }
+
+  claim if succeeds {
+    result.size == allocated.units.size and every at, account in result {
+      account.adds_up_to(allocated.units[at])
+        and account.charged.units == column_total(cents, cents.size + at)
+    }
+  }
+
+  var accounts = List<UnitAccount>()
+  for at, unit in allocated.units {
+    invariant accounts.size == at
+    invariant every done, account in accounts {
+      account.adds_up_to(allocated.units[done])
+        and account.charged.units == column_total(cents, cents.size + done)
+    }
+
+    accounts.push(unit_account(unit, matrix.sum(cents.map(row => row[cents.size + at]))))
+  }
+
+  accounts
+}
+
 fn unit_account(unit: UnitCost, cents: Integer) -> UnitAccount {
+  proved require can_account(unit, cents.value())
+  claim if fails reason { names_large_amount(reason, unit.name, cents.value()) }
+  claim if succeeds {
+    result.adds_up_to(unit) and result.charged.units == cents.value()
+  }
+
   charged = amount_for(unit.name, cents)
   rounding = unit.total - unit.direct_cost - charged
   UnitAccount {

@@ -178,7 +178,7 @@ pub proof fn one_unit_fits(given: Company, unit: Int) {
     <= Int.max_value()
 }
 
-proof fn shares_fit(shares: [Share], origins: [SupportDepartment], count: Int) {
+pub proof fn shares_fit(shares: [Share], origins: [SupportDepartment], count: Int) {
   require shares.size == origins.size, 0 <= count <= shares.size
   require every at, share in shares {
     is_part_of(share.amount.units, origins[at].direct_cost.units)

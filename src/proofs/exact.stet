@@ -54,7 +54,7 @@ proof fn the_rest_goes_outside(row: [Int], group: [Bool]) {
   no_part_exceeds_the_sum(row[group.size..])
 }
 
-proof fn shares_have_one_sign(charges: [Int], quantities: [Int]) {
+pub proof fn shares_have_one_sign(charges: [Int], quantities: [Int]) {
   require is_shared_by(charges, quantities), quantities.sum() > 0
   require every quantity in quantities { quantity >= 0 }
   claim every user, charge in charges {
@@ -107,7 +107,7 @@ pub proof fn nothing_comes_from_nothing(used: Usage, charges: [List<Int>]) {
   prove not group.has(true)
 }
 
-spec fn mixed(first: [Int], x: Int, second: [Int], y: Int) -> [Int] {
+pub spec fn mixed(first: [Int], x: Int, second: [Int], y: Int) -> [Int] {
   require first.size == second.size
   claim result.size == first.size,
     every at, item in result { item == first[at] * x + second[at] * y }
@@ -126,7 +126,13 @@ pub proof fn sum_is_linear(first: [Int], x: Int, second: [Int], y: Int, both: [I
   }
 }
 
-proof fn mixing_keeps_proportion(first: [Int], x: Int, second: [Int], y: Int, quantities: [Int]) {
+pub proof fn mixing_keeps_proportion(
+  first: [Int],
+  x: Int,
+  second: [Int],
+  y: Int,
+  quantities: [Int],
+) {
   require is_shared_by(first, quantities), is_shared_by(second, quantities)
 
   spec both = mixed(first, x, second, y)
