@@ -110,6 +110,8 @@ fn round_postings(exact: Fractions, gains: [Int]) -> List<List<Integer>> {
   prove is_split_into(exact, floors, leftovers, gains.size)
   proof leftovers_make_up_the_gains(exact, floors, leftovers, gains)
   totals = List.filled_by(gains.size, column => odd_cents_due(gains[column], floors, column))
+
+  // This proved rounding balances, but takes no account of the report's totals or of distance.
   settled = odd_cents.settle_totals(leftovers, gains.size)
   proof making_good_balances(settled, leftovers, totals)
   cells = closest_charges.with_totals_near(settled, leftovers, totals)

@@ -3,7 +3,7 @@ part proofs/exact_charges
 
 import ./exact {
   ExactShares, are_alike, everyone_is_used, follow_use, is_shared_by, is_solvable, mixed,
-  mixing_keeps_proportion, nothing_comes_from_nothing, shares_have_one_sign, sum_is_linear,
+  mixing_keeps_proportion, nothing_comes_from_nothing, shares_have_one_sign,
 }
 import ./usage { Usage }
 

@@ -2,7 +2,7 @@
 // Cramer's rule, and takes the report's totals as given, since model.tests checks those.
 import ./allocation { Method, RoutingError, allocate }
 import ./balancing_model { expect_best_charges }
-import ./company { Company, Money }
+import ./company { Company }
 import ./model { determinant, model_of }
 import ./ratio { Ratio, ratio, total_of }
 import ./samples { branching_company, random_company }

@@ -4,8 +4,8 @@ part schedule_promises, proofs/scheduling
 import big { Integer }
 import json { Json }
 import ./allocation {
-  Allocation, Method, RoutingError, UnitCost, allocate, chargeable_services, due_to, gross_of,
-  is_sound, one_unit_fits, rounds, shares_fit,
+  Allocation, Method, RoutingError, UnitCost, allocate, chargeable_services, due_to, is_sound,
+  one_unit_fits, rounds, shares_fit,
 }
 import ./balancing { are_near, column_total, gain_from, has_columns, is_fair_gain, row_total }
 import ./charges
@@ -91,7 +91,6 @@ pub fn schedule(given: Company, method: Method) -> Schedule {
   costs = given.support.map(department => department.direct_cost.units)
   exact = charges.between_departments(chargeable_services(given, method), costs)
   gains = gains_of(given, allocated)
-  prove costs == costs_of(given)
   proof the_report_is_near(given, method, allocated, exact, gains)
   cents = balancing.round_charges(exact, gains)
   proof units_can_be_accounted(given, method, allocated, exact, gains, cents)
@@ -111,10 +110,8 @@ fn gains_of(given: Company, allocated: Allocation) -> List<Int> {
   claim are_gains(result, given, allocated)
 
   proof gains_fit(given, allocated)
-  List.filled_by(given.support.size, at => -given.support[at].direct_cost.units) + List.filled_by(
-    allocated.units.size,
-    at => allocated.units[at].total.units - allocated.units[at].direct_cost.units,
-  )
+  given.support.map(department => -department.direct_cost.units)
+    + allocated.units.map(unit => unit.total.units - unit.direct_cost.units)
 }
 
 fn support_accounts(
@@ -257,11 +254,6 @@ fn list_charges(
   var listed = List<Charge>()
   for at, user in users {
     invariant listed.size == at
-    invariant every done, charge in listed {
-      charge.user == names[users[done]]
-        and charge.quantity.units == quantities[users[done]]
-        and charge.amount.units == cents[users[done]].value()
-    }
 
     amount = amount_for(provider, cents[user])
     listed.push(Charge { user: names[user], quantity: Quantity.units(quantities[user]), amount })
@@ -291,12 +283,6 @@ fn unit_accounts(allocated: Allocation, cents: [List<Integer>]) -> List<UnitAcco
 
   var accounts = List<UnitAccount>()
   for at, unit in allocated.units {
-    invariant accounts.size == at
-    invariant every done, account in accounts {
-      account.adds_up_to(allocated.units[done])
-        and account.charged.units == column_total(cents, cents.size + done)
-    }
-
     accounts.push(unit_account(unit, matrix.sum(cents.map(row => row[cents.size + at]))))
   }
 

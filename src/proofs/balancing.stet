@@ -17,6 +17,7 @@ spec fn are_postings(exact: Fractions, gains: [Int]) -> Bool {
     }
 }
 
+// Only the diagonal differs, where a department's own column is credited with its full cost.
 proof fn posting_keeps_gains(charges: [List<Integer>], postings: [List<Integer>], columns: Int) {
   require has_columns(charges, columns),
     has_columns(postings, columns),
@@ -28,20 +29,6 @@ proof fn posting_keeps_gains(charges: [List<Integer>], postings: [List<Integer>]
   }
 
   claim every column in 0..columns { column_total(postings, column) == gain_from(charges, column) }
-
-  all = range_list(0, charges.size)
-  prove every column in 0..columns {
-    column_total(postings, column) == gain_from(charges, column)
-  } by {
-    if column < charges.size {
-      sum_differs_at(
-        all,
-        column,
-        at => postings[at][column].value(),
-        at => charges[at][column].value(),
-      )
-    }
-  }
 }
 
 spec fn is_split_into(
@@ -108,7 +95,6 @@ proof fn column_splits(
     1,
     exact.numerators.map(row => row[column].value()),
   )
-  sum_bounds(leftovers.numerators, row => row[column].value(), 0, cent)
 }
 
 proof fn leftovers_make_up_the_gains(
@@ -132,23 +118,12 @@ proof fn leftovers_make_up_the_gains(
       )
   } by {
     column_splits(exact, floors, leftovers, gains.size, column)
-    near_stays_in_range(
-      gain - column_total(floors, column),
-      left_in_column(leftovers, column),
-      cent,
-      floors.size,
-    )
   }
 
   prove every at, row in floors { left_in_row(leftovers, at) % cent == 0 } by {
     row_splits(exact, floors, leftovers, gains.size, at)
     matrix.multiple_has_no_remainder(left_in_row(leftovers, at), -row_total(row), cent)
   }
-}
-
-proof fn near_stays_in_range(cents: Int, exact: Int, cent: Int, limit: Int) {
-  require is_near(cents, exact, cent), 0 <= exact <= cent * limit
-  claim 0 <= cents <= limit
 }
 
 // The column's cents and its total are both less than a cent from the same exact amount.
@@ -161,17 +136,6 @@ proof fn making_good_balances(cells: [List<Cell>], leftovers: Fractions, totals:
   }
 
   claim balance(cells, cells, totals)
-
-  prove every column, total in totals {
-    is_allowed_miss(received(cells, column) - total, column, cells.size)
-  } by {
-    both_near(received(cells, column), total, left_in_column(leftovers, column), cent)
-  }
-}
-
-proof fn both_near(first: Int, second: Int, exact: Int, cent: Int) {
-  require is_near(first, exact, cent), is_near(second, exact, cent)
-  claim -1 <= first - second <= 1, first == second or second * cent != exact
 }
 
 proof fn rounding_up_restores_the_sums(

@@ -21,13 +21,6 @@ proof fn no_charge_is_larger(used: Usage, costs: [Int], first: ExactCharges, sec
       -first.whole,
       used.quantities[at],
     )
-    sum_is_linear(
-      first.numerators.map(other => other[at]),
-      second.whole,
-      second.numerators.map(other => other[at]),
-      -first.whole,
-      gaps.map(other => other[at]),
-    )
   }
 
   nothing_comes_from_nothing(used, gaps)

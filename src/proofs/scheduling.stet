@@ -153,7 +153,6 @@ proof fn one_row_is_rounded(
   claim exact.as_charges().numerators[at].sum() == row_total(exact.numerators[at])
 
   everyone_is_used(used)
-  prove exact.as_charges().numerators[at] == exact.numerators[at].map(charge => charge.value())
 }
 
 proof fn large_amounts_need_a_large_full_cost(
@@ -171,7 +170,6 @@ proof fn large_amounts_need_a_large_full_cost(
     is_too_large or magnitude(amount.value()) <= Int.max_value()
   } by {
     no_part_exceeds_the_sum(quantities)
-    prove exact.map(charge => charge.value()).sum() == row_total(exact)
     a_part_is_no_larger(exact[user].value(), row_total(exact), quantities[user], quantities.sum())
     rounding_stays_within(amount.value(), exact[user].value(), whole, Int.max_value())
   }
@@ -286,11 +284,6 @@ proof fn units_can_be_accounted(
     spec column = cents.size + at
     charges_keep_their_values(exact, gains.size)
     rounding_stays_within(gains[column], found.received(column), found.whole, Int.max_value() - 1)
-    prove reason.is_true_of_unit(
-      given.business_units[at].name,
-      found.received(given.support.size + at),
-      found.whole,
-    )
   }
 
   gains_fit(given, allocated)
@@ -314,7 +307,6 @@ proof fn listing_loses_nothing(
 
   all = range_list(0, quantities.size)
   users = users_of(quantities)
-  filter_sum(all, user => quantities[user] > 0, user => cents[user].value())
   prove listed.sum(charge => charge.amount.units) == users.sum(user => cents[user].value())
   prove every user, name in names { billed_to(name, listed) == cents[user].value() } by {
     prove every at, other in users { (listed[at].user == name) == (other == user) }
@@ -347,13 +339,6 @@ proof fn gains_cancel(cents: [List<Integer>], columns: Int, count: Int) {
   if count > 0 {
     last = count - 1
     gains_cancel(cents, columns, last)
-    prove every column in 0..columns {
-      column_total(cents[..count], column)
-        == column_total(cents[..last], column) + cents[last][column].value()
-    }
-
-    prove range_list(0, columns).sum(column => cents[last][column].value())
-      == row_total(cents[last])
   }
 }
 
@@ -363,13 +348,8 @@ proof fn units_are_charged_the_direct_costs(cents: [List<Integer>], costs: [Int]
   claim range_list(0, unit_count).sum(at => column_total(cents, costs.size + at)) == costs.sum()
 
   gains_cancel(cents, costs.size + unit_count, cents.size)
-  prove cents[..cents.size] == cents
   totals = range_list(0, costs.size + unit_count).map(column => column_total(cents, column))
-  prove totals.sum() == cents.sum(row => row_total(row))
   prove totals.sum() == totals[..costs.size].sum() + totals[costs.size..].sum()
-  prove cents.sum(row => row_total(row)) == costs.sum() + totals[..costs.size].sum()
-  prove totals[costs.size..]
-    == range_list(0, unit_count).map(at => column_total(cents, costs.size + at))
 }
 
 proof fn one_account_is_right(
@@ -394,10 +374,7 @@ proof fn one_account_is_right(
   }
 
   one_row_is_rounded(given, method, exact, cents, at)
-  no_use_no_charge(found.numerators[at], quantities)
-  prove every user, amount in cents[at] { amount.value() == 0 or quantities[user] > 0 } by {
-    rounding_stays_within(amount.value(), exact.numerators[at][user].value(), found.whole, 0)
-  }
+  prove every user, amount in cents[at] { amount.value() == 0 or quantities[user] > 0 }
 
   listing_loses_nothing(account.charges, given.names(), quantities, cents[at])
 }
