@@ -1,6 +1,6 @@
 # Internal service cost allocation
 
-A Stet library that builds each business unit's full operating cost when support departments also serve one another, with a small command that drives it. It gives each unit's total, traced to the departments where the cost began, by two methods, and the difference between them.
+A Stet library that builds each business unit's full operating cost when support departments also serve one another, with a small command that drives it. It gives each unit's total, traced to the departments where the cost began, by two methods, and the difference between them. It also gives the allocation schedule: each support department's full cost, its rate and its charges.
 
 - **Step-down** clears the support departments in the order that they're listed. Each passes all that it holds to the departments after it and to the business units.
 - **Simultaneous** solves all the mutual charges together.
@@ -51,6 +51,28 @@ This is that example's input:
 
 Each support department's cost is shared in proportion to the measure that it names. A department that a measure leaves out uses none of it. Costs have up to two decimal places, and quantities up to six.
 
+## The schedule
+
+`--schedule` prints what to post, in place of the report. It needs `--method`, and takes `--json` too.
+
+    tmp/main examples/company.json --schedule --method simultaneous
+
+This is the first of its four blocks. [examples/schedules](examples/schedules) has the rest, and other companies.
+
+```
+Facilities (floor_space)  Quantity        Rate        Amount
+  Direct cost                                     600,000.00
+  Charged by Computing         200  120.408163     24,081.63
+  Full cost                  8,000   78.010204    624,081.63
+  Charged to Computing       1,600   78.010204    124,816.32
+  Charged to Retail          2,400   78.010204    187,224.49
+  Charged to Wholesale       4,000   78.010204    312,040.82
+```
+
+Every support department clears to zero, and every unit comes to its total in the report. Where no charges in whole cents can do both, as few units as possible get a Rounding line of 0.01 or -0.01, and those add up to zero. A charge comes from the exact full cost, so it can differ from the quantity times the printed rate.
+
+A full cost can far exceed the direct costs. A schedule is refused if an amount, a rate or a summed quantity is too large to hold, and the error names the department.
+
 ## The library
 
 Add it with `stet add PATH finance/cost_allocation`, where PATH is this folder.
@@ -74,15 +96,15 @@ fn main() {
 }
 ```
 
-`compare(company)` returns both allocations and their difference. Either call fails with an `InputError` for a mistake in the figures, or a `RoutingError` if some cost can't reach a business unit. [cost_allocation.stet](cost_allocation.stet) lists the whole interface, and [NOTES.md](NOTES.md) has the finer rules.
+`compare(company)` returns both allocations and their difference. `schedule(company, method)` returns the schedule's figures. Each call fails with an `InputError` for a mistake in the figures, or a `RoutingError` if some cost can't reach a business unit. `schedule` can also fail with a `LimitError`, for a figure that's too large. [cost_allocation.stet](cost_allocation.stet) lists the whole interface, and [NOTES.md](NOTES.md) has the finer rules.
 
-With every department serving every other, a comparison takes about 0.1 s for 30 support departments and 200 units, and 6 s for 100 and 1,000. The time grows with roughly the fourth to fifth power of the number of support departments, so 200 take 15 s or more. It's the same whenever most of them can reach one another through chains of services. If each serves only a few others, and those that serve one another form small groups, 600 take about a second.
+With every department serving every other, a comparison takes about 0.1 s for 30 support departments and 200 units, and 6 s for 100 and 1,000. The time grows with roughly the fourth to fifth power of the number of support departments, so 200 take 15 s or more. It's the same whenever most of them can reach one another through chains of services. If each serves only a few others, and those that serve one another form small groups, 600 take about a second. A schedule takes about as long as a comparison, or up to half as long again.
 
 ## How sure it is
 
-The claims are on the public `allocate` and `compare`, in [cost_allocation.stet](cost_allocation.stet). They go from the company that's passed in to the amounts that come back.
+The claims are on the public `allocate`, `compare` and `schedule`, in [cost_allocation.stet](cost_allocation.stet). They go from the company that's passed in to the amounts that come back.
 
-**Proved,** for every company:
+**Proved** of the report and the comparison, for every company:
 - The units' totals equal all the direct costs, to the cent. Each total is the unit's own cost plus its shares, each department's shares add up to its cost, and every amount is under the right name.
 - Every share and every total is less than a cent from its exact value. That's the one answer in which each support department charges out its direct cost plus all that it's charged, in proportion to the company's measure of use.
 - The step-down amounts are also less than a cent from those of clearing the departments one at a time, where a cleared department receives nothing more.
@@ -91,17 +113,26 @@ The claims are on the public `allocate` and `compare`, in [cost_allocation.stet]
 - A comparison has each method's own answer under its name, and each difference is the simultaneous amount minus the step-down one. The differences between the totals add up to zero. It's refused exactly when one of the methods is.
 - The library's own code gets sound figures to an answer: the solver never meets a zero pivot or an inexact division, every odd cent finds a place, and no index or sum goes out of range.
 
+**Proved** of the schedule, for every company:
+- Each support department charges just the users that it should, in order, under the right names and for the right quantities.
+- What it charges out equals its direct cost plus what it's charged, to the cent. Each charge is held once, so it's the same on both sides.
+- Each unit's direct cost, charges and rounding add up to its total in the report. No rounding is more than a cent, and they add up to zero.
+- Every charge and every full cost is less than a cent from its exact value, in the one solution of the method's equations. Each rate is the exact one, rounded to six places with halves away from zero.
+- It's refused whenever the report is, for a reason that's true. Otherwise it's refused only if the department that's named has an exact full cost, a rate or a summed quantity past its limit, or is a unit whose exact charges come within a cent of the limit for money.
+
 **Where the proofs stop:**
 - They take as given what Stet's own packages claim, including some claims that those only assume. Whether two names look alike is left to `unicode.name_key`.
 - It isn't proved that those packages never panic, or that the minimum-cost flow from `graph` ends. Nor is it proved that memory and the stack suffice. The search for odd cents can go one call deeper for each support department.
 - Two panics are written in the library. One is for a table of about a billion shares or more, which the flow's network can't hold. The other is in `Allocation.total`, for hand-built totals whose sum is too large for `Money`.
 
-**Checked on every call:** the flow proposes which shares to round up so that they move least. Its proposal is used only if it keeps every total. Otherwise the proved rounding stands, so nothing above depends on the flow being right.
+**Checked on every call:** the flow proposes which shares or charges to round up so that they move least. Its proposal is used only if it keeps every total, or in a schedule, if every support department clears and no unit is out by more than a cent. Otherwise the proved rounding stands, so nothing above depends on the flow being right.
 
 **Only tested:**
 - Which units get the odd cents, and that the shares are rounded as closely as they can be. A model that tries every rounding judges generated companies and tables.
-- Which error is reported when several are true, and the errors' wording.
+- That a schedule has the fewest roundings, and then the closest charges. A model tries every rounding of small ones, and a script searches large ones for any change that would be better.
+- That a full cost which rounds down to the limit is allowed.
+- Which error is reported when several are true, that the schedule picks the same one as the report, and the errors' wording.
 - How long a call takes.
 - The command: reading JSON, the printed table and JSON, and the exit codes.
 
-The tests also compare both methods with a textbook model, on generated companies with up to five support departments and five units, and with costs and quantities up to their limits. A script checks larger companies against Python's fractions, and limits their time: 30 support departments that serve one another, and up to 600 that each serve only a few.
+The tests also compare both methods, and their schedules, with a textbook model, on generated companies with up to five support departments and five units, and with costs and quantities up to their limits. A script checks larger companies against Python's fractions, and limits their time: 30 support departments that serve one another, with 200 units for a schedule, and up to 600 that each serve only a few.
