@@ -1,7 +1,7 @@
 # Notes
 
 ## Open questions about the spec
-None.
+1. What should happen when a dormant department still uses another's service, as when Training keeps its floor space in August? The ticket on dormant departments lets it through and has it charge nobody. But what Facilities charges it would then reach no business unit, against rules 1, 2, 5 and 9. Those rules come first, so such figures are still refused, with "no other department uses 'Training'". Setting Training's floor space to zero gets an answer. The library could instead ignore a dormant department's use, but that moves its part of the cost onto the other users, so it's the owner's decision.
 
 ## Rules that must always hold
 1. The business units receive exactly the total of all direct costs, to the cent.
@@ -15,6 +15,7 @@ None.
 9. In a schedule, every support department clears to zero: what it charges out equals its direct cost plus what it's charged, to the cent, and each charge is the same amount on both sides.
 10. In a schedule, each unit's direct cost, charges and rounding add up to its total in the report by that method.
 11. In a schedule, every charge and every full cost is less than a cent from its exact value.
+12. Every unit's share of a dormant department is 0.00.
 
 ## Other rules
 - The step-down order is the order in which the support departments are listed. It's never rearranged.
@@ -25,12 +26,18 @@ None.
 - It's enough to handle about a hundred support departments that serve one another. More are slow, but aren't refused.
 - A support department has one measure. To share its cost by several, list it as several departments.
 - A department's use of its own service is ignored. Business units never pass cost on.
-- A support department that nobody else uses is refused, and so are those that serve only one another, by both methods and even if they cost nothing. The second error names every support department whose cost can't reach a business unit. Only the first error found is reported.
+- A support department that nobody else uses is refused, by both methods, unless it's dormant. So are those that serve only one another, even if they cost nothing. That error names every support department whose services lead only to others that it names, and never a dormant one. Only the first error found is reported.
 - Odd cents go to the units whose exact totals have the largest fractions of a cent, as far as rules 2 and 6 allow, and to the earlier unit in a tie. A fraction is measured from the cent below, even in a credit. The shares are then rounded as closely as those totals allow, judged to a millionth of a cent.
 - Names can't be blank, or differ only in case, outer spaces or how an accent is encoded. A reference to a department or a measure has to match its name exactly.
 - An unknown or repeated JSON field, a negative quantity, a number with too many decimal places and a company with no business units are all refused. A measure that nothing is allocated by is allowed.
 - In JSON, a number may also be written as a string, such as "12.50".
 - Numbers are held in 64 bits. So the direct costs, ignoring signs, can add up to 92,233,720,368,547,758.07 at most, and a quantity can be about 9.2 trillion. More is refused.
+
+## Other rules of dormant departments
+- A support department is dormant when its direct cost is zero and no other department has a quantity above zero in its measure. That measure still has to exist. A user that step-down has already cleared counts as a user.
+- A dormant department keeps its place among each unit's shares. In a schedule it keeps its block, with a quantity and a rate of zero, and charges nobody.
+- It's refused, as a department that nobody uses, if the method would pass it any part of a direct cost that isn't zero. That holds even for less than a cent, or if a credit would cancel it. So step-down lets it use the departments listed after it, where the simultaneous method and a comparison refuse.
+- It may use a department that has no cost to pass on, and a schedule shows that charge of 0.00. But that department isn't dormant, so it needs a way to a business unit too. If it has none, the dormant department that it charges is named.
 
 ## Other rules of the schedule
 - A support department charges each user whose quantity is above zero, except itself and, in step-down, departments already cleared. Its own quantity is the sum of those users' quantities.
