@@ -5,6 +5,7 @@ import json { Json }
 import ./charges
 import ./clearing { cleared_in_turn, solving_is_clearing }
 import ./company { BusinessUnit, Company, InputError, Money, SupportDepartment, magnitude }
+import ./dormancy
 import ./exact {
   ExactShares, are_alike, is_near, is_part_of, is_solvable, no_part_exceeds_the_sum,
   rounding_stays_in_bounds, shares_follow_routes, solution_is_unique, sum_is_linear,
@@ -99,11 +100,17 @@ pub fn chargeable_services(given: Company, method: Method) -> Services {
     result.providers.size == given.support.size and result.unit_count == given.business_units.size
   }
 
-  services = Services.of_company(given)
+  all = Services.of_company(given)
+  dormant = dormancy.find_dormant(given, all)
+  services = dormancy.with_outlets(all, dormant)
   proof same_dead_ends(services, usage_of(given, :simultaneous))
   proof closed_groups_by_method(given)
   if services.find_unused() is some(at) {
     proof unused_is_closed(usage_of(given, :simultaneous), at)
+    fail RoutingError.unused_service(given.support[at].name)
+  }
+
+  if dormancy.find_dead_end(given, method, all, dormant) is some(at) {
     fail RoutingError.unused_service(given.support[at].name)
   }
 

@@ -4,7 +4,7 @@ import ./allocation { Allocation, Method, RoutingError, allocate }
 import ./company { Company, Money }
 import ./odd_cents_model { expect_best_rounding }
 import ./ratio { Ratio, ratio, total_of }
-import ./samples { company_of, random_company }
+import ./samples { company_of, quiet_company, random_company }
 
 // Departments are numbered with the support departments first, and then the business units.
 pub data Model { given: Company, support_count: Size, names: List<Text> }
@@ -30,11 +30,16 @@ fn Model.total_use(self, provider: Int, first_user: Int = 0) -> Ratio {
   total
 }
 
+pub fn Model.is_dormant(self, provider: Int) -> Bool {
+  @given.support[provider].direct_cost == 0 and @total_use(provider).is_zero()
+}
+
 // The fraction of the origin's cost that each unit holds once every department is cleared.
 fn Model.step_down(self, origin: Int) -> List<Ratio> {
   var held = List.filled(@names.size, ratio(0))
   held[origin] = ratio(1)
   for provider in 0..@support_count {
+    if @is_dormant(provider) { continue }
     rate = held[provider].over(@total_use(provider, provider + 1))
     for user in provider + 1..@names.size {
       held[user] = held[user].plus(rate.times(@use_of(provider, user)))
@@ -50,6 +55,8 @@ fn Model.simultaneous(self, origin: Int) -> List<Ratio> {
   equations = List.filled_by(@support_count, user => List.filled_by(@support_count, provider => {
     if user == provider {
       ratio(1)
+    } else if @is_dormant(provider) {
+      ratio(0)
     } else {
       @use_of(provider, user).over(totals[provider]).negated()
     }
@@ -57,6 +64,7 @@ fn Model.simultaneous(self, origin: Int) -> List<Ratio> {
 
   divisor = determinant(equations)
   rates = List.filled_by(@support_count, provider => {
+    if @is_dormant(provider) { return ratio(0) }
     var replaced = copy equations
     for user in 0..@support_count {
       replaced[user][provider] = ratio(if user == origin { 1 } else { 0 })
@@ -112,18 +120,54 @@ fn Model.is_closed(self, group: Int) -> Bool {
 
 fn is_in(department: Int, group: Int) -> Bool { (group >> department) % 2 == 1 }
 
+fn Model.charges(self, method: Method, provider: Int, user: Int) -> Bool {
+  provider < @support_count
+    and user != provider
+    and (method == :simultaneous or user > provider)
+    and not @use_of(provider, user).is_zero()
+}
+
+// Whether a chain of up to `steps` charges leads from one department to another.
+fn Model.leads_to(self, method: Method, from: Int, to: Int, steps: Int) -> Bool {
+  if @charges(method, from, to) { return true }
+  steps > 1
+    and List
+      .filled_by(@support_count, at => at)
+      .any(next => @charges(method, from, next) and @leads_to(method, next, to, steps - 1))
+}
+
+// Whether a chain of charges leads to it from a department that has a cost, or no way to a unit.
+fn Model.is_dead_end(self, method: Method, dormant: Int) -> Bool {
+  units = List.filled_by(@given.business_units.size, at => @support_count + at)
+  for origin, department in @given.support {
+    if not @leads_to(method, origin, dormant, @support_count) { continue }
+    if department.direct_cost != 0 { return true }
+    if not units.any(unit => @leads_to(method, origin, unit, @support_count)) { return true }
+  }
+
+  false
+}
+
 fn Model.refusal(self, method: Method) -> RoutingError? {
   providers = List.filled_by(@support_count, at => at)
-  if providers.find_where(at => @total_use(at).is_zero()) is some(at) {
+  dormant = providers.filter(at => @is_dormant(at))
+  active = providers.filter(at => not @is_dormant(at))
+  if active.first_where(at => @total_use(at).is_zero()) is some(at) {
     return :unused_service(@names[at])
   }
 
-  groups = List.filled_by(1 << @support_count, group => group).filter(group => @is_closed(group))
+  if dormant.first_where(at => @is_dead_end(method, at)) is some(at) {
+    return :unused_service(@names[at])
+  }
+
+  groups = List
+    .filled_by(1 << @support_count, group => group)
+    .filter(group => @is_closed(group) and not dormant.any(at => is_in(at, group)))
   closed = providers.filter(at => groups.any(group => is_in(at, group)))
   if not closed.is_empty() { return :serve_only_one_another(closed.map(at => @names[at])) }
 
   if method == :step_down
-      and providers.find_where(at => @total_use(at, at + 1).is_zero()) is some(at) {
+      and active.first_where(at => @total_use(at, at + 1).is_zero()) is some(at) {
     return :serves_only_cleared(@names[at])
   }
 
@@ -181,18 +225,36 @@ test "both methods agree with the model" (providers: [Provider; 4], unit_cents: 
 }
 
 // Each of three departments does or doesn't serve each of the other two, and the units.
+fn three_in_pattern(pattern: Int) -> Company {
+  var support = List<(Money, List<Int>)>.filled(4, (10, [0, 0, 0, 0, 1, 2, 4]))
+  for at in 0..3 {
+    edit usage = support[at].1
+    if not is_in(3 * at, pattern) { usage = List.filled(7, 0) }
+    if is_in(3 * at + 1, pattern) { usage[(at + 1) % 3] = 3 }
+    if is_in(3 * at + 2, pattern) { usage[(at + 2) % 3] = 5 }
+  }
+
+  company_of(support, [0.01, 0.02, 0.03])
+}
+
 test "every pattern of service among three departments agrees with the model" {
+  for pattern in 0..512 { expect_agreement(three_in_pattern(pattern)) }
+}
+
+test "every pattern of service agrees with the model when some departments cost nothing" {
+  free = each(1..8)
   for pattern in 0..512 {
-    var support = List<(Money, List<Int>)>.filled(4, (10, [0, 0, 0, 0, 1, 2, 4]))
+    var given = three_in_pattern(pattern)
     for at in 0..3 {
-      edit usage = support[at].1
-      if not is_in(3 * at, pattern) { usage = List.filled(7, 0) }
-      if is_in(3 * at + 1, pattern) { usage[(at + 1) % 3] = 3 }
-      if is_in(3 * at + 2, pattern) { usage[(at + 2) % 3] = 5 }
+      if is_in(at, free) { given.support[at].direct_cost = 0 }
     }
 
-    expect_agreement(company_of(support, [0.01, 0.02, 0.03]))
+    expect_agreement(given)
   }
+}
+
+test "companies with dormant departments agree with the model" (seed: u64) {
+  expect_agreement(quiet_company(seed))
 }
 
 test "companies of every shape and scale agree with the model" (seed: u64) {
@@ -205,4 +267,16 @@ test "random companies are often allocated, and are refused for each reason" {
   expect reasons.any(reason => reason is some(:unused_service(_)))
   expect reasons.any(reason => reason is some(:serve_only_one_another(_)))
   expect reasons.any(reason => reason is some(:serves_only_cleared(_)))
+}
+
+test "quiet companies often have a dormant department that's let through, or that's a dead end" {
+  var let_through = 0, dead_ends = 0
+  for seed in 0..200 {
+    used = model_of(quiet_company(u64(seed)))
+    dormant = List.filled_by(used.support_count, at => at).filter(at => used.is_dormant(at))
+    if not dormant.is_empty() and used.refusal(:simultaneous) is none { let_through += 1 }
+    if dormant.any(at => used.is_dead_end(:simultaneous, at)) { dead_ends += 1 }
+  }
+
+  expect let_through >= 50 and dead_ends >= 20
 }

@@ -58,6 +58,27 @@ pub fn random_company(seed: u64) -> Company {
   given
 }
 
+// A random company in a quiet month. Some support departments cost nothing, and some of those are
+// dormant. Most of the dormant ones have stopped using the others too.
+pub fn quiet_company(seed: u64) -> Company {
+  var given = random_company(seed), rng = random.new(~seed)
+  for edit department in given.support {
+    if rng.below(3) == 0 { continue }
+    department.direct_cost = 0
+    if rng.below(2) == 0 { continue }
+
+    if rng.below(3) > 0 {
+      for _, edit quantities in given.measures { quantities[department.name] = 0 }
+    }
+
+    department.allocate_by = "only {department.name}"
+    given.measures[department.allocate_by] =
+      Map.of_pairs([(department.name, Quantity.units(rng.below(2)))])
+  }
+
+  given
+}
+
 // It has three or four support departments, which each serve a few others. Only the first
 // has a cost, so the report can give its odd cents to any units, and a schedule often can't follow.
 pub fn branching_company(seed: u64) -> Company {

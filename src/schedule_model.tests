@@ -5,7 +5,7 @@ import ./balancing_model { expect_best_charges }
 import ./company { Company }
 import ./model { determinant, model_of }
 import ./ratio { Ratio, ratio, total_of }
-import ./samples { branching_company, random_company }
+import ./samples { branching_company, quiet_company, random_company }
 import ./scheduling { LimitError, Schedule, schedule }
 
 // `quantities` has what each support department (a row) charges each department for. The full costs
@@ -21,7 +21,7 @@ fn books_of(given: Company, method: Method) -> Books {
   }))
 
   equations = List.filled_by(count, user => List.filled_by(count, provider => {
-    part = quantities[provider][user].over(total_of(quantities[provider]))
+    part = divided(quantities[provider][user], total_of(quantities[provider]))
     ratio(if user == provider { 1 } else { 0 }).minus(part)
   }))
 
@@ -35,17 +35,20 @@ fn books_of(given: Company, method: Method) -> Books {
   Books { names: used.names, quantities, full_costs }
 }
 
+// A dormant department has no quantity to divide by. It charges nobody, at a rate of 0.
+fn divided(amount: Ratio, quantity: Ratio) -> Ratio {
+  if quantity.is_zero() { ratio(0) } else { amount.over(quantity) }
+}
+
 fn Books.quantity(self, provider: Int) -> Ratio { total_of(@quantities[provider]) }
 
 fn Books.charges(self, provider: Int) -> List<Ratio> {
-  @quantities[provider].map(used => @full_costs[provider].times(used).over(@quantity(provider)))
+  @quantities[provider].map(used => divided(@full_costs[provider].times(used), @quantity(provider)))
 }
 
 // The rate in millionths, without its sign, and plus a half so that it can be rounded down.
 fn Books.raised_rate(self, provider: Int) -> Ratio {
-  magnitude_of(@full_costs[provider])
-    .times(ratio(10_000))
-    .over(@quantity(provider))
+  divided(magnitude_of(@full_costs[provider]).times(ratio(10_000)), @quantity(provider))
     .plus(ratio(1, 2))
 }
 
@@ -137,6 +140,10 @@ fn refusal_of(given: Company, method: Method) -> RoutingError? {
 
 test "schedules of every shape and scale agree with the model" (seed: u64) {
   for method in Method.all { expect_agreement(random_company(seed), method) }
+}
+
+test "schedules with dormant departments agree with the model" (seed: u64) {
+  for method in Method.all { expect_agreement(quiet_company(seed), method) }
 }
 
 test "schedules that may need roundings agree with the model" (seed: u64) {

@@ -213,12 +213,15 @@ fn total_quantity(quantities: [Weight]) -> Quantity? {
 
 // The full cost is `numerator / denominator` cents. Returns none if the rate is too large.
 fn rate_of(numerator: Integer, denominator: Integer, quantity: Quantity) -> Rate? {
-  proved require denominator.value() > 0, quantity > 0
+  proved require denominator.value() > 0, quantity >= 0
   claim if result is some(rate) {
     is_rate(rate.units, numerator.value(), denominator.value(), quantity.units)
   } else {
     is_rate_too_large(numerator.value(), denominator.value(), quantity.units)
   }
+
+  // Only a dormant department has no quantity.
+  if quantity == 0 { return Rate.units(0) }
 
   // A cent is 10,000 of a rate's millionths, and the quantity is in millionths too.
   scaled = numerator.mul_int(10_000 * 1_000_000)

@@ -101,7 +101,7 @@ fn common_factor(weights: [Weight]) -> Int {
 // Finds the first support department that nobody uses.
 pub fn Services.find_unused(self) -> Int? { @providers.find_where(service => service.is_unused()) }
 
-fn Service.is_unused(self) -> Bool {
+pub fn Service.is_unused(self) -> Bool {
   @to_support.all(weight => weight == 0) and @to_units.all(weight => weight == 0)
 }
 
