@@ -233,3 +233,47 @@ test "a large rate has commas, and a name can't add a line to the schedule" with
     expect output.count("\n") == run_schedule("step-down", edited([])).stdout.count("\n")
   })
 }
+
+const dormant_examples = embed "../examples/dormant/"
+
+fn dormant_example(name: Str) -> Text {
+  (_, contents) =
+    dormant_examples.first_where(((file, _)) => file == name) else panic("no such example")
+  contents.utf8_lossy()
+}
+
+test "a dormant department keeps its lines in each table, and in the JSON" with scenarios {
+  (name, command) = each(
+    ("comparison", "-"),
+    ("several", "--method step-down --json -"),
+    ("schedule", "--schedule --method simultaneous -"),
+    ("all", "--schedule --method step-down --json -"),
+  )
+  with_tool(() => {
+    expect run_command(command, input: dormant_example("{name}.json"))
+      == CommandResult { stdout: dormant_example("{name}.txt") }
+  })
+}
+
+test "a credit, a cleared user or a missing measure still stops the run" with scenarios {
+  with_tool(() => {
+    expect run_command("--method simultaneous -", input: dormant_example("credit.json"))
+      == refusal("no other department uses 'Canteen', so its cost has nowhere to go")
+    expect run_command("--method step-down -", input: dormant_example("cleared_user.json"))
+      == refusal(
+        "step-down has already cleared everyone that 'Training' serves, so list it earlier"
+      )
+    expect run_command("-", input: dormant_example("no_measure.json"))
+      == refusal("'Training' is allocated by 'courses', which isn't one of the measures")
+  })
+}
+
+test "a dormant department that keeps its floor space stops the run" with scenarios {
+  command = each("-", "--schedule --method step-down -", "--schedule --method simultaneous -")
+  input = dormant_example("comparison.json")
+    .replace(`"Computing": 1600`, `"Training": 500, "Computing": 1600`)
+  with_tool(() => {
+    expect run_command(command, input: input)
+      == refusal("no other department uses 'Training', so its cost has nowhere to go")
+  })
+}
