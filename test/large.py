@@ -252,6 +252,35 @@ def check_schedules():
     assert check_both(json.dumps(branches)) > 0
 
 
+def check_dormant(text, count):
+    """Dormant departments add their own lines, and change no other figure."""
+    rng, company = random.Random(1), json.loads(text)
+    dormant = {f"D{at}" for at in range(count)}
+    for name in sorted(dormant):
+        department = {"name": name, "direct_cost": 0, "allocate_by": name}
+        company["support"].insert(rng.randint(0, len(company["support"])), department)
+        company["measures"][name] = rng.choice([{}, {name: 5}, {"S0": 0, "U0": 0}])
+    names, padded = [each["name"] for each in company["support"]], json.dumps(company)
+
+    compared = answer_to(padded)
+    for allocation in compared.values():
+        for unit in allocation["units"]:
+            shares = unit["shares"]
+            assert [share["origin"] for share in shares] == names
+            assert all(share["amount"] == 0 for share in shares if share["origin"] in dormant)
+            unit["shares"] = [share for share in shares if share["origin"] not in dormant]
+    assert compared == answer_to(text)
+
+    empty = {"direct_cost": 0, "full_cost": 0, "quantity": 0, "rate": 0, "charges": []}
+    for method in ["step-down", "simultaneous"]:
+        scheduled = answer_to(padded, "--schedule", "--method", method)
+        accounts = scheduled["support"]
+        assert [account["name"] for account in accounts] == names
+        assert all(empty.items() <= each.items() for each in accounts if each["name"] in dormant)
+        scheduled["support"] = [each for each in accounts if each["name"] not in dormant]
+        assert scheduled == answer_to(text, "--schedule", "--method", method)
+
+
 def check_lost_output(text):
     with open("/dev/full", "w") as full:
         run = subprocess.run(
@@ -284,6 +313,9 @@ def main():
         )
 
     check_schedules()
+
+    print("300 dormant departments among 30 that serve one another", flush=True)
+    check_dormant(typical, 300)
 
     if os.path.exists("/dev/full"):
         check_lost_output(typical)
