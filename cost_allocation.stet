@@ -58,6 +58,9 @@ pub fn allocate(given: Company, method: Method) -> Allocation fails InputError |
     result.charges_only_by_routes(given, method) and result.keeps_shares_in_bounds(given)
   }
 
+  // Every unit's share of a dormant department is 0.00.
+  claim if succeeds { result.has_nothing_from_the_dormant(given) }
+
   allocation.allocate(given, method)
 }
 
@@ -67,7 +70,12 @@ pub fn compare(given: Company) -> Comparison fails InputError | RoutingError {
     == (allocation.is_sound(given, :step_down) and allocation.is_sound(given, :simultaneous))
   claim if fails InputError(mistake) { given.has_mistake(mistake) and not given.is_well_formed() }
   claim if fails RoutingError(reason) {
-    reason.is_true_of(given, :step_down) and given.is_well_formed()
+    given.is_well_formed()
+      and if allocation.is_sound(given, :step_down) {
+        reason.is_true_of(given, :simultaneous)
+      } else {
+        reason.is_true_of(given, :step_down)
+      }
   }
 
   claim if succeeds {

@@ -5,15 +5,21 @@ import json { Json }
 import ./charges
 import ./clearing { cleared_in_turn, solving_is_clearing }
 import ./company { BusinessUnit, Company, InputError, Money, SupportDepartment, magnitude }
-import ./dormancy
+import ./dormancy {
+  has_no_dead_end, outlets_add_no_route, outlets_follow, outlets_open_their_groups,
+  routes_differ_by_outlets, routes_of, solving_traces_every_cost, soundness_by_routes,
+  tracing_is_unique,
+}
 import ./exact {
   ExactShares, are_alike, is_near, is_part_of, is_solvable, no_part_exceeds_the_sum,
-  rounding_stays_in_bounds, shares_follow_routes, solution_is_unique, sum_is_linear,
+  rounding_stays_in_bounds, shares_follow_routes, sum_is_linear,
 }
 import ./matrix { Fractions }
 import ./rounding
 import ./services { Services, same_dead_ends, stepping_down_follows }
-import ./usage { Usage, unused_is_closed, usage_of }
+import ./usage {
+  Usage, costs_of, has_no_dormant, is_dead_end, is_dormant, unused_is_closed, usage_of,
+}
 
 pub type Method =
   | step_down     // Clear the support departments one at a time, in the order that they're listed.
@@ -76,6 +82,8 @@ pub fn allocate(given: Company, method: Method) -> Allocation {
     result.charges_only_by_routes(given, method) and result.keeps_shares_in_bounds(given)
   }
 
+  claim if succeeds { result.has_nothing_from_the_dormant(given) }
+
   given.validate()
   shares = charges.unit_shares(chargeable_services(given, method))
   proof no_share_is_negative(given, method, shares)
@@ -88,11 +96,11 @@ pub fn allocate(given: Company, method: Method) -> Allocation {
 // The two methods differ only in which services are charged for. With none running backward, the
 // equations say just what clearing the departments in turn does, so one solver does for both.
 pub fn chargeable_services(given: Company, method: Method) -> Services {
-  proved require given.has_sound_measures()
-  claim fails == usage_of(given, method).has_closed_group()
+  proved require given.is_well_formed()
+  claim succeeds == is_sound(given, method)
   claim if fails reason { reason.is_true_of(given, method) }
   claim if succeeds {
-    result.follow(usage_of(given, method)) and not result.has_closed_group()
+    result.follow(routes_of(given, method)) and not result.has_closed_group()
   }
 
   claim if succeeds and method == :step_down { result.run_only_forward() }
@@ -103,10 +111,12 @@ pub fn chargeable_services(given: Company, method: Method) -> Services {
   all = Services.of_company(given)
   dormant = dormancy.find_dormant(given, all)
   services = dormancy.with_outlets(all, dormant)
-  proof same_dead_ends(services, usage_of(given, :simultaneous))
+  proof outlets_follow(given, all, dormant, services)
+  proof same_dead_ends(services, routes_of(given, :simultaneous))
   proof closed_groups_by_method(given)
+  proof soundness_by_routes(given, method)
   if services.find_unused() is some(at) {
-    proof unused_is_closed(usage_of(given, :simultaneous), at)
+    proof unused_is_named(given, :simultaneous, at)
     fail RoutingError.unused_service(given.support[at].name)
   }
 
@@ -119,10 +129,15 @@ pub fn chargeable_services(given: Company, method: Method) -> Services {
     :simultaneous => services
     :step_down => {
       forward = services.stepped_down()
-      proof stepping_down_follows(given, services, forward)
-      proof same_dead_ends(forward, usage_of(given, :step_down))
+      proof stepping_down_follows(
+        routes_of(given, :simultaneous),
+        routes_of(given, :step_down),
+        services,
+        forward,
+      )
+      proof same_dead_ends(forward, routes_of(given, :step_down))
       if forward.find_unused() is some(at) {
-        proof unused_is_closed(usage_of(given, :step_down), at)
+        proof unused_is_named(given, :step_down, at)
         fail RoutingError.serves_only_cleared(given.support[at].name)
       }
 
@@ -132,16 +147,17 @@ pub fn chargeable_services(given: Company, method: Method) -> Services {
 }
 
 fn check_no_closed_group(given: Company, services: Services) {
-  proved require services.follow(usage_of(given, :simultaneous))
-  claim fails == usage_of(given, :simultaneous).has_closed_group()
+  proved require given.is_well_formed(), services.follow(routes_of(given, :simultaneous))
+  claim fails == routes_of(given, :simultaneous).has_closed_group()
+  claim fails == any at in 0..given.support.size { serves_only_its_group(given, at) }
   claim if fails reason {
     reason.is_true_of(given, :simultaneous) and reason is :serve_only_one_another(_)
   }
 
   closed = services.closed_group()
-  spec used = usage_of(given, :simultaneous)
-  proof same_dead_ends(services, used)
-  prove every at, is_member in closed { is_member == used.is_trapped(at) }
+  proof same_dead_ends(services, routes_of(given, :simultaneous))
+  proof outlets_open_their_groups(given, :simultaneous)
+  prove every at, is_member in closed { is_member == serves_only_its_group(given, at) }
   if not closed.has(true) { return }
 
   var names = List<Text>()

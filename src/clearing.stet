@@ -2,7 +2,7 @@
 // solves equations instead, and the proof shows that they come to the same.
 part proofs/clearing
 
-import ./exact { ExactShares, Ledger, are_alike, everyone_is_used, is_solvable }
+import ./exact { ExactShares, Ledger, are_alike, goes_only_to_users, no_part_exceeds_the_sum }
 import ./usage { Usage }
 
 // What the units hold once all the support departments have been cleared, one at a time.
@@ -33,7 +33,7 @@ spec fn held_after(used: Usage, cleared: Int, origin: Int, department: Int) -> I
 
   // Any other keeps what it had, and gets its share of what the latest one had.
   provider = cleared - 1
-  held_after(used, provider, origin, department) * used.quantities[provider][cleared..].sum()
+  held_after(used, provider, origin, department) * divisor_of(used, provider)
     + held_after(used, provider, origin, provider) * used.quantities[provider][department]
 }
 
@@ -41,5 +41,12 @@ spec fn whole_after(used: Usage, cleared: Int) -> Int {
   require used.is_valid(), 0 <= cleared <= used.quantities.size
 
   if cleared == 0 { return 1 }
-  whole_after(used, cleared - 1) * used.quantities[cleared - 1][cleared..].sum()
+  whole_after(used, cleared - 1) * divisor_of(used, cleared - 1)
+}
+
+// The use by all the later departments. A dormant department has none, and passes nothing on.
+spec fn divisor_of(used: Usage, provider: Int) -> Int {
+  require used.is_valid(), 0 <= provider < used.quantities.size
+
+  max(used.quantities[provider][provider + 1..].sum(), 1)
 }

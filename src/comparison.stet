@@ -42,7 +42,12 @@ pub fn compare(given: Company) -> Comparison {
   claim succeeds == (is_sound(given, :step_down) and is_sound(given, :simultaneous))
   claim if fails InputError(mistake) { given.has_mistake(mistake) and not given.is_well_formed() }
   claim if fails RoutingError(reason) {
-    reason.is_true_of(given, :step_down) and given.is_well_formed()
+    given.is_well_formed()
+      and if is_sound(given, :step_down) {
+        reason.is_true_of(given, :simultaneous)
+      } else {
+        reason.is_true_of(given, :step_down)
+      }
   }
 
   claim if succeeds {

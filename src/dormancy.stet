@@ -1,10 +1,21 @@
 // Dormant support departments, which cost nothing and which no other department uses.
-import ./allocation { Method }
+part proofs/dormancy
+
+import ./allocation { Method, is_sound }
 import ./company { Company }
-import ./services { Service, Services }
+import ./exact {
+  ExactShares, Ledger, are_alike, everyone_is_used, follow_use, goes_only_to_users, is_shared_by,
+  is_solvable, outsiders_charge_nothing, row_is_unique, shares_have_one_sign,
+}
+import ./services { Service, Services, is_within, same_dead_ends, stepping_down_follows }
+import ./usage { Usage, costs_of, has_no_dormant, is_dead_end, is_dormant, usage_of }
 
 // Flags the dormant departments. `all` has every service, even those that step-down leaves out.
 pub fn find_dormant(given: Company, all: Services) -> List<Bool> {
+  proved require all.follow(usage_of(given, :simultaneous))
+  claim flags_the_dormant(result, given)
+
+  proof same_dead_ends(all, usage_of(given, :simultaneous))
   List.filled_by(given.support.size, at => {
     given.support[at].direct_cost == 0 and all.providers[at].is_unused()
   })
@@ -13,6 +24,13 @@ pub fn find_dormant(given: Company, all: Services) -> List<Bool> {
 // Finds the first dormant department that's a dead end: the method charges it some cost, which it
 // can't pass on, or it's charged by a department that has no way to a business unit.
 pub fn find_dead_end(given: Company, method: Method, all: Services, dormant: [Bool]) -> Int? {
+  proved require all.follow(usage_of(given, :simultaneous)), flags_the_dormant(dormant, given)
+  claim if result is some(at) {
+    is_dead_end(given, method, at)
+  } else {
+    has_no_dead_end(given, method)
+  }
+
   if not dormant.has(true) { return none }
 
   charged = match method {
@@ -20,10 +38,20 @@ pub fn find_dead_end(given: Company, method: Method, all: Services, dormant: [Bo
     :step_down => all.stepped_down()
   }
 
-  has_cost = reached_from(given.support.map(department => department.direct_cost != 0), charged)
+  prove charged.follow(usage_of(given, method)) by {
+    if method == :step_down {
+      stepping_down_follows(usage_of(given, :simultaneous), usage_of(given, method), all, charged)
+    }
+  }
+
+  origins = given.support.map(department => department.direct_cost != 0)
+  has_cost = reached_from(origins, charged)
   trapped = charged.closed_group()
-  for at, is_dormant in dormant {
-    if is_dormant and (has_cost[at] or is_served_by(trapped, at, charged)) { return at }
+  proof these_are_the_dead_ends(given, method, charged, origins, has_cost, trapped)
+  for at, is_member in dormant {
+    invariant every done in 0..at { not is_dead_end(given, method, done) }
+
+    if is_member and (has_cost[at] or is_served_by(trapped, at, charged)) { return at }
   }
 
   none
@@ -31,8 +59,19 @@ pub fn find_dead_end(given: Company, method: Method, all: Services, dormant: [Bo
 
 // Flags the origins, and the support departments that a chain of services leads to from one.
 fn reached_from(origins: [Bool], charged: Services) -> List<Bool> {
+  proved require origins.size == charged.providers.size
+  claim terminates
+  claim is_least_spread(result, origins, charged)
+
   var reached = copy origins, followed = List.filled(origins.size, false)
   loop {
+    decreases followed.count(is_followed => not is_followed)
+    invariant followed.size == origins.size and is_within(origins, reached)
+    invariant serve_within(charged, followed, reached)
+    invariant every group: List<Bool> {
+      if is_spread(group, origins, charged) { is_within(reached, group) }
+    }
+
     provider = find_unfollowed(reached, followed) else return reached
     followed[provider] = true
     weights = charged.providers[provider].to_support
@@ -41,6 +80,8 @@ fn reached_from(origins: [Bool], charged: Services) -> List<Bool> {
 }
 
 fn find_unfollowed(reached: [Bool], followed: [Bool]) -> Int? {
+  proved require reached.size == followed.size
+
   for at, is_reached in reached {
     if is_reached and not followed[at] { return at }
   }
@@ -49,6 +90,9 @@ fn find_unfollowed(reached: [Bool], followed: [Bool]) -> Int? {
 }
 
 fn is_served_by(group: [Bool], user: Size, charged: Services) -> Bool {
+  proved require group.size == charged.providers.size, user < group.size
+  claim result == has_provider_in(group, user, charged)
+
   for provider, service in charged.providers {
     if group[provider] and service.to_support[user] > 0 { return true }
   }
@@ -59,7 +103,10 @@ fn is_served_by(group: [Bool], user: Size, charged: Services) -> Bool {
 // The solver needs a way out of every department, so a dormant one gets an *outlet*, to the first
 // business unit. No cost goes through it unless the department is a dead end.
 pub fn with_outlets(all: Services, dormant: [Bool]) -> Services {
-  providers = List.filled_by(dormant.size, at => {
+  proved require dormant.size == all.providers.size, all.unit_count > 0
+  claim adds_outlets(result, all, dormant)
+
+  providers = List.filled_by(all.providers.size, at => {
     if dormant[at] { with_outlet(all.providers[at]) } else { all.providers[at] }
   })
 
@@ -67,6 +114,11 @@ pub fn with_outlets(all: Services, dormant: [Bool]) -> Services {
 }
 
 fn with_outlet(service: Service) -> Service {
+  proved require service.to_units.size > 0
+  claim result.to_support.size == service.to_support.size
+  claim result.to_units.size == service.to_units.size
+  claim adds_outlet(result, service)
+
   var to_units = copy service.to_units
   to_units[0] = 1
   Service { to_support: service.to_support, to_units }

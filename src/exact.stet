@@ -13,13 +13,15 @@ pub spec fn ExactShares.fit(self, used: Usage) -> Bool {
     and every row in @numerators { row.size == used.department_count - used.quantities.size }
 }
 
-// Whether the two tables have the same fractions.
-pub spec fn ExactShares.equal(self, other: ExactShares) -> Bool {
+// Whether the two tables have the same fractions of each cost that isn't zero.
+pub spec fn ExactShares.equal(self, other: ExactShares, costs: [Int]) -> Bool {
   @whole > 0
     and other.whole > 0
     and @numerators.size == other.numerators.size
+    and @numerators.size == costs.size
     and every origin, row in @numerators {
-      are_alike(row, @whole, other.numerators[origin], other.whole)
+      row.size == other.numerators[origin].size
+        and (costs[origin] == 0 or are_alike(row, @whole, other.numerators[origin], other.whole))
     }
 }
 
@@ -42,6 +44,22 @@ pub spec fn ExactShares.are_from(self, ledger: Ledger, origin: Int, used: Usage)
     and ledger.direct_cost == @whole
     and ledger.balances(used)
     and every unit, share in @numerators[origin] { share == ledger.held(@numerators.size + unit) }
+}
+
+// As `solve`, for a company that may have dormant departments. They have nobody to charge, so only
+// a cost that isn't zero needs a ledger. Any fraction of the others comes to nothing.
+pub spec fn ExactShares.trace(self, used: Usage, costs: [Int]) -> Bool {
+  @fit(used) and costs.size == @numerators.size and every origin, cost in costs {
+    if cost != 0 {
+      any ledger: Ledger { @are_traced_by(ledger, origin, used) }
+    }
+  }
+}
+
+pub spec fn ExactShares.are_traced_by(self, ledger: Ledger, origin: Int, used: Usage) -> Bool {
+  require @fit(used), 0 <= origin < @numerators.size
+
+  @are_from(ledger, origin, used) and goes_only_to_users(ledger.charges, used)
 }
 
 // Follows the direct cost of one support department, `origin`. `charges` has what each support
@@ -70,6 +88,14 @@ pub spec fn follow_use(charges: [List<Int>], used: Usage) -> Bool {
 pub spec fn is_shared_by(charges: [Int], quantities: [Int]) -> Bool {
   charges.size == quantities.size and every user, charge in charges {
     charge * quantities.sum() == charges.sum() * quantities[user]
+  }
+}
+
+// Any charges are in proportion to no use at all, so this is what stops a dormant department's.
+pub spec fn goes_only_to_users(charges: [List<Int>], used: Usage) -> Bool {
+  charges.size == used.quantities.size and every provider, row in charges {
+    row.size == used.quantities[provider].size
+      and every user, charge in row { charge == 0 or used.quantities[provider][user] != 0 }
   }
 }
 

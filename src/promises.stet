@@ -1,34 +1,56 @@
 // The terms in which `allocate` makes its claims. None of this runs.
 part of allocation
 
-// Whether the figures are well formed, and the method has a way to take every cost to a unit.
+// Whether the figures are well formed, and the method has a way to take every cost to a unit. A
+// dormant department has no such way, so it has to be left with nothing to pass on.
 pub spec fn is_sound(given: Company, method: Method) -> Bool {
-  given.is_well_formed() and not usage_of(given, method).has_closed_group()
+  used = usage_of(given, method)
+  given.is_well_formed() and every at in 0..given.support.size {
+    if is_dormant(given, at) {
+      used.gets_no_cost(at, costs_of(given))
+    } else {
+      not used.is_trapped(at)
+    }
+  }
 }
 
 // Whether what the error says of the figures is true.
 pub spec fn RoutingError.is_true_of(self, given: Company, method: Method) -> Bool {
-  all_use = usage_of(given, :simultaneous)
   match self {
-    :unused_service(department) => names_unused(department, given, all_use)
+    :unused_service(department) => names_unused(department, given, usage_of(given, :simultaneous))
+      or any at, origin in given.support {
+        origin.name == department and is_dead_end(given, method, at)
+      }
     :serve_only_one_another(departments) =>
       departments.size > 0 and departments == trapped_names(given, given.support.size)
     :serves_only_cleared(department) => method == :step_down
       and names_unused(department, given, usage_of(given, :step_down))
-      and not all_use.has_closed_group()
+      and every at in 0..given.support.size { not serves_only_its_group(given, at) }
   }
 }
 
+// Whether it names a department that has nobody to charge, and that isn't dormant.
 spec fn names_unused(name: Text, given: Company, used: Usage) -> Bool {
-  any at in 0..given.support.size { given.support[at].name == name and used.is_unused(at) }
+  any at in 0..given.support.size {
+    given.support[at].name == name and used.is_unused(at) and not is_dormant(given, at)
+  }
 }
 
-// Those of the first `count` support departments that belong to a closed group.
+// Whether it's one of some support departments, none of them dormant, that serve only one another.
+spec fn serves_only_its_group(given: Company, department: Int) -> Bool {
+  0 <= department < given.support.size and any group: List<Bool> {
+    usage_of(given, :simultaneous).is_closed(group)
+      and has_no_dormant(group, given)
+      and group[department]
+  }
+}
+
+// Those of the first `count` support departments that belong to such a group.
 spec fn trapped_names(given: Company, count: Int) -> [Text] {
   require 0 <= count <= given.support.size
 
   range_list(0, count)
-    .filter(at => usage_of(given, :simultaneous).is_trapped(at))
+    .filter(at => serves_only_its_group(given, at))
     .map(at => given.support[at].name)
 }
 
@@ -57,8 +79,8 @@ pub spec fn UnitCost.is_itemized(self, unit: BusinessUnit, origins: [SupportDepa
 // Whether the method's equations have a solution, and the amounts are near to any that they have.
 pub spec fn Allocation.rounds_the_solution(self, given: Company, method: Method) -> Bool {
   used = usage_of(given, method)
-  any exact: ExactShares { exact.solve(used) } and every exact: ExactShares {
-    if exact.solve(used) { rounds(self, exact, given) }
+  any exact: ExactShares { exact.trace(used, costs_of(given)) } and every exact: ExactShares {
+    if exact.trace(used, costs_of(given)) { rounds(self, exact, given) }
   }
 }
 
@@ -81,6 +103,17 @@ pub spec fn Allocation.keeps_shares_in_bounds(self, given: Company) -> Bool {
   every unit in @units {
     unit.shares.size == given.support.size and every at, share in unit.shares {
       is_part_of(share.amount.units, given.support[at].direct_cost.units)
+    }
+  }
+}
+
+// Whether each dormant department has its place among every unit's shares, with nothing in it.
+pub spec fn Allocation.has_nothing_from_the_dormant(self, given: Company) -> Bool {
+  every unit in @units {
+    unit.shares.size == given.support.size and every at, share in unit.shares {
+      if is_dormant(given, at) {
+        share.origin == given.support[at].name and share.amount.units == 0
+      }
     }
   }
 }

@@ -74,10 +74,6 @@ pub spec fn Schedule.rounds_the_solution(self, given: Company, method: Method) -
   any exact: ExactCharges { exact.solve(used, costs_of(given)) and @rounds(exact, used) }
 }
 
-spec fn costs_of(given: Company) -> [Int] {
-  given.support.map(department => department.direct_cost.units)
-}
-
 spec fn Schedule.rounds(self, exact: ExactCharges, used: Usage) -> Bool {
   exact.numerators.size == @support.size
     and used.quantities.size == @support.size

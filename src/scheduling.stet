@@ -15,7 +15,7 @@ import ./exact { ExactShares, everyone_is_used, is_near, is_shared_by, no_part_e
 import ./exact_charges { ExactCharges }
 import ./matrix { Fractions }
 import ./services { Weight, service_of }
-import ./usage { Usage, usage_of }
+import ./usage { Usage, costs_of, usage_of }
 
 // An amount of money for each unit of a measure.
 pub type Rate = Decimal(6)

@@ -179,7 +179,7 @@ pub fn Services.closed_group(self) -> List<Bool> {
   }
 }
 
-spec fn is_within(inner: [Bool], outer: [Bool]) -> Bool {
+pub spec fn is_within(inner: [Bool], outer: [Bool]) -> Bool {
   inner.size == outer.size and every at, is_member in inner {
     if is_member { outer[at] }
   }

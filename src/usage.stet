@@ -85,6 +85,66 @@ pub spec fn Usage.has_closed_group(self) -> Bool {
   any group: List<Bool> { @is_closed(group) and group.has(true) }
 }
 
+// Whether this has just the uses in `all` that are by later departments.
+pub spec fn Usage.is_forward_part_of(self, all: Usage) -> Bool {
+  @department_count == all.department_count
+    and @quantities.size == all.quantities.size
+    and every provider, row in @quantities {
+      row.size == all.quantities[provider].size and every user, quantity in row {
+        quantity == if user > provider { all.quantities[provider][user] } else { 0 }
+      }
+    }
+}
+
+// The support departments' direct costs, in cents.
+pub spec fn costs_of(given: Company) -> [Int] {
+  given.support.map(department => department.direct_cost.units)
+}
+
+// Whether no chain of services leads to a support department from a cost that isn't zero, and its
+// own cost is zero.
+pub spec fn Usage.gets_no_cost(self, department: Int, costs: [Int]) -> Bool {
+  0 <= department < @quantities.size
+    and any group: List<Bool> { @holds_every_cost(group, costs) and not group[department] }
+}
+
+pub spec fn Usage.holds_every_cost(self, group: [Bool], costs: [Int]) -> Bool {
+  @keeps_within(group)
+    and costs.size == group.size
+    and every at, cost in costs { cost == 0 or group[at] }
+}
+
+// Whether the flagged support departments serve no other support department.
+pub spec fn Usage.keeps_within(self, group: [Bool]) -> Bool {
+  group.size == @quantities.size and every provider, row in @quantities {
+    every user, quantity in row {
+      if group[provider] and quantity != 0 and user < group.size { group[user] }
+    }
+  }
+}
+
+// Whether a support department costs nothing, and no other department uses it, cleared or not.
+pub spec fn is_dormant(given: Company, department: Int) -> Bool {
+  usage_of(given, :simultaneous).is_unused(department)
+    and given.support[department].direct_cost.units == 0
+}
+
+pub spec fn has_no_dormant(group: [Bool], given: Company) -> Bool {
+  every at, is_member in group {
+    if is_member { not is_dormant(given, at) }
+  }
+}
+
+// Whether it's dormant, but gets some cost, or is charged by one that has no way to a unit.
+pub spec fn is_dead_end(given: Company, method: Method, department: Int) -> Bool {
+  used = usage_of(given, method)
+  is_dormant(given, department)
+    and (not used.gets_no_cost(department, costs_of(given))
+      or any provider, row in used.quantities {
+        row[department] != 0 and used.is_trapped(provider)
+      })
+}
+
 pub proof fn unused_is_closed(used: Usage, provider: Int) {
   require used.is_unused(provider), used.quantities.size <= 1 << 48
   claim used.has_closed_group()

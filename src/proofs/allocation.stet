@@ -28,14 +28,15 @@ proof fn first_origins_add_up(allocated: Allocation, given: Company, count: Int)
 // Step-down only drops uses, so a closed group stays closed. And the last member of a group that's
 // closed in step-down has nobody to charge.
 proof fn closed_groups_by_method(given: Company) {
-  spec forward = usage_of(given, :step_down)
-  claim if usage_of(given, :simultaneous).has_closed_group() { forward.has_closed_group() }
+  spec forward = routes_of(given, :step_down)
+  claim forward.is_forward_part_of(routes_of(given, :simultaneous))
+  claim if routes_of(given, :simultaneous).has_closed_group() { forward.has_closed_group() }
   claim if forward.has_closed_group() {
     any at in 0..given.support.size { forward.is_unused(at) }
   }
 
   prove every group: List<Bool> {
-    if usage_of(given, :simultaneous).is_closed(group) { forward.is_closed(group) }
+    if routes_of(given, :simultaneous).is_closed(group) { forward.is_closed(group) }
   }
 
   prove every group: List<Bool> {
@@ -43,6 +44,15 @@ proof fn closed_groups_by_method(given: Company) {
       any at in 0..given.support.size { forward.is_unused(at) }
     }
   }
+}
+
+proof fn unused_is_named(given: Company, method: Method, at: Int) {
+  require given.is_well_formed(), routes_of(given, method).is_unused(at)
+  claim routes_of(given, method).has_closed_group()
+  claim names_unused(given.support[at].name, given, usage_of(given, method))
+
+  routes_differ_by_outlets(given, method)
+  unused_is_closed(routes_of(given, method), at)
 }
 
 proof fn one_solution_will_do(
@@ -53,21 +63,24 @@ proof fn one_solution_will_do(
 ) {
   spec used = usage_of(given, method)
 
-  require is_sound(given, method), found.solve(used), rounds(allocated, found, given)
+  require is_sound(given, method),
+    found.solve(routes_of(given, method)),
+    rounds(allocated, found, given)
 
   claim allocated.rounds_the_solution(given, method)
   claim if method == :step_down { allocated.rounds_clearing_in_turn(given) }
 
+  solving_traces_every_cost(given, method, found)
   prove every exact: ExactShares {
-    if exact.solve(used) { rounds(allocated, exact, given) }
+    if exact.trace(used, costs_of(given)) { rounds(allocated, exact, given) }
   } by {
-    solution_is_unique(used, found, exact)
+    tracing_is_unique(given, method, found, exact)
     equal_fractions_round_alike(allocated, given, found, exact)
   }
 
   // Clearing in turn gives the same fractions, over another denominator.
   if method == :step_down {
-    solving_is_clearing(used, found)
+    solving_is_clearing(used, found, costs_of(given))
     equal_fractions_round_alike(allocated, given, found, cleared_in_turn(used))
   }
 }
@@ -78,7 +91,7 @@ proof fn equal_fractions_round_alike(
   first: ExactShares,
   second: ExactShares,
 ) {
-  require rounds(allocated, first, given), first.equal(second)
+  require rounds(allocated, first, given), first.equal(second, costs_of(given))
   claim rounds(allocated, second, given)
 
   prove every at, unit in allocated.units {
@@ -134,14 +147,15 @@ proof fn no_share_is_unfair(
   method: Method,
   exact: ExactShares,
 ) {
-  spec used = usage_of(given, method)
+  spec routes = routes_of(given, method)
 
-  require is_sound(given, method), exact.solve(used), rounds(allocated, exact, given)
+  require is_sound(given, method), exact.solve(routes), rounds(allocated, exact, given)
   require every row in exact.numerators { row.sum() == exact.whole }
 
   claim allocated.charges_only_by_routes(given, method), allocated.keeps_shares_in_bounds(given)
 
-  shares_follow_routes(used, exact)
+  soundness_by_routes(given, method)
+  shares_follow_routes(routes, exact)
   prove every at, unit in allocated.units {
     every origin, share in unit.shares {
       is_part_of(share.amount.units, given.support[origin].direct_cost.units)
@@ -155,17 +169,26 @@ proof fn no_share_is_unfair(
       exact.whole,
     )
   }
+
+  prove every at, unit in allocated.units {
+    every origin, share in unit.shares {
+      if usage_of(given, method).has_no_route(origin, at) { share.amount.units == 0 }
+    }
+  } by {
+    if costs_of(given)[origin] != 0 { outlets_add_no_route(given, method, origin, at) }
+  }
 }
 
 proof fn no_share_is_negative(given: Company, method: Method, shares: Fractions) {
   spec exact = shares.as_exact()
 
-  require is_sound(given, method), exact.solve(usage_of(given, method))
+  require is_sound(given, method), exact.solve(routes_of(given, method))
   require shares.are_shares(given.support.size, given.business_units.size)
 
   claim shares.are_fractions_of_one()
 
-  shares_follow_routes(usage_of(given, method), exact)
+  soundness_by_routes(given, method)
+  shares_follow_routes(routes_of(given, method), exact)
 }
 
 pub spec fn gross_of(origins: [SupportDepartment]) -> Int {

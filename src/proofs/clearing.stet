@@ -7,18 +7,20 @@ pub spec fn runs_only_forward(used: Usage) -> Bool {
   }
 }
 
-pub proof fn solving_is_clearing(used: Usage, exact: ExactShares) {
-  require is_solvable(used), runs_only_forward(used), exact.solve(used)
+pub proof fn solving_is_clearing(used: Usage, exact: ExactShares, costs: [Int]) {
+  require used.is_valid(), runs_only_forward(used), exact.trace(used, costs)
 
   spec cleared = cleared_in_turn(used)
-  claim exact.equal(cleared)
+  claim exact.equal(cleared, costs)
 
   wholes_are_positive(used, used.quantities.size)
   prove every origin, row in exact.numerators {
-    are_alike(row, exact.whole, cleared.numerators[origin], cleared.whole)
+    if costs[origin] != 0 {
+      are_alike(row, exact.whole, cleared.numerators[origin], cleared.whole)
+    }
   } by {
     prove every ledger: Ledger {
-      if exact.are_from(ledger, origin, used) {
+      if exact.are_traced_by(ledger, origin, used) {
         are_alike(row, exact.whole, cleared.numerators[origin], cleared.whole)
       }
     } by {
@@ -27,22 +29,26 @@ pub proof fn solving_is_clearing(used: Usage, exact: ExactShares) {
   }
 }
 
-proof fn later_users_are_all(used: Usage, provider: Int) {
-  require is_solvable(used), runs_only_forward(used), 0 <= provider < used.quantities.size
-  claim used.quantities[provider][provider + 1..].sum() == used.quantities[provider].sum()
-  claim used.quantities[provider].sum() > 0
+spec fn is_forward_ledger(ledger: Ledger, used: Usage) -> Bool {
+  runs_only_forward(used) and ledger.balances(used) and goes_only_to_users(ledger.charges, used)
+}
 
-  everyone_is_used(used)
+proof fn later_users_are_all(used: Usage, ledger: Ledger, provider: Int) {
+  require is_forward_ledger(ledger, used), 0 <= provider < used.quantities.size
+  claim every user, charge in ledger.charges[provider] {
+    charge * divisor_of(used, provider) == ledger.held(provider) * used.quantities[provider][user]
+  }
+
+  prove used.quantities[provider][provider + 1..].sum() == used.quantities[provider].sum()
+
+  no_part_exceeds_the_sum(used.quantities[provider])
 }
 
 proof fn wholes_are_positive(used: Usage, cleared: Int) {
-  require is_solvable(used), runs_only_forward(used), 0 <= cleared <= used.quantities.size
+  require used.is_valid(), 0 <= cleared <= used.quantities.size
   claim whole_after(used, cleared) > 0
 
-  if cleared > 0 {
-    wholes_are_positive(used, cleared - 1)
-    later_users_are_all(used, cleared - 1)
-  }
+  if cleared > 0 { wholes_are_positive(used, cleared - 1) }
 }
 
 // A department's direct cost, plus what the first `cleared` charge it.
@@ -55,21 +61,14 @@ spec fn received(ledger: Ledger, cleared: Int, department: Int) -> Int {
 }
 
 proof fn nothing_arrives_late(used: Usage, ledger: Ledger, provider: Int) {
-  require is_solvable(used),
-    runs_only_forward(used),
-    ledger.balances(used),
-    0 <= provider < used.quantities.size
+  require is_forward_ledger(ledger, used), 0 <= provider < used.quantities.size
   claim ledger.held(provider) == received(ledger, provider, provider)
 
-  everyone_is_used(used)
   prove every later in provider..ledger.charges.size { ledger.charges[later][provider] == 0 }
 }
 
 proof fn clearing_follows_the_ledger(used: Usage, ledger: Ledger, cleared: Int) {
-  require is_solvable(used),
-    runs_only_forward(used),
-    ledger.balances(used),
-    0 <= cleared <= used.quantities.size
+  require is_forward_ledger(ledger, used), 0 <= cleared <= used.quantities.size
   claim every department in cleared..used.department_count {
     held_after(used, cleared, ledger.origin, department) * ledger.direct_cost
       == received(ledger, cleared, department) * whole_after(used, cleared)
@@ -78,9 +77,9 @@ proof fn clearing_follows_the_ledger(used: Usage, ledger: Ledger, cleared: Int) 
   if cleared > 0 {
     provider = cleared - 1
     clearing_follows_the_ledger(used, ledger, provider)
-    later_users_are_all(used, provider)
+    later_users_are_all(used, ledger, provider)
     nothing_arrives_late(used, ledger, provider)
-    total = used.quantities[provider].sum()
+    total = divisor_of(used, provider)
     whole = whole_after(used, provider)
     prove every department in cleared..used.department_count {
       held_after(used, cleared, ledger.origin, department) * ledger.direct_cost

@@ -168,24 +168,67 @@ proof fn no_cost_no_charge(used: Usage, first: Ledger, x: Int, second: Ledger, y
   }
 }
 
-pub proof fn solution_is_unique(used: Usage, first: ExactShares, second: ExactShares) {
-  require is_solvable(used), first.solve(used), second.solve(used)
-  claim first.equal(second)
+pub proof fn row_is_unique(
+  used: Usage,
+  first: ExactShares,
+  second: ExactShares,
+  origin: Int,
+  other: Ledger,
+) {
+  require is_solvable(used), first.solve(used), second.fit(used), 0 <= origin < used.quantities.size
+  require second.are_from(other, origin, used)
+  claim are_alike(first.numerators[origin], first.whole, second.numerators[origin], second.whole)
 
-  prove every origin, row in first.numerators {
-    are_alike(row, first.whole, second.numerators[origin], second.whole)
-  } by {
-    prove every one: Ledger {
-      every other: Ledger {
-        if first.are_from(one, origin, used) and second.are_from(other, origin, used) {
-          are_alike(row, first.whole, second.numerators[origin], second.whole)
-        }
-      }
-    } by {
-      no_cost_no_charge(used, one, second.whole, other, -first.whole)
-      no_cost_no_charge(used, one, -second.whole, other, first.whole)
+  prove every one: Ledger {
+    if first.are_from(one, origin, used) {
+      are_alike(first.numerators[origin], first.whole, second.numerators[origin], second.whole)
     }
+  } by {
+    no_cost_no_charge(used, one, second.whole, other, -first.whole)
+    no_cost_no_charge(used, one, -second.whole, other, first.whole)
   }
+}
+
+// Those outside the group are charged only by one another, and have no direct cost to start from.
+pub proof fn outsiders_charge_nothing(used: Usage, charges: [List<Int>], group: [Bool]) {
+  require is_solvable(used), follow_use(charges, used), used.keeps_within(group)
+  require every at, sent in charges { group[at] or sent.sum() == charges.sum(row => row[at]) }
+  claim every at, row in charges { group[at] or row.sum() == 0 }
+
+  outsiders_gain_nothing(used, charges, group, 1)
+  outsiders_gain_nothing(used, charges, group, -1)
+}
+
+proof fn outsiders_gain_nothing(used: Usage, charges: [List<Int>], group: [Bool], sign: Int) {
+  require is_solvable(used), follow_use(charges, used), used.keeps_within(group)
+  require every at, sent in charges { group[at] or sent.sum() == charges.sum(row => row[at]) }
+  claim every at, row in charges { group[at] or row.sum() * sign <= 0 }
+
+  everyone_is_used(used)
+  others = range_list(0, group.size)
+    .map(at => mixed(charges[at], if group[at] { 0 } else { sign }, charges[at], 0))
+  prove every at, row in others {
+    is_shared_by(row, used.quantities[at])
+      and row.sum() == if group[at] { 0 } else { charges[at].sum() * sign }
+  } by {
+    spec factor = if group[at] { 0 } else { sign }
+    mixing_keeps_proportion(charges[at], factor, charges[at], 0, used.quantities[at])
+  }
+
+  prove every user, is_member in group {
+    if not is_member {
+      others.sum(row => row[user]) == charges.sum(row => row[user]) * sign
+    }
+  } by {
+    prove every at, row in others { row[user] == charges[at][user] * sign } by {
+      shares_have_one_sign(charges[at], used.quantities[at])
+    }
+
+    spec column = charges.map(row => row[user])
+    sum_is_linear(column, sign, column, 0, others.map(row => row[user]))
+  }
+
+  nothing_comes_from_nothing(used, others)
 }
 
 proof fn nothing_is_negative(used: Usage, ledger: Ledger) {

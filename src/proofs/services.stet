@@ -1,12 +1,10 @@
 // Why reducing the weights, or dropping some, keeps them in proportion to the company's measures.
 part of services
 
-pub proof fn stepping_down_follows(given: Company, all: Services, forward: Services) {
-  require all.follow(usage_of(given, :simultaneous)), forward.is_stepped_down(all)
-  claim forward.follow(usage_of(given, :step_down))
+pub proof fn stepping_down_follows(before: Usage, after: Usage, all: Services, forward: Services) {
+  require all.follow(before), forward.is_stepped_down(all), after.is_forward_part_of(before)
+  claim forward.follow(after)
 
-  spec before = usage_of(given, :simultaneous)
-  spec after = usage_of(given, :step_down)
   prove every at, service in forward.providers {
     service.is_in_proportion(after.quantities[at])
   } by {
