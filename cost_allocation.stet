@@ -118,5 +118,8 @@ pub fn schedule(given: Company, method: Method) -> Schedule
   // nearest.
   claim if succeeds { result.rounds_the_solution(given, method) }
 
+  // A dormant department has no cost, quantity or rate, and charges nobody.
+  claim if succeeds { result.leaves_the_dormant_empty(given) }
+
   scheduling.schedule(given, method)
 }

@@ -7,6 +7,7 @@ import ./exact {
   ExactShares, Ledger, are_alike, everyone_is_used, follow_use, goes_only_to_users, is_shared_by,
   is_solvable, outsiders_charge_nothing, row_is_unique, shares_have_one_sign,
 }
+import ./exact_charges { ExactCharges, charges_are_unique }
 import ./services { Service, Services, is_within, same_dead_ends, stepping_down_follows }
 import ./usage { Usage, costs_of, has_no_dormant, is_dead_end, is_dormant, usage_of }
 

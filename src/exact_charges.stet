@@ -2,8 +2,8 @@
 part proofs/exact_charges
 
 import ./exact {
-  ExactShares, are_alike, everyone_is_used, follow_use, is_shared_by, is_solvable, mixed,
-  mixing_keeps_proportion, nothing_comes_from_nothing, shares_have_one_sign,
+  ExactShares, are_alike, everyone_is_used, follow_use, goes_only_to_users, is_shared_by,
+  is_solvable, mixed, mixing_keeps_proportion, nothing_comes_from_nothing, shares_have_one_sign,
 }
 import ./usage { Usage }
 
@@ -26,6 +26,11 @@ pub spec fn ExactCharges.solve(self, used: Usage, costs: [Int]) -> Bool {
     and every provider, row in @numerators {
       row.sum() == costs[provider] * @whole + @received(provider)
     }
+}
+
+// As `solve`, for a company that may have dormant departments, which charge nobody.
+pub spec fn ExactCharges.settle(self, used: Usage, costs: [Int]) -> Bool {
+  @solve(used, costs) and goes_only_to_users(@numerators, used)
 }
 
 // Whether each unit's charges add up to its shares of the direct costs.

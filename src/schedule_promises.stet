@@ -67,11 +67,22 @@ pub spec fn Schedule.has_harmless_roundings(self) -> Bool {
     and @units.sum(unit => unit.rounding.units) == 0
 }
 
+// Whether each dormant department has an account with nothing in it, and is charged nothing.
+pub spec fn Schedule.leaves_the_dormant_empty(self, given: Company) -> Bool {
+  @support.size == given.support.size and every at, account in @support {
+    if is_dormant(given, at) { account.is_empty() and @charged_to(account.name) == 0 }
+  }
+}
+
+spec fn SupportAccount.is_empty(self) -> Bool {
+  @full_cost.units == 0 and @quantity.units == 0 and @rate.units == 0 and @charges.size == 0
+}
+
 // Whether the charges, full costs and rates are those that solve the method's equations, once
-// they're rounded. `charges_are_unique` shows that there's only one solution.
+// they're rounded. `settling_is_unique` shows that there's only one solution.
 pub spec fn Schedule.rounds_the_solution(self, given: Company, method: Method) -> Bool {
   used = usage_of(given, method)
-  any exact: ExactCharges { exact.solve(used, costs_of(given)) and @rounds(exact, used) }
+  any exact: ExactCharges { exact.settle(used, costs_of(given)) and @rounds(exact, used) }
 }
 
 spec fn Schedule.rounds(self, exact: ExactCharges, used: Usage) -> Bool {
@@ -93,8 +104,10 @@ spec fn SupportAccount.rounds(self, exact: [Int], whole: Int, quantities: [Int])
 }
 
 // Whether this is the nearest rate to `full_cost / whole` cents, over a quantity in millionths,
-// with a half going away from zero.
+// with a half going away from zero. With no quantity, the rate is 0.
 spec fn is_rate(millionths: Int, full_cost: Int, whole: Int, quantity: Int) -> Bool {
+  if quantity == 0 { return millionths == 0 }
+
   divisor = whole * quantity
   excess = 2 * (millionths * divisor - full_cost * 10_000_000_000)
   if full_cost < 0 { -divisor <= excess < divisor } else { -divisor < excess <= divisor }
@@ -104,7 +117,7 @@ spec fn is_rate(millionths: Int, full_cost: Int, whole: Int, quantity: Int) -> B
 pub spec fn LimitError.is_true_of(self, given: Company, method: Method) -> Bool {
   used = usage_of(given, method)
   any exact: ExactCharges {
-    exact.solve(used, costs_of(given))
+    exact.settle(used, costs_of(given))
       and (any at, department in given.support {
         @is_true_of_support(
           department.name,
@@ -137,7 +150,8 @@ spec fn LimitError.is_true_of_support(
 
 // Whether the exact rate is at least half a millionth past the limit.
 spec fn is_rate_too_large(full_cost: Int, whole: Int, quantity: Int) -> Bool {
-  2 * magnitude(full_cost) * 10_000_000_000 >= (2 * Int.max_value() + 1) * (whole * quantity)
+  quantity > 0
+    and 2 * magnitude(full_cost) * 10_000_000_000 >= (2 * Int.max_value() + 1) * (whole * quantity)
 }
 
 // A unit's charges can be a cent more than the report allocates to it, so this leaves a cent's

@@ -11,11 +11,12 @@ import ./balancing { are_near, column_total, gain_from, has_columns, is_fair_gai
 import ./charges
 import ./closest_charges { is_allowed_miss }
 import ./company { Company, InputError, Money, Quantity, SupportDepartment, magnitude }
-import ./exact { ExactShares, everyone_is_used, is_near, is_shared_by, no_part_exceeds_the_sum }
+import ./dormancy { routes_of, solving_settles, solving_traces_every_cost }
+import ./exact { ExactShares, is_near, is_shared_by, no_part_exceeds_the_sum }
 import ./exact_charges { ExactCharges }
 import ./matrix { Fractions }
 import ./services { Weight, service_of }
-import ./usage { Usage, costs_of, usage_of }
+import ./usage { Usage, costs_of, is_dormant, usage_of }
 
 // An amount of money for each unit of a measure.
 pub type Rate = Decimal(6)
@@ -86,6 +87,7 @@ pub fn schedule(given: Company, method: Method) -> Schedule {
   }
 
   claim if succeeds { result.rounds_the_solution(given, method) }
+  claim if succeeds { result.leaves_the_dormant_empty(given) }
 
   allocated = allocate(given, method)
   costs = given.support.map(department => department.direct_cost.units)
@@ -100,6 +102,7 @@ pub fn schedule(given: Company, method: Method) -> Schedule {
   }
 
   proof the_books_balance(given, method, allocated, exact, gains, cents, scheduled)
+  proof the_dormant_are_empty(given, method, scheduled)
   scheduled
 }
 

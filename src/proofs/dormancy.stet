@@ -337,3 +337,32 @@ pub proof fn outlets_add_no_route(given: Company, method: Method, origin: Int, u
     prove routes.keeps_away(both, origin, unit)
   }
 }
+
+pub proof fn solving_settles(given: Company, method: Method, found: ExactCharges) {
+  require is_sound(given, method), found.solve(routes_of(given, method), costs_of(given))
+  claim found.settle(usage_of(given, method), costs_of(given))
+
+  outlets_carry_nothing(given, method, found.numerators)
+}
+
+// A sound company's charges can be settled in only one way, whether or not any are dormant.
+pub proof fn settling_is_unique(
+  given: Company,
+  method: Method,
+  first: ExactCharges,
+  second: ExactCharges,
+) {
+  spec used = usage_of(given, method)
+
+  require is_sound(given, method)
+  require first.settle(used, costs_of(given)), second.settle(used, costs_of(given))
+
+  claim every provider, row in first.numerators {
+    are_alike(row, first.whole, second.numerators[provider], second.whole)
+  }
+
+  soundness_by_routes(given, method)
+  empty_outlets_fit(given, method, first.numerators)
+  empty_outlets_fit(given, method, second.numerators)
+  charges_are_unique(routes_of(given, method), costs_of(given), first, second)
+}

@@ -46,11 +46,6 @@ proof fn charges_keep_their_values(exact: Fractions, columns: Int) {
   }
 }
 
-proof fn no_use_no_charge(charged: [Int], quantities: [Int]) {
-  require is_shared_by(charged, quantities), quantities.sum() > 0
-  claim every user, charge in charged { charge == 0 or quantities[user] != 0 }
-}
-
 proof fn the_report_is_near(
   given: Company,
   method: Method,
@@ -59,21 +54,22 @@ proof fn the_report_is_near(
   gains: [Int],
 ) {
   spec used = usage_of(given, method)
+  spec routes = routes_of(given, method)
   spec found = exact.as_charges()
 
   require is_sound(given, method), are_gains(gains, given, allocated)
   require allocated.units.size == given.business_units.size,
     allocated.rounds_the_solution(given, method)
-  require any shares: ExactShares { found.agree_with(shares, used, costs_of(given)) }
+  require any shares: ExactShares { found.agree_with(shares, routes, costs_of(given)) }
 
-  claim found.solve(used, costs_of(given)), can_round(exact, gains)
+  claim found.settle(used, costs_of(given)), can_round(exact, gains)
 
-  prove found.solve(used, costs_of(given))
+  prove found.solve(routes, costs_of(given))
+  solving_settles(given, method, found)
   prove has_columns(exact.numerators, gains.size)
-  everyone_is_used(used)
   charges_keep_their_values(exact, gains.size)
   prove every at, row in exact.numerators { row[at].value() == 0 } by {
-    no_use_no_charge(found.numerators[at], used.quantities[at])
+    prove found.numerators[at][at] == row[at].value()
     prove used.quantities[at][at] == 0
   }
 
@@ -83,10 +79,11 @@ proof fn the_report_is_near(
     is_near(gains[count + at], found.received(count + at), found.whole)
   } by {
     prove every shares: ExactShares {
-      if found.agree_with(shares, used, costs_of(given)) {
+      if found.agree_with(shares, routes, costs_of(given)) {
         is_near(gains[count + at], found.received(count + at), found.whole)
       }
     } by {
+      solving_traces_every_cost(given, method, shares)
       prove rounds(allocated, shares, given)
       prove unit.is_near_to(due_to(at, shares, given), shares.whole)
       prove due_to(at, shares, given).sum() == found.received(count + at)
@@ -113,7 +110,7 @@ spec fn are_rounded(
   exact: Fractions,
   cents: [List<Integer>],
 ) -> Bool {
-  exact.as_charges().solve(usage_of(given, method), costs_of(given))
+  exact.as_charges().settle(usage_of(given, method), costs_of(given))
     and are_near(cents, exact)
     and every at, row in cents {
       is_near(row_total(row), row_total(exact.numerators[at]), exact.denominator.value())
@@ -123,9 +120,9 @@ spec fn are_rounded(
 spec fn is_rounded_row(cents: [Integer], exact: [Integer], whole: Int, quantities: [Int]) -> Bool {
   whole > 0
     and cents.size == exact.size
-    and quantities.sum() > 0
     and every quantity in quantities { quantity >= 0 }
     and is_shared_by(exact.map(charge => charge.value()), quantities)
+    and every user, charge in exact { charge.value() == 0 or quantities[user] != 0 }
     and every user, amount in cents { is_near(amount.value(), exact[user].value(), whole) }
     and is_near(row_total(cents), row_total(exact), whole)
 }
@@ -151,8 +148,6 @@ proof fn one_row_is_rounded(
     used.quantities[at],
   )
   claim exact.as_charges().numerators[at].sum() == row_total(exact.numerators[at])
-
-  everyone_is_used(used)
 }
 
 proof fn large_amounts_need_a_large_full_cost(
@@ -170,7 +165,10 @@ proof fn large_amounts_need_a_large_full_cost(
     is_too_large or magnitude(amount.value()) <= Int.max_value()
   } by {
     no_part_exceeds_the_sum(quantities)
-    a_part_is_no_larger(exact[user].value(), row_total(exact), quantities[user], quantities.sum())
+    if quantities[user] > 0 {
+      a_part_is_no_larger(exact[user].value(), row_total(exact), quantities[user], quantities.sum())
+    }
+
     rounding_stays_within(amount.value(), exact[user].value(), whole, Int.max_value())
   }
 
@@ -413,7 +411,7 @@ proof fn the_books_balance(
     one_account_is_right(given, method, exact, cents, at, account)
   }
 
-  prove found.solve(used, costs_of(given)) and scheduled.rounds(found, used)
+  prove found.settle(used, costs_of(given)) and scheduled.rounds(found, used)
   prove every user, name in given.names() {
     scheduled.charged_to(name) == column_total(cents, user)
   }
@@ -429,6 +427,23 @@ proof fn the_books_balance(
     == given.business_units.sum(unit => unit.direct_cost.units)
   prove costs_of(given).sum() == given.support.sum(department => department.direct_cost.units)
   roundings_take_up_the_rest(scheduled.units)
+}
+
+proof fn the_dormant_are_empty(given: Company, method: Method, scheduled: Schedule) {
+  spec used = usage_of(given, method)
+
+  require scheduled.lists_every_use(given, method), scheduled.clears_every_department()
+  require scheduled.rounds_the_solution(given, method)
+
+  claim scheduled.leaves_the_dormant_empty(given)
+
+  prove every at, account in scheduled.support {
+    if is_dormant(given, at) { account.is_empty() }
+  } by {
+    prove used.is_unused(at)
+    prove used.quantities[at].sum() == 0
+    prove users_of(used.quantities[at]).size == 0
+  }
 }
 
 proof fn roundings_take_up_the_rest(units: [UnitAccount]) {
