@@ -6,9 +6,8 @@ import ./charges
 import ./clearing { cleared_in_turn, solving_is_clearing }
 import ./company { BusinessUnit, Company, InputError, Money, SupportDepartment, magnitude }
 import ./dormancy {
-  has_no_dead_end, outlets_add_no_route, outlets_follow, outlets_open_their_groups,
-  routes_differ_by_outlets, routes_of, solving_traces_every_cost, soundness_by_routes,
-  tracing_is_unique,
+  outlets_add_no_route, outlets_follow, outlets_open_their_groups, routes_differ_by_outlets,
+  routes_of, solving_traces_every_cost, soundness_by_routes, tracing_is_unique,
 }
 import ./exact {
   ExactShares, are_alike, is_near, is_part_of, is_solvable, no_part_exceeds_the_sum,

@@ -2,7 +2,7 @@
 // solves equations instead, and the proof shows that they come to the same.
 part proofs/clearing
 
-import ./exact { ExactShares, Ledger, are_alike, goes_only_to_users, no_part_exceeds_the_sum }
+import ./exact { ExactShares, Ledger, are_alike, goes_only_to_users }
 import ./usage { Usage }
 
 // What the units hold once all the support departments have been cleared, one at a time.

@@ -12,7 +12,7 @@ import ./charges
 import ./closest_charges { is_allowed_miss }
 import ./company { Company, InputError, Money, Quantity, SupportDepartment, magnitude }
 import ./dormancy { routes_of, solving_settles, solving_traces_every_cost }
-import ./exact { ExactShares, is_near, is_shared_by, no_part_exceeds_the_sum }
+import ./exact { ExactShares, is_near, is_shared_by }
 import ./exact_charges { ExactCharges }
 import ./matrix { Fractions }
 import ./services { Weight, service_of }

@@ -40,8 +40,6 @@ proof fn later_users_are_all(used: Usage, ledger: Ledger, provider: Int) {
   }
 
   prove used.quantities[provider][provider + 1..].sum() == used.quantities[provider].sum()
-
-  no_part_exceeds_the_sum(used.quantities[provider])
 }
 
 proof fn wholes_are_positive(used: Usage, cleared: Int) {
@@ -63,8 +61,6 @@ spec fn received(ledger: Ledger, cleared: Int, department: Int) -> Int {
 proof fn nothing_arrives_late(used: Usage, ledger: Ledger, provider: Int) {
   require is_forward_ledger(ledger, used), 0 <= provider < used.quantities.size
   claim ledger.held(provider) == received(ledger, provider, provider)
-
-  prove every later in provider..ledger.charges.size { ledger.charges[later][provider] == 0 }
 }
 
 proof fn clearing_follows_the_ledger(used: Usage, ledger: Ledger, cleared: Int) {

@@ -75,7 +75,7 @@ proof fn these_are_the_dead_ends(
     is_spread(group, origins, charged) == used.holds_every_cost(group, costs_of(given))
   }
 
-  prove used.holds_every_cost(has_cost, costs_of(given))
+  // The searches find the least group that holds every cost, and the largest one that's closed.
   prove every at, flag in has_cost { flag == not used.gets_no_cost(at, costs_of(given)) }
   prove every at, flag in trapped { flag == used.is_trapped(at) }
 }
@@ -133,16 +133,10 @@ pub proof fn outlets_follow(given: Company, all: Services, dormant: [Bool], open
 
   claim opened.follow(routes)
 
-  same_dead_ends(all, used)
   prove every at, service in opened.providers {
     service.is_in_proportion(routes.quantities[at])
   } by {
-    if dormant[at] {
-      prove all.providers[at].is_unused() and used.is_unused(at)
-      prove service.scales_to(routes.quantities[at], 1)
-    } else {
-      prove routes.quantities[at] == used.quantities[at]
-    }
+    if dormant[at] { prove service.scales_to(routes.quantities[at], 1) }
   }
 }
 
@@ -189,9 +183,6 @@ pub proof fn soundness_by_routes(given: Company, method: Method) {
   claim if is_sound(given, method) { is_solvable(routes) }
 
   routes_differ_by_outlets(given, method)
-  outlets_open_their_groups(given, method)
-  prove if is_sound(given, method) { has_no_dead_end(given, method) }
-  prove if is_sound(given, method) { not routes.has_closed_group() }
   prove every group: List<Bool> {
     if used.is_closed(group) and has_no_dead_end(given, method) and not routes.has_closed_group() {
       every at, is_member in group { is_dormant(given, at) or not is_member }
@@ -201,7 +192,6 @@ pub proof fn soundness_by_routes(given: Company, method: Method) {
     prove every at, is_member in group { used.is_trapped(at) or not is_member }
     prove used.is_closed(active)
     prove routes.is_closed(active)
-    prove not active.has(true)
     prove every at, is_member in active { not is_member }
   }
 }
@@ -221,9 +211,6 @@ proof fn cost_avoids_the_outlets(given: Company, method: Method) {
 
   claim routes_of(given, method).holds_every_cost(holders, costs_of(given))
   claim has_no_dormant(holders, given)
-
-  routes_differ_by_outlets(given, method)
-  prove usage_of(given, method).holds_every_cost(holders, costs_of(given))
 }
 
 // The solver's charges follow the company's own use, if those with no direct cost add nothing.
@@ -240,6 +227,8 @@ pub proof fn outlets_carry_nothing(given: Company, method: Method, charges: [Lis
 
   soundness_by_routes(given, method)
   routes_differ_by_outlets(given, method)
+
+  // No dormant department holds any cost, and those that hold none charge nothing.
   cost_avoids_the_outlets(given, method)
   outsiders_charge_nothing(routes, charges, holders_of(given, method))
   everyone_is_used(routes)
@@ -262,7 +251,6 @@ pub proof fn empty_outlets_fit(given: Company, method: Method, charges: [List<In
   prove every at, row in charges { is_shared_by(row, routes_of(given, method).quantities[at]) } by {
     if is_dormant(given, at) {
       prove every charge in row { charge == 0 }
-      prove row.sum() == 0
     }
   }
 }
@@ -328,7 +316,6 @@ pub proof fn outlets_add_no_route(given: Company, method: Method, origin: Int, u
 
   claim routes.has_no_route(origin, unit)
 
-  routes_differ_by_outlets(given, method)
   cost_avoids_the_outlets(given, method)
   prove every group: List<Bool> {
     if used.keeps_away(group, origin, unit) { routes.has_no_route(origin, unit) }
@@ -362,6 +349,8 @@ pub proof fn settling_is_unique(
   }
 
   soundness_by_routes(given, method)
+
+  // Both solve the solver's equations too, and those have only one solution.
   empty_outlets_fit(given, method, first.numerators)
   empty_outlets_fit(given, method, second.numerators)
   charges_are_unique(routes_of(given, method), costs_of(given), first, second)

@@ -64,13 +64,10 @@ proof fn the_report_is_near(
 
   claim found.settle(used, costs_of(given)), can_round(exact, gains)
 
-  prove found.solve(routes, costs_of(given))
   solving_settles(given, method, found)
-  prove has_columns(exact.numerators, gains.size)
   charges_keep_their_values(exact, gains.size)
   prove every at, row in exact.numerators { row[at].value() == 0 } by {
     prove found.numerators[at][at] == row[at].value()
-    prove used.quantities[at][at] == 0
   }
 
   count = given.support.size
@@ -88,19 +85,6 @@ proof fn the_report_is_near(
       prove unit.is_near_to(due_to(at, shares, given), shares.whole)
       prove due_to(at, shares, given).sum() == found.received(count + at)
     }
-  }
-
-  prove every column in count..gains.size {
-    is_near(gains[column], gain_from(exact.numerators, column), found.whole)
-  } by {
-    prove is_near(
-      gains[count + (column - count)],
-      found.received(count + (column - count)),
-      found.whole,
-    )
-    prove allocated.units[column - count].total.units
-        - allocated.units[column - count].direct_cost.units
-      == gains[column]
   }
 }
 
@@ -164,7 +148,6 @@ proof fn large_amounts_need_a_large_full_cost(
   claim every user, amount in cents {
     is_too_large or magnitude(amount.value()) <= Int.max_value()
   } by {
-    no_part_exceeds_the_sum(quantities)
     if quantities[user] > 0 {
       a_part_is_no_larger(exact[user].value(), row_total(exact), quantities[user], quantities.sum())
     }
@@ -372,7 +355,6 @@ proof fn one_account_is_right(
   }
 
   one_row_is_rounded(given, method, exact, cents, at)
-  prove every user, amount in cents[at] { amount.value() == 0 or quantities[user] > 0 }
 
   listing_loses_nothing(account.charges, given.names(), quantities, cents[at])
 }

@@ -4,16 +4,6 @@ part of services
 pub proof fn stepping_down_follows(before: Usage, after: Usage, all: Services, forward: Services) {
   require all.follow(before), forward.is_stepped_down(all), after.is_forward_part_of(before)
   claim forward.follow(after)
-
-  prove every at, service in forward.providers {
-    service.is_in_proportion(after.quantities[at])
-  } by {
-    prove every factor: Int {
-      if all.providers[at].scales_to(before.quantities[at], factor) {
-        service.scales_to(after.quantities[at], factor)
-      }
-    }
-  }
 }
 
 // Only whether a weight is 0 matters here, and a common factor doesn't change that.
