@@ -51,6 +51,10 @@ This is that example's input:
 
 Each support department's cost is shared in proportion to the measure that it names. A department that a measure leaves out uses none of it. Costs have up to two decimal places, and quantities up to six.
 
+A support department is **dormant** if its direct cost is zero and no other department has a quantity above zero in its measure. It can stay in the list. It keeps its line in the report, with 0.00, and its block in the schedule, where it charges nobody. [examples/dormant](examples/dormant) has some.
+
+A dormant department can't pass cost on. So if the method would charge it some, as for floor space that it keeps, the figures are refused with "no other department uses 'Training'". Set its quantities in the other departments' measures to zero for that month.
+
 ## The schedule
 
 `--schedule` prints what to post, in place of the report. It needs `--method`, and takes `--json` too.
@@ -109,7 +113,8 @@ The claims are on the public `allocate`, `compare` and `schedule`, in [cost_allo
 - Every share and every total is less than a cent from its exact value. That's the one answer in which each support department charges out its direct cost plus all that it's charged, in proportion to the company's measure of use.
 - The step-down amounts are also less than a cent from those of clearing the departments one at a time, where a cleared department receives nothing more.
 - A unit pays nothing of a cost that has no route to it, not even an odd cent. No share has the opposite sign to its department's cost, or is larger than that cost.
-- Figures are refused exactly when they have a mistake, or when the method leaves some cost with no way to a business unit. What the error says is true, and the one for departments that serve only one another names all of them and no others.
+- Every unit's share of a dormant department is 0.00.
+- Figures are refused exactly when they have a mistake, when the method leaves a department that isn't dormant with no way to a business unit, or when it would pass some cost to a dormant one. What the error says is true. It names a dormant department only if cost would reach it, or if it's charged by a department with no way to a unit. The one for departments that serve only one another names all of them and no others.
 - A comparison has each method's own answer under its name, and each difference is the simultaneous amount minus the step-down one. The differences between the totals add up to zero. It's refused exactly when one of the methods is.
 - The library's own code gets sound figures to an answer: the solver never meets a zero pivot or an inexact division, every odd cent finds a place, and no index or sum goes out of range.
 
@@ -118,6 +123,7 @@ The claims are on the public `allocate`, `compare` and `schedule`, in [cost_allo
 - What it charges out equals its direct cost plus what it's charged, to the cent. Each charge is held once, so it's the same on both sides.
 - Each unit's direct cost, charges and rounding add up to its total in the report. No rounding is more than a cent, and they add up to zero.
 - Every charge and every full cost is less than a cent from its exact value, in the one solution of the method's equations. Each rate is the exact one, rounded to six places with halves away from zero.
+- A dormant department's full cost, quantity and rate are zero. It charges nobody, and what it's charged comes to 0.00.
 - It's refused whenever the report is, for a reason that's true. Otherwise it's refused only if the department that's named has an exact full cost, a rate or a summed quantity past its limit, or is a unit whose exact charges come within a cent of the limit for money.
 
 **Where the proofs stop:**
@@ -132,7 +138,8 @@ The claims are on the public `allocate`, `compare` and `schedule`, in [cost_allo
 - That a schedule has the fewest roundings, and then the closest charges. A model tries every rounding of small ones, and a script searches large ones for any change that would be better.
 - That a full cost which rounds down to the limit is allowed.
 - Which error is reported when several are true, that the schedule picks the same one as the report, and the errors' wording.
+- That adding dormant departments moves no odd cent among the others.
 - How long a call takes.
 - The command: reading JSON, the printed table and JSON, and the exit codes.
 
-The tests also compare both methods, and their schedules, with a textbook model, on generated companies with up to five support departments and five units, and with costs and quantities up to their limits. A script checks larger companies against Python's fractions, and limits their time: 30 support departments that serve one another, with 200 units for a schedule, and up to 600 that each serve only a few.
+The tests also compare both methods, and their schedules, with a textbook model, on generated companies with up to five support departments and five units, with and without dormant ones, and with costs and quantities up to their limits. A script checks larger companies against Python's fractions, and limits their time: 30 support departments that serve one another, with 200 units for a schedule, up to 600 that each serve only a few, and 300 that are dormant.
