@@ -114,9 +114,14 @@ The claims are on the public `allocate`, `compare` and `schedule`, in [cost_allo
 - The step-down amounts are also less than a cent from those of clearing the departments one at a time, where a cleared department receives nothing more.
 - A unit pays nothing of a cost that has no route to it, not even an odd cent. No share has the opposite sign to its department's cost, or is larger than that cost.
 - Every unit's share of a dormant department is 0.00.
-- Figures are refused exactly when they have a mistake, when the method leaves a department that isn't dormant with no way to a business unit, or when it would pass some cost to a dormant one. What the error says is true. It names a dormant department only if cost would reach it, or if it's charged by a department with no way to a unit. The one for departments that serve only one another names all of them and no others.
+- Figures are refused in these three cases, and no others:
+  - They have a mistake, such as a repeated name, an unknown measure or a negative quantity.
+  - The method leaves a support department with no way to a business unit, and that department isn't dormant.
+  - The method would pass some cost to a dormant department.
+- The reason for a refusal is true. A dormant department is named only if cost would reach it, or if it's charged by a department with no way to a unit.
+- The error for departments that serve only one another names all of them, and also any department whose services lead only to them. It names no others.
 - A comparison has each method's own answer under its name, and each difference is the simultaneous amount minus the step-down one. The differences between the totals add up to zero. It's refused exactly when one of the methods is.
-- The library's own code gets sound figures to an answer: the solver never meets a zero pivot or an inexact division, every odd cent finds a place, and no index or sum goes out of range.
+- The library's own code can always solve the equations and place every odd cent, and none of its indexes or sums goes out of range. How long that takes isn't proved.
 
 **Proved** of the schedule, for every company:
 - Each support department charges just the users that it should, in order, under the right names and for the right quantities.
@@ -124,14 +129,15 @@ The claims are on the public `allocate`, `compare` and `schedule`, in [cost_allo
 - Each unit's direct cost, charges and rounding add up to its total in the report. No rounding is more than a cent, and they add up to zero.
 - Every charge and every full cost is less than a cent from its exact value, in the one solution of the method's equations. Each rate is the exact one, rounded to six places with halves away from zero.
 - A dormant department's full cost, quantity and rate are zero. It charges nobody, and what it's charged comes to 0.00.
-- It's refused whenever the report is, for a reason that's true. Otherwise it's refused only if the department that's named has an exact full cost, a rate or a summed quantity past its limit, or is a unit whose exact charges come within a cent of the limit for money.
+- It's refused whenever the report is, for a reason that's true.
+- Otherwise it's refused only for a figure that's too large, and the error names a department that has one. For a support department, that's an exact full cost, a rate or a summed quantity past its limit. For a unit, it's exact charges whose sum is past the limit for money, or within a cent of it.
 
 **Where the proofs stop:**
 - They take as given what Stet's own packages claim, including some claims that those only assume. Whether two names look alike is left to `unicode.name_key`.
-- It isn't proved that those packages never panic, or that the minimum-cost flow from `graph` ends. Nor is it proved that memory and the stack suffice. The search for odd cents can go one call deeper for each support department.
-- Two panics are written in the library. One is for a table of about a billion shares or more, which the flow's network can't hold. The other is in `Allocation.total`, for hand-built totals whose sum is too large for `Money`.
+- It isn't proved that those packages never panic, or that the search for the closest rounding ends. That search is the minimum-cost flow from `graph`. It also isn't proved that memory and the stack suffice. The search for odd cents can go one call deeper for each support department.
+- Two panics are written in the library. One is for a table of about a billion shares or more, which that flow can't hold. The other is in `Allocation.total`, for hand-built totals whose sum is too large for `Money`.
 
-**Checked on every call:** the flow proposes which shares or charges to round up so that they move least. Its proposal is used only if it keeps every total, or in a schedule, if every support department clears and no unit is out by more than a cent. Otherwise the proved rounding stands, so nothing above depends on the flow being right.
+**Checked on every call:** the search for the closest rounding proposes which shares or charges to round up so that they move least. Its proposal is used only if it keeps every total, or in a schedule, if every support department clears and no unit is out by more than a cent. Otherwise a proved rounding is used, so nothing above depends on that search being right.
 
 **Only tested:**
 - Which units get the odd cents, and that the shares are rounded as closely as they can be. A model that tries every rounding judges generated companies and tables.
@@ -139,7 +145,7 @@ The claims are on the public `allocate`, `compare` and `schedule`, in [cost_allo
 - That a full cost which rounds down to the limit is allowed.
 - Which error is reported when several are true, that the schedule picks the same one as the report, and the errors' wording.
 - That adding dormant departments moves no odd cent among the others.
-- How long a call takes.
+- How long a call takes, and only for some shapes of company. [REVIEWS.md](REVIEWS.md) has one that takes minutes.
 - The command: reading JSON, the printed table and JSON, and the exit codes.
 
 The tests also compare both methods, and their schedules, with a textbook model, on generated companies with up to five support departments and five units, with and without dormant ones, and with costs and quantities up to their limits. A script checks larger companies against Python's fractions, and limits their time: 30 support departments that serve one another, with 200 units for a schedule, up to 600 that each serve only a few, and 300 that are dormant.
