@@ -45,3 +45,33 @@ It isn't only a single chain, or only that option. With 600 departments and 20 u
 - README.md's library example, from a separate project.
 - About 25 large shapes, with up to 700 support departments or 20,000 units. The times that README.md gives for departments that all serve one another held, with whole quantities. Six decimal places took two to three times as long.
 - Not tried: a company large enough to reach the limits that README.md names for the stack and for a billion shares.
+
+## 2027-01-08, a second look, of ac20282
+No new bug was found. The code hasn't changed since the review above, so its bug is still open.
+
+### For the owner to decide
+Each of these is a gap that README.md or NOTES.md names. The amounts that were checked were right.
+
+1. **A 95 KB company needs 7 GB of memory.** It has 600 support departments and 1,000 units. All are allocated by the units' revenue, so no department serves another. A comparison takes 13 s, where README.md says that 600 such departments "take about a second", and the step-down report alone needs as much memory, for 19 MB of output. With 1,000 units, 100 departments need 0.2 GB, and 300 need 2.5 GB. README.md gives no figure for memory. Should a company of this size fit on a laptop?
+
+   ```python
+   import json
+   support = [{"name": f"S{i}", "direct_cost": 1000 + i, "allocate_by": "revenue"} for i in range(600)]
+   units = [{"name": f"U{j}", "direct_cost": 0} for j in range(1000)]
+   revenue = {f"U{j}": (10**8 + j**3 * 7919 % 10**9) / 100 for j in range(1000)}
+   print(json.dumps({"support": support, "business_units": units, "measures": {"revenue": revenue}}))
+   ```
+
+2. **Step-down alone takes minutes for a few hundred departments that share by headcount.** Allocate every support department by one measure that lists all departments, with 20 units, where the department at position `i` has a headcount of `1 + i * 37 % 200`. With `--method step-down`, 200 take 5 s, 400 take 91 s, and 500 take about 5 minutes. A few lines of Python's fractions give the exact shares for those 500 in 9 s. NOTES.md asks only for about a hundred that serve one another, but step-down is what a larger company would fall back on. Is that limit meant for step-down too?
+3. **A rate can be 0.000000 beside charges of thousands.** Let Audit cost 15,000, allocated by revenue of 30,000,000,000 for North and 10,000,000,000 for South. The schedule charges 11,250.00 and 3,750.00, at a rate of 0.000000. If Audit costs 55,000, the rate is 0.000001, so North's quantity times the rate is 30,000, beside a charge of 41,250.00. Anyone who bills or checks by the rate is misled. With revenues that add up to 10 trillion, as they can in yen or won, the schedule is refused. Stating revenue in millions avoids both. Should README.md say so, or should a small rate have more places?
+4. **"List it earlier" can be advice that no order satisfies.** List a dormant Training first. Let Facilities (900) serve Training and Computing, and let Computing (100) serve only Facilities. A comparison says "step-down has already cleared everyone that 'Computing' serves, so list it earlier". Swap those two, and it says the same of Facilities. The real mistake is that neither serves a unit, and that isn't mentioned. Should it be reported first?
+
+### What was tried
+- 6,000 mid-sized companies, with 6 to 22 support departments, up to 40 units, shared measures, credits and many ties, by both methods. A separate model in Python's fractions checked each share and charge, and searched for any trade of cents that would be better, in the odd cents, the closest shares, the fewest roundings or the closest charges. It found none, and agreed on which to refuse. 59 schedules needed a Rounding line.
+- The ticket's "same answer, as quickly", against a build of 2fca14d. Those companies and six large ones gave the same bytes, and the large ones took about the same time. Adding 1,000 dormant departments to 100 that serve one another took a simultaneous report from 0.9 s to 2.6 s.
+- The search for odd cents, on a chain of 5,000 departments that each split an odd cent between two neighboring units. The stack held, with 5 GB of memory in use. A billion shares would need far more memory than that.
+- About 80 large companies, with up to 100,000 units, in regions, in overlapping or nested groups, and with equal use. The rounding never took minutes.
+- More orders, for whoever fixes the bug above. With 200 departments, where one serves all the others and they each serve it, the simultaneous method takes 0.4 s if that one is listed first, and 14 s if it's last. With 600 that each serve three units and the *next* three departments, either method takes about 15 s, or over 70 s if the quantities are revenues with cents.
+- Files reached through links, a named pipe, `/dev/stdin`, odd file names, a writer or a reader that stalls for 35 s, and pipes that don't block.
+- Numbers as a spreadsheet writes them, such as "1,200", "(500)" and "5%", nulls, missing fields, and lists in place of objects. Each was refused with its place in the file.
+- The library from a separate project: telling its three kinds of error apart, the largest and smallest amounts, and a company, a comparison and a schedule through JSON and back.
