@@ -321,4 +321,5 @@ def main():
         check_lost_output(typical)
 
 
-main()
+if __name__ == "__main__":
+    main()
