@@ -1,10 +1,11 @@
 // The exact inverse of a matrix of whole numbers, by Bareiss's form of Gauss-Jordan elimination.
 // All the fractions share one denominator, so no time goes on reducing them.
-part proofs/divisions, proofs/matrix, proofs/minors, proofs/turning
+part proofs/divisions, proofs/matrix, proofs/minors, proofs/rearranging
 
 import big { Integer }
 import ./exact { ExactShares }
 import ./exact_charges { ExactCharges }
+import ./pivot_order { is_order }
 
 // A table of exact fractions.
 pub data Fractions { numerators: List<List<Integer>>, denominator: Integer }
@@ -97,27 +98,39 @@ pub spec fn weighted(values: [Int], matrix: [List<Integer>], column: Int) -> Int
   range_list(0, values.size).sum(at => values[at] * matrix[at][column].value())
 }
 
-// Eliminates from the last column to the first. Services mostly run from earlier departments to
-// later ones, and in step-down they all do. In this order, each of those takes one elimination, and
-// in the other, each pair of departments with a chain of services between them would.
 pub fn invert(matrix: [List<Integer>]) -> Fractions {
   proved require is_square(matrix, matrix.size), keeps_a_positive(matrix)
   claim result.is_inverse_of(matrix)
 
-  turned = half_turn(matrix)
-  proof turning_keeps_a_positive(matrix, turned)
-  inverse = invert_in_order(turned)
-  numerators = half_turn(inverse.numerators)
-  proof turning_keeps_products(matrix, turned, inverse.numerators, numerators)
+  order = pivot_order.choose(matrix.map(row => row.map(number => not number.is_zero())))
+  places = places_in(order)
+  arranged = rearranged(matrix, order)
+  proof rearranging_keeps_a_positive(matrix, arranged, order, places)
+  inverse = invert_in_order(arranged)
+  numerators = rearranged(inverse.numerators, places)
+  proof rearranging_keeps_products(matrix, arranged, order, places, inverse.numerators, numerators)
   Fractions { numerators, denominator: inverse.denominator }
 }
 
-// Reverses both the rows and the columns.
-fn half_turn(matrix: [List<Integer>]) -> List<List<Integer>> {
-  proved require is_square(matrix, matrix.size)
-  claim is_half_turn(result, matrix)
+fn places_in(order: [Int]) -> List<Int> {
+  proved require is_order(order, order.size)
+  claim are_places(result, order)
 
-  List.filled_by(matrix.size, at => matrix[matrix.size - 1 - at].reversed())
+  proof permutation_has_same_items(order, range_list(0, order.size))
+  proof permutation_distinct(order, range_list(0, order.size), number => number)
+  List.filled_by(order.size, number => {
+    prove range_list(0, order.size)[number] == number
+    prove order.has(number)
+    order.find(number) else never
+  })
+}
+
+// Puts both the rows and the columns in this order.
+fn rearranged(matrix: [List<Integer>], order: [Int]) -> List<List<Integer>> {
+  proved require is_square(matrix, order.size), every at in order { 0 <= at < order.size }
+  claim is_rearranged(result, matrix, order)
+
+  order.map(row => order.map(column => matrix[row][column]))
 }
 
 // This never swaps rows, as it never meets a pivot of 0.
