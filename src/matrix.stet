@@ -252,6 +252,13 @@ fn combine(
   )
   claim is_combination(result, left, left_factor, right, right_factor, divisor)
 
+  // Outside a cycle, each pivot is a multiple of those before it. Dividing the two factors then
+  // saves a long division for each entry, and leaves shorter numbers to multiply by.
+  if whole_quotient(left_factor, divisor) is some(left_part)
+      and whole_quotient(right_factor, divisor) is some(right_part) {
+    return List.filled_by(left.size, at => left[at].mul(left_part).sub(right[at].mul(right_part)))
+  }
+
   List.filled_by(left.size, at => {
     prove crossed(left, left_factor.value(), right, right_factor.value())[at] % divisor.value() == 0
     divide_exactly(left[at].mul(left_factor).sub(right[at].mul(right_factor)), divisor)
@@ -263,4 +270,12 @@ fn divide_exactly(dividend: Integer, divisor: Integer) -> Integer {
   claim result.value() * divisor.value() == dividend.value()
 
   (dividend.div_rem_floor(divisor) else never).quotient
+}
+
+// Returns none if there would be a remainder.
+fn whole_quotient(dividend: Integer, divisor: Integer) -> Integer? {
+  claim if result is some(quotient) { quotient.value() * divisor.value() == dividend.value() }
+
+  division = try dividend.div_rem_floor(divisor)
+  if division.remainder.is_zero() { division.quotient } else { none }
 }

@@ -9,8 +9,8 @@ from large import answer_to, make_input, typical_cents, with_a_few_units
 
 # Each has a number of support departments, and whom the one at a position serves, as in large.py.
 SHAPES = {
-    "the next one": (300, lambda rng, at, support: support[at + 1:][:1]),
-    "the next three": (300, lambda rng, at, support: support[at + 1:][:3]),
+    "the next one": (400, lambda rng, at, support: support[at + 1:][:1]),
+    "the next three": (500, lambda rng, at, support: support[at + 1:][:3]),
     "three later ones": (600, lambda rng, at, support: rng.choices(support[at:], k=3)),
     "its team of five, and a later one": (
         300,
