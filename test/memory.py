@@ -56,10 +56,29 @@ def check_memory(text, *options):
         assert all(abs(Fraction(x.replace(",", "")) - exact) < CENT for x in line.split()[1:3])
 
 
+def with_teams(count):
+    """The first `count` departments each serve three units, and the rest serve them all."""
+    teams = {
+        f"team {at}": dict(list(revenues(at).items())[3 * at:][:3]) for at in range(count)
+    }
+    return company_with(
+        {"revenue": revenues(0), **teams}, lambda at: f"team {at}" if at < count else "revenue"
+    )
+
+
 def main():
-    by_revenue = company_with({"revenue": revenues(0)}, lambda at: "revenue")
+    by_revenue = with_teams(0)
     check_memory(by_revenue)
     check_memory(by_revenue, "--method", "step-down")
+
+    by_region = company_with(
+        {f"revenue {at}": revenues(at) for at in range(10)}, lambda at: f"revenue {at % 10}"
+    )
+
+    # Each team's measure lengthens every exact share, so half and half takes the most memory.
+    for text in [by_region, with_teams(300)]:
+        check_memory(text, "--method", "simultaneous")
+        check_memory(text, "--method", "step-down", "--schedule")
 
 
 main()
