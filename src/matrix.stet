@@ -1,5 +1,5 @@
 // The exact inverse of a matrix of whole numbers, by Bareiss's form of Gauss-Jordan elimination.
-// All the fractions share one denominator, so no time goes on reducing them.
+// All the fractions share one denominator, so they're only reduced once, at the end.
 part proofs/divisions, proofs/matrix, proofs/minors, proofs/rearranging
 
 import big { Integer }
@@ -106,7 +106,7 @@ pub fn invert(matrix: [List<Integer>]) -> Fractions {
   places = places_in(order)
   arranged = rearranged(matrix, order)
   proof rearranging_keeps_a_positive(matrix, arranged, order, places)
-  inverse = invert_in_order(arranged)
+  inverse = in_lowest_terms(invert_in_order(arranged), arranged)
   numerators = rearranged(inverse.numerators, places)
   proof rearranging_keeps_products(matrix, arranged, order, places, inverse.numerators, numerators)
   Fractions { numerators, denominator: inverse.denominator }
@@ -131,6 +131,62 @@ fn rearranged(matrix: [List<Integer>], order: [Int]) -> List<List<Integer>> {
   claim is_rearranged(result, matrix, order)
 
   order.map(row => order.map(column => matrix[row][column]))
+}
+
+// The elimination's denominator has a factor for every row, even where they're all the same one,
+// and every amount that's worked out from the inverse would be that long too.
+fn in_lowest_terms(take inverse: Fractions, matrix: [List<Integer>]) -> Fractions {
+  proved require is_square(matrix, matrix.size), inverse.is_inverse_of(matrix)
+  claim result.is_inverse_of(matrix)
+
+  // The library's gcd isn't proved, so the division tests its answer.
+  factor = inverse.common_factor()
+  reduced = inverse.divided_by(factor) else return inverse
+  proof reducing_keeps_the_inverse(matrix, inverse, factor, reduced)
+  reduced
+}
+
+fn Fractions.common_factor(self) -> Integer {
+  claim result.value() >= 0
+
+  var common = copy @denominator.magnitude
+  for row in @numerators {
+    for number in row {
+      if not number.is_zero() { common = common.gcd(number.magnitude) }
+    }
+  }
+
+  common.to_integer()
+}
+
+// Divides the numerators and the denominator, or returns none if that leaves a remainder.
+fn Fractions.divided_by(self, factor: Integer) -> Fractions? {
+  claim if result is some(reduced) { reduced.is_reduction_of(self, factor) }
+
+  var numerators = List<List<Integer>>()
+  for at, row in @numerators {
+    invariant numerators.size == at
+    invariant every done, divided in numerators {
+      are_quotients(divided, @numerators[done], factor)
+    }
+
+    numerators.push(try whole_quotients(row, factor))
+  }
+
+  Fractions { numerators, denominator: try whole_quotient(@denominator, factor) }
+}
+
+fn whole_quotients(row: [Integer], divisor: Integer) -> List<Integer>? {
+  claim if result is some(quotients) { are_quotients(quotients, row, divisor) }
+
+  var quotients = List<Integer>()
+  for at, number in row {
+    invariant are_quotients(quotients, row[..at], divisor)
+
+    quotients.push(try whole_quotient(number, divisor))
+  }
+
+  quotients
 }
 
 // This never swaps rows, as it never meets a pivot of 0.

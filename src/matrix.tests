@@ -20,7 +20,18 @@ test "numbers may outgrow a machine word" {
 }
 
 test "a row that sits out some pivots still gets the common denominator" {
-  inverse = invert(whole([[2, 0, -1], [0, 3, 0], [-1, 0, 5]]))
+  inverse = invert_in_order(whole([[2, 0, -1], [0, 3, 0], [-1, 0, 5]]))
   expect inverse.numerators == whole([[15, 0, 3], [0, 9, 0], [3, 0, 6]])
   expect inverse.denominator == Integer.from_int(27)
+}
+
+test "a factor that the whole inverse shares is canceled" {
+  inverse = invert(whole([[6, 0, 0], [0, 6, 0], [0, 0, 4]]))
+  expect inverse.numerators == whole([[2, 0, 0], [0, 2, 0], [0, 0, 3]])
+  expect inverse.denominator == Integer.from_int(12)
+}
+
+test "a factor that isn't shared is rejected" {
+  fractions = Fractions { numerators: whole([[6, 10]]), denominator: Integer.from_int(15) }
+  expect fractions.divided_by(Integer.from_int(each(0, 2, 3, 5))) is none
 }

@@ -144,3 +144,44 @@ proof fn elimination_reduces(before: Row, at: Int, pivot_row: Row, column: Size,
   require before.is_reduced(at, column), pivot_row.is_reduced(column, column)
   claim after.is_reduced(at, column + 1)
 }
+
+spec fn are_quotients(quotients: [Integer], row: [Integer], divisor: Integer) -> Bool {
+  quotients.size == row.size
+    and every at, quotient in quotients { quotient.value() * divisor.value() == row[at].value() }
+}
+
+spec fn Fractions.is_reduction_of(self, whole: Fractions, factor: Integer) -> Bool {
+  @denominator.value() * factor.value() == whole.denominator.value()
+    and @numerators.size == whole.numerators.size
+    and every at, row in @numerators { are_quotients(row, whole.numerators[at], factor) }
+}
+
+proof fn reducing_keeps_the_inverse(
+  matrix: [List<Integer>],
+  inverse: Fractions,
+  factor: Integer,
+  reduced: Fractions,
+) {
+  require is_square(matrix, matrix.size), inverse.is_inverse_of(matrix)
+  require factor.value() >= 0, reduced.is_reduction_of(inverse, factor)
+  claim reduced.is_inverse_of(matrix)
+
+  prove factor.value() > 0 and reduced.denominator.value() > 0
+  prove every at, row in reduced.numerators {
+    every column in 0..matrix.size {
+      product(row, matrix, column) == if column == at { reduced.denominator.value() } else { 0 }
+    }
+  } by {
+    spec before = inverse.numerators[at]
+    weighted_is_linear(
+      matrix,
+      column,
+      values_of(row),
+      factor.value(),
+      values_of(row),
+      0,
+      values_of(before),
+    )
+    prove product(row, matrix, column) * factor.value() == product(before, matrix, column)
+  }
+}
