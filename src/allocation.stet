@@ -86,9 +86,10 @@ pub fn allocate(given: Company, method: Method) -> Allocation {
   given.validate()
   shares = charges.unit_shares(chargeable_services(given, method))
   proof no_share_is_negative(given, method, shares)
+  spec exact = shares.as_exact()
   allocated = apportion(given, shares)
-  proof one_solution_will_do(allocated, given, method, shares.as_exact())
-  proof no_share_is_unfair(allocated, given, method, shares.as_exact())
+  proof one_solution_will_do(allocated, given, method, exact)
+  proof no_share_is_unfair(allocated, given, method, exact)
   allocated
 }
 
@@ -171,28 +172,29 @@ fn check_no_closed_group(given: Company, services: Services) {
 }
 
 // Divides each support department's direct cost among the units, by its row of `shares`.
-fn apportion(given: Company, shares: Fractions) -> Allocation {
+fn apportion(given: Company, take shares: Fractions) -> Allocation {
   proved require shares.are_shares(given.support.size, given.business_units.size)
   proved require shares.are_fractions_of_one(), given.gross_cents() <= Int.max_value()
   claim result.recovers_all_costs(given), result.traces_every_cent(given)
-  claim rounds(result, shares.as_exact(), given)
+  claim rounds(result, (old shares).as_exact(), given)
 
   costs = given.support.map(origin => origin.direct_cost.units)
+  spec before = shares
   cents = rounding.split(costs, shares, given.business_units.size)
   units = List.filled_by(given.business_units.size, at => {
     proof one_unit_fits(given, at)
     itemize(given.business_units[at], given.support, cents.map(row => row[at]))
   })
 
-  spec exact = shares.as_exact()
+  spec exact = before.as_exact()
   prove every at, unit in units { unit.is_near_to(due_to(at, exact, given), exact.whole) } by {
     spec due = due_to(at, exact, given)
     prove every origin, cost in costs {
-      due[origin] == shares.numerators[origin][at].value() * cost
+      due[origin] == before.numerators[origin][at].value() * cost
     }
 
     prove due.sum() == range_list(0, costs.size)
-      .sum(origin => shares.numerators[origin][at].value() * costs[origin])
+      .sum(origin => before.numerators[origin][at].value() * costs[origin])
     prove unit.total.units - unit.direct_cost.units == cents.sum(row => row[at])
   }
 

@@ -93,20 +93,34 @@ fn with_entry(row: [Integer], at: Size, take entry: Integer) -> List<Integer> {
   changed
 }
 
-fn round_postings(exact: Fractions, gains: [Int]) -> List<List<Integer>> {
-  proved require are_postings(exact, gains)
+// As in rounding.stet, the table is replaced a row at a time, to save memory.
+fn round_postings(take table: Fractions, gains: [Int]) -> List<List<Integer>> {
+  spec exact = old table
+
+  proved require are_postings(table, gains)
   claim are_near(result, exact), every row in result { row_total(row) == 0 }
   claim every column, gain in gains {
     is_allowed_miss(column_total(result, column) - gain, column, result.size)
   }
 
-  divisions = exact.numerators.map(row => round_down(row, exact.denominator))
-  floors = divisions.map(row => row.map(division => division.quotient))
-  leftovers = Fractions {
-    numerators: divisions.map(row => row.map(division => division.remainder)),
-    denominator: exact.denominator,
+  var floors = List<List<Integer>>(), numerators = List<List<Integer>>()
+  for at, row in take table.numerators {
+    invariant floors.size == at and numerators.size == at
+    invariant every done in 0..at {
+      is_row_split(
+        exact.numerators[done],
+        floors[done],
+        numerators[done],
+        exact.denominator.value(),
+      )
+    }
+
+    divisions = round_down(row, table.denominator)
+    floors.push(divisions.map(division => division.quotient))
+    numerators.push(divisions.map(division => division.remainder))
   }
 
+  leftovers = Fractions { numerators, denominator: table.denominator }
   prove is_split_into(exact, floors, leftovers, gains.size)
   proof leftovers_make_up_the_gains(exact, floors, leftovers, gains)
   totals = List.filled_by(gains.size, column => odd_cents_due(gains[column], floors, column))

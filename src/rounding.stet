@@ -30,9 +30,12 @@ spec fn is_line_near(cents: [Int], numerators: [Integer], denominator: Int) -> B
     and is_near(cents.sum(), numerators.sum(numerator => numerator.value()), denominator)
 }
 
-// Divides each amount of cents among the columns, by its row of `shares`.
-pub fn split(amounts: [Int], shares: Fractions, columns: Size) -> List<List<Int>> {
-  proved require shares.are_shares(amounts.size, columns), shares.are_fractions_of_one()
+// Divides each amount of cents among the columns, by its row of `fractions`. The table can fill
+// most of the memory, so each step replaces it a row at a time, and never holds a second one.
+pub fn split(amounts: [Int], take fractions: Fractions, columns: Size) -> List<List<Int>> {
+  spec shares = old fractions
+
+  proved require fractions.are_shares(amounts.size, columns), fractions.are_fractions_of_one()
   claim every at, row in result {
     every cents in row { is_part_of(cents, amounts[at]) }
   }
@@ -57,7 +60,8 @@ pub fn split(amounts: [Int], shares: Fractions, columns: Size) -> List<List<Int>
     )
   }
 
-  numerators = List.filled_by(amounts.size, at => scale(shares.numerators[at], amounts[at]))
+  exact = scale_rows(fractions, amounts)
+  spec numerators = exact.numerators
   prove every column in 0..columns {
     numerators.sum(row => row[column].value())
       == range_list(0, amounts.size).sum(at => shares.numerators[at][column].value() * amounts[at])
@@ -73,7 +77,7 @@ pub fn split(amounts: [Int], shares: Fractions, columns: Size) -> List<List<Int>
     )
   }
 
-  rounded = round_table(Fractions { numerators, denominator: shares.denominator }, columns)
+  rounded = round_table(exact, columns)
   prove every at, row in rounded {
     every column, cents in row { is_part_of(cents, amounts[at]) }
   } by {
@@ -88,10 +92,34 @@ pub fn split(amounts: [Int], shares: Fractions, columns: Size) -> List<List<Int>
   rounded
 }
 
+fn scale_rows(take table: Fractions, factors: [Int]) -> Fractions {
+  spec before = old table
+
+  proved require table.numerators.size == factors.size
+  claim result.denominator == before.denominator, result.numerators.size == factors.size
+  claim every at, row in result.numerators { is_scaled(row, before.numerators[at], factors[at]) }
+
+  var numerators = List<List<Integer>>()
+  for at, row in take table.numerators {
+    invariant numerators.size == at
+    invariant every done, scaled in numerators {
+      is_scaled(scaled, before.numerators[done], factors[done])
+    }
+
+    numerators.push(scale(row, factors[at]))
+  }
+
+  Fractions { numerators, denominator: table.denominator }
+}
+
+spec fn is_scaled(scaled: [Integer], row: [Integer], factor: Int) -> Bool {
+  scaled.sum(number => number.value()) == row.sum(number => number.value()) * factor
+    and scaled.size == row.size
+    and every at, number in row { scaled[at].value() == number.value() * factor }
+}
+
 fn scale(row: [Integer], factor: Int) -> List<Integer> {
-  claim result.sum(number => number.value()) == row.sum(number => number.value()) * factor
-  claim result.size == row.size,
-    every at, number in row { result[at].value() == number.value() * factor }
+  claim is_scaled(result, row, factor)
 
   row.map(number => number.mul_int(factor))
 }
@@ -107,22 +135,35 @@ spec fn fits_an_int(numerator: Int, denominator: Int) -> Bool {
   Int.min_value() * denominator <= numerator <= Int.max_value() * denominator
 }
 
-// `exact` is in cents.
-fn round_table(exact: Fractions, columns: Size) -> List<List<Int>> {
-  proved require has_whole_rows(exact, columns)
-  proved require every row in exact.numerators {
-    every number in row { fits_an_int(number.value(), exact.denominator.value()) }
+// `table` is in cents.
+fn round_table(take table: Fractions, columns: Size) -> List<List<Int>> {
+  spec exact = old table
+
+  proved require has_whole_rows(table, columns)
+  proved require every row in table.numerators {
+    every number in row { fits_an_int(number.value(), table.denominator.value()) }
   }
 
   claim is_rounding_of(result, exact, columns)
 
-  divisions = exact.numerators.map(row => round_down(row, exact.denominator))
-  floors = divisions.map(row => row.map(division => division.cents))
-  leftovers = Fractions {
-    numerators: divisions.map(row => row.map(division => division.leftover)),
-    denominator: exact.denominator,
+  var floors = List<List<Int>>(), numerators = List<List<Integer>>()
+  for at, row in take table.numerators {
+    invariant floors.size == at and numerators.size == at
+    invariant every done in 0..at {
+      is_row_split(
+        exact.numerators[done],
+        floors[done],
+        numerators[done],
+        exact.denominator.value(),
+      )
+    }
+
+    divisions = round_down(row, table.denominator)
+    floors.push(divisions.map(division => division.cents))
+    numerators.push(divisions.map(division => division.leftover))
   }
 
+  leftovers = Fractions { numerators, denominator: table.denominator }
   proof rounding_down_leaves_leftovers(exact, floors, leftovers, columns)
   cells = odd_cents.round_cells(leftovers, columns)
   rounded = List.filled_by(floors.size, row => round_up(floors[row], cells[row]))
@@ -140,10 +181,20 @@ fn round_down(row: [Integer], cent: Integer) -> List<RoundedDown> {
   List.filled_by(row.size, at => round_one_down(row[at], cent))
 }
 
+spec fn splits(amount: Int, cents: Int, leftover: Int, cent: Int) -> Bool {
+  amount == cents * cent + leftover
+    and 0 <= leftover < cent
+    and (leftover == 0 or cents < Int.max_value())
+}
+
 spec fn RoundedDown.is_from(self, amount: Int, cent: Int) -> Bool {
-  amount == @cents * cent + @leftover.value()
-    and 0 <= @leftover.value() < cent
-    and (@leftover.value() == 0 or @cents < Int.max_value())
+  splits(amount, @cents, @leftover.value(), cent)
+}
+
+spec fn is_row_split(row: [Integer], floors: [Int], leftovers: [Integer], cent: Int) -> Bool {
+  floors.size == row.size and leftovers.size == row.size and every at, amount in row {
+    splits(amount.value(), floors[at], leftovers[at].value(), cent)
+  }
 }
 
 fn round_one_down(amount: Integer, cent: Integer) -> RoundedDown {
