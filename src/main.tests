@@ -155,6 +155,18 @@ test "a schedule shows credits, odd cents and roundings" with scenarios {
   })
 }
 
+test "a rate below 0.01 has twelve places, in the table and in the JSON" with scenarios {
+  (name, options) = each(
+    ("small_rate", "simultaneous"),
+    ("mixed_rates", "simultaneous"),
+    ("small_rate_edges", "step-down --json"),
+  )
+  with_tool(() => {
+    expect run_schedule(options, schedule_example("{name}.json"))
+      == CommandResult { stdout: schedule_example("{name}.txt") }
+  })
+}
+
 test "a schedule can be printed as JSON" with scenarios {
   expected: List<Text> = [
     `{"support":[{"name":"Facilities","direct_cost":600000.00,"full_cost":600000.00,`,
