@@ -115,7 +115,7 @@ pub fn schedule(given: Company, method: Method) -> Schedule
   }
 
   // Each charge and full cost is less than a cent from its exact value, and each rate is the
-  // nearest.
+  // nearest, and near enough to check a charge by.
   claim if succeeds { result.rounds_the_solution(given, method) }
 
   // A dormant department has no cost, quantity or rate, and charges nobody.

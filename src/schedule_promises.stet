@@ -101,6 +101,15 @@ spec fn SupportAccount.rounds(self, exact: [Int], whole: Int, quantities: [Int])
     }
     and is_near(@full_cost.units, exact.sum(), whole)
     and is_rate(@rate.units, exact.sum(), whole, quantities.sum())
+    and is_fit_to_check_by(@rate.units * 1_000_000, exact.sum(), whole, quantities.sum())
+}
+
+// Whether someone can check a charge by this rate: it's within one part in 20,000 of the exact one,
+// or else within half a trillionth.
+spec fn is_fit_to_check_by(trillionths: Int, full_cost: Int, whole: Int, quantity: Int) -> Bool {
+  exact = full_cost * 10_000_000_000_000_000
+  error = magnitude(trillionths * (whole * quantity) - exact)
+  quantity == 0 or 20_000 * error <= magnitude(exact) or 2 * error <= whole * quantity
 }
 
 // Whether this is the nearest rate to `full_cost / whole` cents, over a quantity in millionths,
