@@ -41,7 +41,7 @@
 
 ## Other rules of the schedule
 - A support department charges each user whose quantity is above zero, except itself and, in step-down, departments already cleared. Its own quantity is the sum of those users' quantities.
-- Its rate is its exact full cost divided by that quantity, rounded to six places, with halves away from zero. An exact charge is the exact full cost times the user's part of that quantity, so the rounded rate plays no part.
+- Its rate is its exact full cost divided by that quantity, rounded with halves away from zero. It has twelve places if that exact rate isn't zero and is below 0.01, ignoring its sign, and otherwise six. So a rate can show as 0.010000000000 or 0.000000000000. An exact charge is the exact full cost times the user's part of that quantity, so the rounded rate plays no part.
 - A unit's rounding is 0.01, -0.01 or nothing, and the roundings add up to zero. A support department never has one.
 - As few units have a rounding as rules 9 to 11 allow. The charges' distances from their exact values then add up to as little as they can, judged to a millionth of a cent. A full cost's distance doesn't count. A tie can go either way, but the same figures always give the same schedule.
 - Blocks, and the charges within them, follow the order of the two lists, support first. A charge of 0.00 is shown. The table has a Rounding line only where it isn't zero, drops a quantity's trailing decimal zeros, and puts commas in a rate as in any other number.

@@ -75,6 +75,8 @@ Facilities (floor_space)  Quantity        Rate        Amount
 
 Every support department clears to zero, and every unit comes to its total in the report. Where no charges in whole cents can do both, as few units as possible get a Rounding line of 0.01 or -0.01, and those add up to zero. A charge comes from the exact full cost, so it can differ from the quantity times the printed rate.
 
+A rate has six decimal places, or twelve if it's below 0.01 and isn't zero, ignoring its sign. State a very large measure, such as revenue, in millions. That keeps its rate readable, and its sum within the limit of about 9.2 trillion.
+
 A full cost can far exceed the direct costs. A schedule is refused if an amount, a rate or a summed quantity is too large to hold, and the error names the department.
 
 ## The library
@@ -100,7 +102,7 @@ fn main() {
 }
 ```
 
-`compare(company)` returns both allocations and their difference. `schedule(company, method)` returns the schedule's figures. Each call fails with an `InputError` for a mistake in the figures, or a `RoutingError` if some cost can't reach a business unit. `schedule` can also fail with a `LimitError`, for a figure that's too large. [cost_allocation.stet](cost_allocation.stet) lists the whole interface, and [NOTES.md](NOTES.md) has the finer rules.
+`compare(company)` returns both allocations and their difference. `schedule(company, method)` returns the schedule's figures. A `Rate` there is `:six_places(number)` or `:twelve_places(number)`, where the number is a Decimal. It prints with all its places, and in JSON it's a plain number that reads back the same. Each call fails with an `InputError` for a mistake in the figures, or a `RoutingError` if some cost can't reach a business unit. `schedule` can also fail with a `LimitError`, for a figure that's too large. [cost_allocation.stet](cost_allocation.stet) lists the whole interface, and [NOTES.md](NOTES.md) has the finer rules.
 
 With every department serving every other, a comparison takes about 0.1 s for 30 support departments and 200 units, and 6 s for 100 and 1,000. The time grows with roughly the fourth to fifth power of the number of support departments, so 200 take 15 s or more. It's the same whenever most of them can reach one another through chains of services. If each serves only a few others, and those that serve one another form small groups, 600 take about a second. A schedule takes about as long as a comparison, or up to half as long again.
 
@@ -127,7 +129,7 @@ The claims are on the public `allocate`, `compare` and `schedule`, in [cost_allo
 - Each support department charges just the users that it should, in order, under the right names and for the right quantities.
 - What it charges out equals its direct cost plus what it's charged, to the cent. Each charge is held once, so it's the same on both sides.
 - Each unit's direct cost, charges and rounding add up to its total in the report. No rounding is more than a cent, and they add up to zero.
-- Every charge and every full cost is less than a cent from its exact value, in the one solution of the method's equations. Each rate is the exact one, rounded to six places with halves away from zero.
+- Every charge and every full cost is less than a cent from its exact value, in the one solution of the method's equations. Each rate is the exact one, rounded with halves away from zero, to twelve places if it's below 0.01 and isn't zero, and otherwise to six. So it's out by at most one part in 20,000, or half a trillionth if that's more.
 - A dormant department's full cost, quantity and rate are zero. It charges nobody, and what it's charged comes to 0.00.
 - It's refused whenever the report is, for a reason that's true.
 - Otherwise it's refused only for a figure that's too large, and the error names a department that has one. For a support department, that's an exact full cost, a rate or a summed quantity past its limit. For a unit, it's exact charges whose sum is past the limit for money, or within a cent of it.

@@ -9,6 +9,7 @@ must only panic explicitly
 import ./src/allocation
 import ./src/company
 import ./src/comparison
+import ./src/rate
 import ./src/scheduling
 
 // What goes in.
@@ -28,7 +29,9 @@ pub type Schedule = scheduling.Schedule
 pub type SupportAccount = scheduling.SupportAccount
 pub type UnitAccount = scheduling.UnitAccount
 pub type Charge = scheduling.Charge
-pub type Rate = scheduling.Rate
+pub type Rate = rate.Rate
+pub type SixPlaces = rate.SixPlaces
+pub type TwelvePlaces = rate.TwelvePlaces
 
 // Why a call can fail.
 pub type InputError = company.InputError

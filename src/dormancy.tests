@@ -29,7 +29,7 @@ test "a dormant department's account has no quantity, rate or charges" {
     full_cost: 0,
     measure: "m0",
     quantity: 0,
-    rate: 0,
+    rate: :six_places(0),
     charges: [],
   }
 }

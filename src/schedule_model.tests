@@ -1,9 +1,11 @@
 // Checks schedules against a model that shares no code with the library. It finds the full costs by
 // Cramer's rule, and takes the report's totals as given, since model.tests checks those.
+import json
 import ./allocation { Method, RoutingError, allocate }
 import ./balancing_model { expect_best_charges }
 import ./company { Company }
 import ./model { determinant, model_of }
+import ./rate { Rate, SixPlaces, TwelvePlaces }
 import ./ratio { Ratio, ratio, total_of }
 import ./samples { branching_company, quiet_company, random_company }
 import ./scheduling { LimitError, Schedule, schedule }
@@ -46,10 +48,23 @@ fn Books.charges(self, provider: Int) -> List<Ratio> {
   @quantities[provider].map(used => divided(@full_costs[provider].times(used), @quantity(provider)))
 }
 
-// The rate in millionths, without its sign, and plus a half so that it can be rounded down.
-fn Books.raised_rate(self, provider: Int) -> Ratio {
-  divided(magnitude_of(@full_costs[provider]).times(ratio(10_000)), @quantity(provider))
-    .plus(ratio(1, 2))
+// The exact rate, without its sign.
+fn Books.plain_rate(self, provider: Int) -> Ratio {
+  divided(magnitude_of(@full_costs[provider]).over(ratio(100)), @quantity(provider))
+}
+
+// That rate in units of its last place, and plus a half so that it can be rounded down.
+fn Books.raised_rate(self, provider: Int, places: Size) -> Ratio {
+  @plain_rate(provider).times(ratio(10.pow(places))).plus(ratio(1, 2))
+}
+
+fn Books.rate(self, provider: Int) -> Rate {
+  sign = @full_costs[provider].top.sign()
+  if sign != 0 and ratio(1, 100).exceeds(@plain_rate(provider)) {
+    :twelve_places(TwelvePlaces.units(@raised_rate(provider, 12).floor() * sign))
+  } else {
+    :six_places(SixPlaces.units(@raised_rate(provider, 6).floor() * sign))
+  }
 }
 
 fn magnitude_of(number: Ratio) -> Ratio { Ratio { ..number, top: number.top.abs() } }
@@ -61,7 +76,7 @@ fn Books.refusals(self) -> List<LimitError> {
   var reasons = List<LimitError>()
   for at, full_cost in @full_costs {
     if magnitude_of(full_cost).exceeds(limit) { reasons.push(:amount_too_large(@names[at])) }
-    if not limit.plus(ratio(1)).exceeds(@raised_rate(at)) {
+    if not limit.plus(ratio(1)).exceeds(@raised_rate(at, 6)) {
       reasons.push(:rate_too_large(@names[at]))
     }
 
@@ -89,7 +104,7 @@ fn Books.expect_support(self, given: Company, scheduled: Schedule) {
     expect account.charges.map(charge => (charge.user, ratio(charge.quantity.units, 1_000_000)))
       == users.filter(((_, quantity)) => not quantity.is_zero())
     expect ratio(account.quantity.units, 1_000_000) == @quantity(at)
-    expect account.rate.units == @raised_rate(at).floor() * @full_costs[at].top.sign()
+    expect account.rate == @rate(at)
 
     expect @full_costs[at].is_near(account.full_cost.units)
     for user, exact in @charges(at) { expect exact.is_near(cents[at][user]) }
@@ -113,6 +128,7 @@ fn expect_agreement(given: Company, method: Method) {
   }
 
   expect books.refusals().is_empty()
+  expect json.decode<Schedule>(json.encode(scheduled)) == scheduled
   books.expect_support(given, scheduled)
 
   cents = books.table_of(scheduled)

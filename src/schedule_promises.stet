@@ -75,7 +75,7 @@ pub spec fn Schedule.leaves_the_dormant_empty(self, given: Company) -> Bool {
 }
 
 spec fn SupportAccount.is_empty(self) -> Bool {
-  @full_cost.units == 0 and @quantity.units == 0 and @rate.units == 0 and @charges.size == 0
+  @full_cost.units == 0 and @quantity.units == 0 and @rate == :six_places(0) and @charges.size == 0
 }
 
 // Whether the charges, full costs and rates are those that solve the method's equations, once
@@ -100,26 +100,42 @@ spec fn SupportAccount.rounds(self, exact: [Int], whole: Int, quantities: [Int])
       is_near(@charges[at].amount.units, exact[user], whole)
     }
     and is_near(@full_cost.units, exact.sum(), whole)
-    and is_rate(@rate.units, exact.sum(), whole, quantities.sum())
-    and is_fit_to_check_by(@rate.units * 1_000_000, exact.sum(), whole, quantities.sum())
+    and is_rate(@rate, exact.sum(), whole, quantities.sum())
+    and is_fit_to_check_by(@rate, exact.sum(), whole, quantities.sum())
 }
 
 // Whether someone can check a charge by this rate: it's within one part in 20,000 of the exact one,
 // or else within half a trillionth.
-spec fn is_fit_to_check_by(trillionths: Int, full_cost: Int, whole: Int, quantity: Int) -> Bool {
+spec fn is_fit_to_check_by(shown: Rate, full_cost: Int, whole: Int, quantity: Int) -> Bool {
+  trillionths = match shown {
+    :six_places(number) => number.units * 1_000_000
+    :twelve_places(number) => number.units
+  }
+
   exact = full_cost * 10_000_000_000_000_000
   error = magnitude(trillionths * (whole * quantity) - exact)
   quantity == 0 or 20_000 * error <= magnitude(exact) or 2 * error <= whole * quantity
 }
 
-// Whether this is the nearest rate to `full_cost / whole` cents, over a quantity in millionths,
-// with a half going away from zero. With no quantity, the rate is 0.
-spec fn is_rate(millionths: Int, full_cost: Int, whole: Int, quantity: Int) -> Bool {
-  if quantity == 0 { return millionths == 0 }
+// Whether this is the nearest rate to `full_cost / whole` cents, over a quantity in millionths. It
+// has twelve places just if that's below 0.01 and isn't 0. With no quantity, the rate is 0.
+spec fn is_rate(shown: Rate, full_cost: Int, whole: Int, quantity: Int) -> Bool {
+  if quantity == 0 { return shown == :six_places(0) }
 
   divisor = whole * quantity
-  excess = 2 * (millionths * divisor - full_cost * 10_000_000_000)
-  if full_cost < 0 { -divisor <= excess < divisor } else { -divisor < excess <= divisor }
+  is_small = 0 < magnitude(full_cost) * 1_000_000 < divisor
+  match shown {
+    :six_places(number) =>
+      not is_small and is_nearest(number.units, full_cost * 10_000_000_000, divisor)
+    :twelve_places(number) =>
+      is_small and is_nearest(number.units, full_cost * 10_000_000_000_000_000, divisor)
+  }
+}
+
+// A half goes away from zero.
+spec fn is_nearest(rounded: Int, dividend: Int, divisor: Int) -> Bool {
+  excess = 2 * (rounded * divisor - dividend)
+  if dividend < 0 { -divisor <= excess < divisor } else { -divisor < excess <= divisor }
 }
 
 // Whether the department that the error names has such a figure.

@@ -15,11 +15,9 @@ import ./dormancy { routes_of, solving_settles, solving_traces_every_cost }
 import ./exact { ExactShares, is_near, is_shared_by }
 import ./exact_charges { ExactCharges }
 import ./matrix { Fractions }
+import ./rate { Rate, SixPlaces, TwelvePlaces }
 import ./services { Weight, service_of }
 import ./usage { Usage, costs_of, is_dormant, usage_of }
-
-// An amount of money for each unit of a measure.
-pub type Rate = Decimal(6)
 
 pub data Charge { user: Text, quantity: Quantity, amount: Money }
 
@@ -62,7 +60,7 @@ pub LimitError is Shown {
       :amount_too_large(department) =>
         "'{department}' has an amount beyond the limit of {Money.units(Int.max_value())}"
       :rate_too_large(department) =>
-        "'{department}' has a rate beyond the limit of {Rate.units(Int.max_value())}"
+        "'{department}' has a rate beyond the limit of {SixPlaces.units(Int.max_value())}"
       :quantity_too_large(department) =>
         "'{department}' has a total quantity beyond the limit of {Quantity.units(Int.max_value())}"
     }
@@ -187,7 +185,7 @@ fn support_account(
   claim if succeeds {
     result.is_for(department)
       and result.shows_row(names, quantities, cents)
-      and is_rate(result.rate.units, row_total(exact), whole.value(), quantities.sum())
+      and is_rate(result.rate, row_total(exact), whole.value(), quantities.sum())
   }
 
   proof large_amounts_need_a_large_full_cost(cents, exact, whole.value(), quantities)
@@ -218,24 +216,32 @@ fn total_quantity(quantities: [Weight]) -> Quantity? {
 fn rate_of(numerator: Integer, denominator: Integer, quantity: Quantity) -> Rate? {
   proved require denominator.value() > 0, quantity >= 0
   claim if result is some(rate) {
-    is_rate(rate.units, numerator.value(), denominator.value(), quantity.units)
+    is_rate(rate, numerator.value(), denominator.value(), quantity.units)
   } else {
     is_rate_too_large(numerator.value(), denominator.value(), quantity.units)
   }
 
   // Only a dormant department has no quantity.
-  if quantity == 0 { return Rate.units(0) }
+  if quantity == 0 { return :six_places(0) }
 
   // A cent is 10,000 of a rate's millionths, and the quantity is in millionths too.
   scaled = numerator.mul_int(10_000 * 1_000_000)
-  millionths = scaled.div_rounded(denominator.mul_int(quantity.units), :half_up) else never
+  divisor = denominator.mul_int(quantity.units)
+  is_below_a_cent = scaled.abs().compare(divisor.mul_int(10_000)) < 0
+  if is_below_a_cent and not scaled.is_zero() {
+    trillionths = scaled.mul_int(1_000_000).div_rounded(divisor, :half_up) else never
+    proof small_rates_fit(trillionths.value(), numerator.value(), divisor.value())
+    return :twelve_places(TwelvePlaces.units(trillionths.to_int() else never))
+  }
+
+  millionths = scaled.div_rounded(divisor, :half_up) else never
   proof large_rates_round_from_large(
     millionths.value(),
     numerator.value(),
     denominator.value(),
     quantity.units,
   )
-  Rate.units(try within_limit(millionths))
+  :six_places(SixPlaces.units(try within_limit(millionths)))
 }
 
 fn list_charges(

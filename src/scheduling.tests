@@ -27,7 +27,7 @@ test "a mutual pair has full costs, rates and charges" {
     full_cost: 240_816.32,
     measure: "m1",
     quantity: 2000,
-    rate: 120.408163,
+    rate: :six_places(120.408163),
     charges: [
       Charge { user: "S0", quantity: 200, amount: 24_081.63 },
       Charge { user: "U0", quantity: 1600, amount: 192_653.06 },
@@ -54,18 +54,30 @@ test "a department doesn't charge itself, one that uses none, or one that's clea
 }
 
 test "a rate's halves go away from zero" {
-  expect rate_for(0.01, 20_000) == 0.000001 and rate_for(-0.01, 20_000) == -0.000001
-  expect rate_for(0.01, 20_000.000001) == 0 and rate_for(-0.01, 20_000.000001) == 0
+  sign = each(1, -1)
+  expect rate_for(Money(200.01) * sign, 20_000) == :six_places(SixPlaces(0.010001) * sign)
+  expect rate_for(Money(200.01) * sign, 20_000.000001) == :six_places(SixPlaces(0.01) * sign)
+  expect rate_for(Money.units(sign), 20_000_000_000) == :twelve_places(TwelvePlaces.units(sign))
+  expect rate_for(Money.units(sign), 20_000_000_000.000001) == :twelve_places(0)
+}
+
+test "the exact rate decides the places, and not the rounded one" {
+  sign = each(1, -1)
+  cost = Money(1_000_000) * sign
+  expect rate_for(cost, 100_000_000) == :six_places(SixPlaces(0.01) * sign)
+  expect rate_for(cost, 100_000_000.000001) == :twelve_places(TwelvePlaces(0.01) * sign)
+  expect rate_for(0, 100_000_000) == :six_places(0)
+  expect rate_for(15_000, 40_000_000_000) == :twelve_places(0.000000375)
 }
 
 test "a rate comes from the exact full cost, and not the rounded one" {
   given = company_of([(0.01, [0, 1, 2]), (0, [0, 0, 1])], [0])
-  expect schedule(given, :step_down).support[1].rate == 0.003333
+  expect schedule(given, :step_down).support[1].rate == :twelve_places(0.003333333333)
 }
 
 test "a rate is refused only past the limit for quantities" {
   sign = each(1, -1)
-  expect rate_for(most_money * sign, 10_000) == Rate.units(sign * Int.max_value())
+  expect rate_for(most_money * sign, 10_000) == :six_places(SixPlaces.units(sign * Int.max_value()))
   expect rate_for(most_money * sign, 9_999.999999) fails :rate_too_large("S0")
   expect rate_for(Money.units(sign << 62), 5_000) fails :rate_too_large("S0")
 }

@@ -165,8 +165,9 @@ def check_schedule(text, method):
         users, rate, charges = usage[account["name"]], rates[account["name"]], account["charges"]
         assert [(charge["user"], charge["quantity"]) for charge in charges] == list(users.items())
         assert account["quantity"] == sum(users.values())
-        millionths = math.floor(abs(rate) * 10**6 + Fraction(1, 2))
-        assert account["rate"] * 10**6 == (millionths if rate > 0 else -millionths)
+        scale = 10**12 if abs(rate) < CENT else 10**6
+        rounded = math.floor(abs(rate) * scale + Fraction(1, 2))
+        assert account["rate"] * scale == (rounded if rate > 0 else -rounded)
         assert abs(account["full_cost"] - rate * account["quantity"]) < CENT
         assert account["full_cost"] == sum(charge["amount"] for charge in charges)
         for charge in charges:

@@ -169,13 +169,20 @@ proof fn rounding_stays_within(cents: Int, exact: Int, whole: Int, limit: Int) {
 }
 
 proof fn large_rates_round_from_large(millionths: Int, full_cost: Int, whole: Int, quantity: Int) {
-  require whole > 0, quantity > 0, is_rate(millionths, full_cost, whole, quantity)
+  require whole > 0, quantity > 0
+  require is_nearest(millionths, full_cost * 10_000_000_000, whole * quantity)
   claim magnitude(millionths) <= Int.max_value() or is_rate_too_large(full_cost, whole, quantity)
 }
 
-proof fn nearest_rates_are_fit(rate: Rate, full_cost: Int, whole: Int, quantity: Int) {
-  require whole > 0, quantity >= 0, is_rate(rate.units, full_cost, whole, quantity)
-  claim is_fit_to_check_by(rate.units * 1_000_000, full_cost, whole, quantity)
+proof fn small_rates_fit(trillionths: Int, full_cost: Int, divisor: Int) {
+  require magnitude(full_cost) * 1_000_000 < divisor
+  require is_nearest(trillionths, full_cost * 10_000_000_000_000_000, divisor)
+  claim magnitude(trillionths) <= 10_000_000_000
+}
+
+proof fn nearest_rates_are_fit(shown: Rate, full_cost: Int, whole: Int, quantity: Int) {
+  require whole > 0, quantity >= 0, is_rate(shown, full_cost, whole, quantity)
+  claim is_fit_to_check_by(shown, full_cost, whole, quantity)
 }
 
 spec fn has_amounts(listed: [Charge], quantities: [Int], cents: [Integer]) -> Bool {
@@ -205,7 +212,7 @@ spec fn SupportAccount.shows(
     and @is_for(given.support[at])
     and @shows_row(given.names(), usage_of(given, method).quantities[at], cents[at])
     and is_rate(
-      @rate.units,
+      @rate,
       row_total(exact.numerators[at]),
       exact.denominator.value(),
       usage_of(given, method).quantities[at].sum(),
