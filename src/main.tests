@@ -289,3 +289,13 @@ test "a dormant department that keeps its floor space stops the run" with scenar
       == refusal("no other department uses 'Training', so its cost has nowhere to go")
   })
 }
+
+test "departments with no way to a unit are named, and not told to move" with scenarios {
+  command = each("-", "--method simultaneous -", "--schedule --method step-down -")
+  (name, departments) =
+    each(("no_way", "'Facilities', 'Computing'"), ("no_way_or_cost", "'Canteen'"))
+  with_tool(() => {
+    expect run_command(command, input: dormant_example("{name}.json"))
+      == refusal("these support departments have no way to a business unit: {departments}")
+  })
+}
