@@ -253,6 +253,43 @@ test "every pattern of service agrees with the model when some departments cost 
   }
 }
 
+// Whether step-down answers for some order that begins with the first `fixed` departments.
+fn works_in_some_order(given: Company, fixed: Size = 0) -> Bool {
+  if fixed == given.support.size { return refusal_by_step_down(given) is none }
+  for at in fixed..given.support.size {
+    var reordered = copy given
+    reordered.support.swap(fixed, at)
+    if works_in_some_order(reordered, fixed + 1) { return true }
+  }
+
+  false
+}
+
+fn refusal_by_step_down(given: Company) -> RoutingError? {
+  _ = allocate(given, :step_down) catch RoutingError(reason) { return reason }
+  none
+}
+
+test "a department is told to move only if some order gets an answer" {
+  for pattern in 0..512 {
+    // The last department is dormant, is listed first, and uses any of the others.
+    var given = three_in_pattern(pattern)
+    given.support[3].direct_cost = 0
+    given.measures["m3"] = Map()
+    for used in 0..8 {
+      var listed = copy given
+      for at in 0..3 {
+        if is_in(at, used) { listed.measures["m{at}"]["S3"] = 1 }
+      }
+
+      listed.support.reverse()
+      if refusal_by_step_down(listed) is some(:serves_only_cleared(_)) {
+        expect works_in_some_order(listed)
+      }
+    }
+  }
+}
+
 test "companies with dormant departments agree with the model" (seed: u64) {
   expect_agreement(quiet_company(seed))
 }

@@ -25,7 +25,9 @@ pub spec fn RoutingError.is_true_of(self, given: Company, method: Method) -> Boo
       departments.size > 0 and departments == trapped_names(given, given.support.size)
     :serves_only_cleared(department) => method == :step_down
       and names_unused(department, given, usage_of(given, :step_down))
-      and every at in 0..given.support.size { not serves_only_its_group(given, at) }
+      and every at in 0..given.support.size {
+        not serves_only_its_group(given, at) and not has_no_way(given, at)
+      }
   }
 }
 
@@ -34,6 +36,11 @@ spec fn names_unused(name: Text, given: Company, used: Usage) -> Bool {
   any at in 0..given.support.size {
     given.support[at].name == name and used.is_unused(at) and not is_dormant(given, at)
   }
+}
+
+// Whether it isn't dormant, and no chain of services leads from it to a unit. No order helps then.
+spec fn has_no_way(given: Company, department: Int) -> Bool {
+  usage_of(given, :simultaneous).is_trapped(department) and not is_dormant(given, department)
 }
 
 // Whether it's one of some support departments, none of them dormant, that serve only one another.
