@@ -16,6 +16,7 @@
 10. In a schedule, each unit's direct cost, charges and rounding add up to its total in the report by that method.
 11. In a schedule, every charge and every full cost is less than a cent from its exact value.
 12. Every unit's share of a dormant department is 0.00.
+13. What an error says is true, and "list it earlier" appears only if some order gets a step-down answer.
 
 ## Other rules
 - The step-down order is the order in which the support departments are listed. It's never rearranged.
@@ -26,7 +27,9 @@
 - It's enough to handle about a hundred support departments that serve one another. More are slow, but aren't refused.
 - A support department has one measure. To share its cost by several, list it as several departments.
 - A department's use of its own service is ignored. Business units never pass cost on.
-- A support department that nobody else uses is refused, by both methods, unless it's dormant. So are those that serve only one another, even if they cost nothing. That error names every support department whose services lead only to others that it names, and never a dormant one. Only the first error found is reported.
+- A support department that nobody else uses is refused, by both methods, unless it's dormant. So are those that serve only one another, even if they cost nothing. That error names every support department whose services lead only to others that it names, and never a dormant one.
+- Only the first error found is reported. After mistakes in the figures comes a department that nobody uses, then those that serve only one another, then those with no way to a business unit, then a dormant department that would be charged, and last one whose users are all cleared. A comparison gives step-down's error first.
+- The error for having no way to a business unit names, in listed order, every support department that isn't dormant and has no chain of services to a unit. That's the same by either method and in any order, and even if it costs nothing.
 - Odd cents go to the units whose exact totals have the largest fractions of a cent, as far as rules 2 and 6 allow, and to the earlier unit in a tie. A fraction is measured from the cent below, even in a credit. The shares are then rounded as closely as those totals allow, judged to a millionth of a cent.
 - Names can't be blank, or differ only in case, outer spaces or how an accent is encoded. A reference to a department or a measure has to match its name exactly.
 - An unknown or repeated JSON field, a negative quantity, a number with too many decimal places and a company with no business units are all refused. A measure that nothing is allocated by is allowed.

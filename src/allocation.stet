@@ -6,8 +6,9 @@ import ./charges
 import ./clearing { cleared_in_turn, solving_is_clearing }
 import ./company { BusinessUnit, Company, InputError, Money, SupportDepartment, magnitude }
 import ./dormancy {
-  outlets_add_no_route, outlets_follow, outlets_open_their_groups, routes_differ_by_outlets,
-  routes_of, solving_traces_every_cost, soundness_by_routes, tracing_is_unique,
+  flags_the_dormant, outlets_add_no_route, outlets_follow, outlets_open_their_groups,
+  routes_differ_by_outlets, routes_of, solving_traces_every_cost, soundness_by_routes,
+  tracing_is_unique,
 }
 import ./exact {
   ExactShares, are_alike, is_near, is_part_of, is_solvable, no_part_exceeds_the_sum,
@@ -46,6 +47,7 @@ pub fn Allocation.total(self) -> Money {
 pub type RoutingError =
   | unused_service(department: Text)
   | serve_only_one_another(departments: List<Text>)
+  | no_way_to_a_unit(departments: List<Text>)
   | serves_only_cleared(department: Text)
 
 pub RoutingError is Shown {
@@ -53,15 +55,17 @@ pub RoutingError is Shown {
     match self {
       :unused_service(department) =>
         "no other department uses '{department}', so its cost has nowhere to go"
-      :serve_only_one_another(departments) => {
-        names = departments.map(name => "'{name}'").join(", ")
-        "these support departments serve only one another: {names}"
-      }
+      :serve_only_one_another(departments) =>
+        "these support departments serve only one another: {quoted(departments)}"
+      :no_way_to_a_unit(departments) =>
+        "these support departments have no way to a business unit: {quoted(departments)}"
       :serves_only_cleared(department) =>
         "step-down has already cleared everyone that '{department}' serves, so list it earlier"
     }
   }
 }
+
+fn quoted(names: [Text]) -> Text { names.map(name => "'{name}'").join(", ") }
 
 // Fails with a company.InputError or a RoutingError.
 pub fn allocate(given: Company, method: Method) -> Allocation {
@@ -115,16 +119,18 @@ pub fn chargeable_services(given: Company, method: Method) -> Services {
   proof same_dead_ends(services, routes_of(given, :simultaneous))
   proof closed_groups_by_method(given)
   proof soundness_by_routes(given, method)
+  proof no_way_is_unsound(given, method)
   if services.find_unused() is some(at) {
     proof unused_is_named(given, :simultaneous, at)
     fail RoutingError.unused_service(given.support[at].name)
   }
 
+  check_no_closed_group(given, services)
+  check_every_way_out(given, all, dormant)
   if dormancy.find_dead_end(given, method, all, dormant) is some(at) {
     fail RoutingError.unused_service(given.support[at].name)
   }
 
-  check_no_closed_group(given, services)
   match method {
     :simultaneous => services
     :step_down => {
@@ -157,18 +163,43 @@ fn check_no_closed_group(given: Company, services: Services) {
   closed = services.closed_group()
   proof same_dead_ends(services, routes_of(given, :simultaneous))
   proof outlets_open_their_groups(given, :simultaneous)
-  prove every at, is_member in closed { is_member == serves_only_its_group(given, at) }
-  if not closed.has(true) { return }
+  prove closed == closed_members(given)
+  if closed.has(true) {
+    fail RoutingError.serve_only_one_another(names_of(given, closed))
+  }
+}
+
+// A dormant department is no way out. `all` has every service, so the order plays no part.
+fn check_every_way_out(given: Company, all: Services, dormant: [Bool]) {
+  proved require all.follow(usage_of(given, :simultaneous)), flags_the_dormant(dormant, given)
+  claim fails == any at in 0..given.support.size { has_no_way(given, at) }
+  claim if fails reason {
+    reason.is_true_of(given, :simultaneous) and reason is :no_way_to_a_unit(_)
+  }
+
+  trapped = all.closed_group()
+  proof same_dead_ends(all, usage_of(given, :simultaneous))
+  prove every at, flag in trapped { flag == usage_of(given, :simultaneous).is_trapped(at) }
+  stranded = List.filled_by(trapped.size, at => trapped[at] and not dormant[at])
+  prove stranded == those_with_no_way(given)
+  if stranded.has(true) {
+    fail RoutingError.no_way_to_a_unit(names_of(given, stranded))
+  }
+}
+
+fn names_of(given: Company, flags: [Bool]) -> List<Text> {
+  proved require flags.size == given.support.size
+  claim result == flagged_names(given, flags, flags.size), (result.size > 0) == flags.has(true)
 
   var names = List<Text>()
   for at, department in given.support {
-    invariant names == trapped_names(given, at)
-    invariant (names.size > 0) == closed[..at].has(true)
+    invariant names == flagged_names(given, flags, at)
+    invariant (names.size > 0) == flags[..at].has(true)
 
-    if closed[at] { names.push(department.name) }
+    if flags[at] { names.push(department.name) }
   }
 
-  fail RoutingError.serve_only_one_another(names)
+  names
 }
 
 // Divides each support department's direct cost among the units, by its row of `shares`.

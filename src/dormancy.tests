@@ -95,5 +95,17 @@ test "a dormant department may use one that has no cost to pass on" {
 
 test "a dormant department is no way out, even for those that cost nothing" {
   given = company_of([(0, [0, 1, 0, 0]), (0, [each(0, 1), 0, 1, 0]), (0, [])], [0])
-  expect allocate(given, each(Method.all)) fails RoutingError(:unused_service("S2"))
+  expect allocate(given, each(Method.all)) fails RoutingError(:no_way_to_a_unit(["S0", "S1"]))
+}
+
+test "the errors about an unused department, and then a closed group, come before having no way" {
+  // S0 serves only the dormant S1, and S2 and S3 serve only each other.
+  var support: List<(Money, List<Int>)> = [(1, [0, 1]), (0, []), (1, [0, 0, 0, 1]), (1, [0, 0, 1])]
+  method = each(Method.all)
+  expect allocate(company_of(support, [0]), method) fails RoutingError(:serve_only_one_another([
+    "S2", "S3",
+  ]))
+
+  support.push((1, []))
+  expect allocate(company_of(support, [0]), method) fails RoutingError(:unused_service("S4"))
 }

@@ -136,13 +136,17 @@ fn Model.leads_to(self, method: Method, from: Int, to: Int, steps: Int) -> Bool 
       .any(next => @charges(method, from, next) and @leads_to(method, next, to, steps - 1))
 }
 
+fn Model.reaches_a_unit(self, method: Method, origin: Int) -> Bool {
+  units = List.filled_by(@given.business_units.size, at => @support_count + at)
+  units.any(unit => @leads_to(method, origin, unit, @support_count))
+}
+
 // Whether a chain of charges leads to it from a department that has a cost, or no way to a unit.
 fn Model.is_dead_end(self, method: Method, dormant: Int) -> Bool {
-  units = List.filled_by(@given.business_units.size, at => @support_count + at)
   for origin, department in @given.support {
     if not @leads_to(method, origin, dormant, @support_count) { continue }
     if department.direct_cost != 0 { return true }
-    if not units.any(unit => @leads_to(method, origin, unit, @support_count)) { return true }
+    if not @reaches_a_unit(method, origin) { return true }
   }
 
   false
@@ -156,15 +160,18 @@ fn Model.refusal(self, method: Method) -> RoutingError? {
     return :unused_service(@names[at])
   }
 
-  if dormant.first_where(at => @is_dead_end(method, at)) is some(at) {
-    return :unused_service(@names[at])
-  }
-
   groups = List
     .filled_by(1 << @support_count, group => group)
     .filter(group => @is_closed(group) and not dormant.any(at => is_in(at, group)))
   closed = providers.filter(at => groups.any(group => is_in(at, group)))
   if not closed.is_empty() { return :serve_only_one_another(closed.map(at => @names[at])) }
+
+  stranded = active.filter(at => not @reaches_a_unit(:simultaneous, at))
+  if not stranded.is_empty() { return :no_way_to_a_unit(stranded.map(at => @names[at])) }
+
+  if dormant.first_where(at => @is_dead_end(method, at)) is some(at) {
+    return :unused_service(@names[at])
+  }
 
   if method == :step_down
       and active.first_where(at => @total_use(at, at + 1).is_zero()) is some(at) {
@@ -307,13 +314,14 @@ test "random companies are often allocated, and are refused for each reason" {
 }
 
 test "quiet companies often have a dormant department that's let through, or that's a dead end" {
-  var let_through = 0, dead_ends = 0
+  var let_through = 0, dead_ends = 0, stranded = 0
   for seed in 0..200 {
     used = model_of(quiet_company(u64(seed)))
     dormant = List.filled_by(used.support_count, at => at).filter(at => used.is_dormant(at))
     if not dormant.is_empty() and used.refusal(:simultaneous) is none { let_through += 1 }
     if dormant.any(at => used.is_dead_end(:simultaneous, at)) { dead_ends += 1 }
+    if used.refusal(:simultaneous) is some(:no_way_to_a_unit(_)) { stranded += 1 }
   }
 
-  expect let_through >= 50 and dead_ends >= 20
+  expect let_through >= 50 and dead_ends >= 20 and stranded >= 3
 }

@@ -21,8 +21,8 @@ pub spec fn RoutingError.is_true_of(self, given: Company, method: Method) -> Boo
       or any at, origin in given.support {
         origin.name == department and is_dead_end(given, method, at)
       }
-    :serve_only_one_another(departments) =>
-      departments.size > 0 and departments == trapped_names(given, given.support.size)
+    :serve_only_one_another(departments) => names_just(departments, given, closed_members(given))
+    :no_way_to_a_unit(departments) => names_just(departments, given, those_with_no_way(given))
     :serves_only_cleared(department) => method == :step_down
       and names_unused(department, given, usage_of(given, :step_down))
       and every at in 0..given.support.size {
@@ -52,13 +52,26 @@ spec fn serves_only_its_group(given: Company, department: Int) -> Bool {
   }
 }
 
-// Those of the first `count` support departments that belong to such a group.
-spec fn trapped_names(given: Company, count: Int) -> [Text] {
-  require 0 <= count <= given.support.size
+spec fn closed_members(given: Company) -> [Bool] {
+  range_list(0, given.support.size).map(at => serves_only_its_group(given, at))
+}
 
-  range_list(0, count)
-    .filter(at => serves_only_its_group(given, at))
-    .map(at => given.support[at].name)
+spec fn those_with_no_way(given: Company) -> [Bool] {
+  range_list(0, given.support.size).map(at => has_no_way(given, at))
+}
+
+// Whether these are all the flagged support departments, in the listed order, and there are some.
+spec fn names_just(names: [Text], given: Company, flags: [Bool]) -> Bool {
+  flags.size == given.support.size
+    and names.size > 0
+    and names == flagged_names(given, flags, flags.size)
+}
+
+// Those of the first `count` support departments that are flagged.
+spec fn flagged_names(given: Company, flags: [Bool], count: Int) -> [Text] {
+  require 0 <= count <= flags.size, flags.size == given.support.size
+
+  range_list(0, count).filter(at => flags[at]).map(at => given.support[at].name)
 }
 
 pub spec fn Allocation.recovers_all_costs(self, given: Company) -> Bool {

@@ -46,6 +46,17 @@ proof fn closed_groups_by_method(given: Company) {
   }
 }
 
+// Step-down only drops uses, so it has no chain that the other method lacks.
+proof fn no_way_is_unsound(given: Company, method: Method) {
+  claim every at in 0..given.support.size {
+    if has_no_way(given, at) { not is_sound(given, method) }
+  }
+
+  prove every group: List<Bool> {
+    if usage_of(given, :simultaneous).is_closed(group) { usage_of(given, method).is_closed(group) }
+  }
+}
+
 proof fn unused_is_named(given: Company, method: Method, at: Int) {
   require given.is_well_formed(), routes_of(given, method).is_unused(at)
   claim routes_of(given, method).has_closed_group()
