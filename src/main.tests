@@ -299,3 +299,16 @@ test "departments with no way to a unit are named, and not told to move" with sc
       == refusal("these support departments have no way to a business unit: {departments}")
   })
 }
+
+test "the refusal of a dormant department says which quantity to change" with scenarios {
+  with_tool(() => {
+    expect run_command("-", input: dormant_example("charged.json")) == refusal(
+      "'Training' is dormant, but 'Facilities' would charge it, so set its quantity in 'floor_space' to zero"
+    )
+
+    // Canteen has no cost to pass on, and Computing comes too late to charge it.
+    expect run_schedule("step-down", dormant_example("charged_in_turn.json")) == refusal(
+      "'Training' is dormant, but 'Security' would charge it, so set its quantity in 'badges' to zero"
+    )
+  })
+}
