@@ -18,9 +18,6 @@ pub spec fn is_sound(given: Company, method: Method) -> Bool {
 pub spec fn RoutingError.is_true_of(self, given: Company, method: Method) -> Bool {
   match self {
     :unused_service(department) => names_unused(department, given, usage_of(given, :simultaneous))
-      or any at, origin in given.support {
-        origin.name == department and is_dead_end(given, method, at)
-      }
     :serve_only_one_another(departments) => names_just(departments, given, closed_members(given))
     :no_way_to_a_unit(departments) => names_just(departments, given, those_with_no_way(given))
     :serves_only_cleared(department) => method == :step_down
