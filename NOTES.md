@@ -1,7 +1,7 @@
 # Notes
 
 ## Open questions about the spec
-1. What should happen when a dormant department still uses another's service, as when Training keeps its floor space in August? The ticket on dormant departments lets it through and has it charge nobody. But what Facilities charges it would then reach no business unit, against rules 1, 2, 5 and 9. Those rules come first, so such figures are still refused, with "no other department uses 'Training'". Setting Training's floor space to zero gets an answer. The library could instead ignore a dormant department's use, but that moves its part of the cost onto the other users, so it's the owner's decision.
+None.
 
 ## Rules that must always hold
 1. The business units receive exactly the total of all direct costs, to the cent.
@@ -16,7 +16,8 @@
 10. In a schedule, each unit's direct cost, charges and rounding add up to its total in the report by that method.
 11. In a schedule, every charge and every full cost is less than a cent from its exact value.
 12. Every unit's share of a dormant department is 0.00.
-13. What an error says is true, and "list it earlier" appears only if some order gets a step-down answer.
+13. A dormant department's use is never ignored, since that would move cost onto others without anyone choosing to. If the method would pass it any cost, the figures are refused.
+14. What an error says is true, and "list it earlier" appears only if some order gets a step-down answer.
 
 ## Other rules
 - The step-down order is the order in which the support departments are listed. It's never rearranged.
@@ -24,7 +25,7 @@
 - A negative direct cost is a credit, and is passed along like any other cost.
 - A credit's odd cents needn't mirror a cost's, since a charge is undone by reversing the posted entries. Among three equal users, 1.00 becomes 0.34, 0.33 and 0.33, but -1.00 becomes -0.33, -0.33 and -0.34.
 - A difference is the simultaneous amount minus the step-down one, after each is rounded. The columns must subtract, so it may show a cent where the exact amounts are the same.
-- It's enough to handle about a hundred support departments that serve one another. More are slow, but aren't refused.
+- It's enough to handle about a hundred support departments that serve one another, in step-down too. More are slow, but aren't refused.
 - A support department has one measure. To share its cost by several, list it as several departments.
 - A department's use of its own service is ignored. Business units never pass cost on.
 - A support department that nobody else uses is refused, by both methods, unless it's dormant. So are those that serve only one another, even if they cost nothing. That error names every support department whose services lead only to others that it names, and never a dormant one.
@@ -39,8 +40,9 @@
 ## Other rules of dormant departments
 - A support department is dormant when its direct cost is zero and no other department has a quantity above zero in its measure. That measure still has to exist. A user that step-down has already cleared counts as a user.
 - A dormant department keeps its place among each unit's shares. In a schedule it keeps its block, with a quantity and a rate of zero, and charges nobody.
-- It's refused, as a department that nobody uses, if the method would pass it any part of a direct cost that isn't zero. That holds even for less than a cent, or if a credit would cancel it. So step-down lets it use the departments listed after it, where the simultaneous method and a comparison refuse.
-- It may use a department that has no cost to pass on, and a schedule shows that charge of 0.00. But that department isn't dormant, so it needs a way to a business unit too. If it has none, the dormant department that it charges is named.
+- It's refused if the method would pass it any part of a direct cost that isn't zero. That holds even for less than a cent, or if a credit would cancel it. So step-down lets it use the departments listed after it, where the simultaneous method and a comparison refuse.
+- It may use a department that has no cost to pass on, and a schedule shows that charge of 0.00. But that department isn't dormant, so it needs a way to a business unit too. If only the step-down order leaves it none, the dormant department that it charges is refused.
+- The refusal names the first such dormant department, one that charges it directly by that method, and that one's measure. It's the first of those that holds any cost, or failing that, the first that step-down leaves with no way to a unit.
 
 ## Other rules of the schedule
 - A support department charges each user whose quantity is above zero, except itself and, in step-down, departments already cleared. Its own quantity is the sum of those users' quantities.

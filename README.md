@@ -53,7 +53,11 @@ Each support department's cost is shared in proportion to the measure that it na
 
 A support department is **dormant** if its direct cost is zero and no other department has a quantity above zero in its measure. It can stay in the list. It keeps its line in the report, with 0.00, and its block in the schedule, where it charges nobody. [examples/dormant](examples/dormant) has some.
 
-A dormant department can't pass cost on. So if the method would charge it some, as for floor space that it keeps, the figures are refused with "no other department uses 'Training'". Set its quantities in the other departments' measures to zero for that month.
+A dormant department can't pass cost on. So if the method would charge it some, as for floor space that it keeps, the figures are refused, and the error says what to change:
+
+    'Training' is dormant, but 'Facilities' would charge it, so set its quantity in 'floor_space' to zero
+
+Nor is it a way out for those that serve it. Departments with no chain of services to a business unit are refused by name, whatever their order.
 
 ## The schedule
 

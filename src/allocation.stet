@@ -18,7 +18,7 @@ import ./matrix { Fractions }
 import ./rounding
 import ./services { Services, same_dead_ends, stepping_down_follows }
 import ./usage {
-  Usage, costs_of, has_no_dormant, is_dead_end, is_dormant, unused_is_closed, usage_of,
+  Usage, costs_of, has_no_dormant, is_dormant, is_fatal_charge, unused_is_closed, usage_of,
 }
 
 pub type Method =
@@ -48,6 +48,7 @@ pub type RoutingError =
   | unused_service(department: Text)
   | serve_only_one_another(departments: List<Text>)
   | no_way_to_a_unit(departments: List<Text>)
+  | charges_dormant(department: Text, provider: Text, measure: Text)
   | serves_only_cleared(department: Text)
 
 pub RoutingError is Shown {
@@ -59,6 +60,9 @@ pub RoutingError is Shown {
         "these support departments serve only one another: {quoted(departments)}"
       :no_way_to_a_unit(departments) =>
         "these support departments have no way to a business unit: {quoted(departments)}"
+      :charges_dormant(department, provider, measure) =>
+        "'{department}' is dormant, but '{provider}' would charge it, "
+          + "so set its quantity in '{measure}' to zero"
       :serves_only_cleared(department) =>
         "step-down has already cleared everyone that '{department}' serves, so list it earlier"
     }
@@ -127,8 +131,9 @@ pub fn chargeable_services(given: Company, method: Method) -> Services {
 
   check_no_closed_group(given, services)
   check_every_way_out(given, all, dormant)
-  if dormancy.find_dead_end(given, method, all, dormant) is some(at) {
-    fail RoutingError.unused_service(given.support[at].name)
+  if dormancy.find_dead_end(given, method, all, dormant) is some((at, from)) {
+    provider = given.support[from]
+    fail RoutingError.charges_dormant(given.support[at].name, provider.name, provider.allocate_by)
   }
 
   match method {

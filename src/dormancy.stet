@@ -9,7 +9,9 @@ import ./exact {
 }
 import ./exact_charges { ExactCharges, charges_are_unique }
 import ./services { Service, Services, is_within, same_dead_ends, stepping_down_follows }
-import ./usage { Usage, costs_of, has_no_dormant, is_dead_end, is_dormant, usage_of }
+import ./usage {
+  Usage, costs_of, has_no_dormant, is_dead_end, is_dormant, is_fatal_charge, usage_of,
+}
 
 // Flags the dormant departments. `all` has every service, even those that step-down leaves out.
 pub fn find_dormant(given: Company, all: Services) -> List<Bool> {
@@ -23,11 +25,17 @@ pub fn find_dormant(given: Company, all: Services) -> List<Bool> {
 }
 
 // Finds the first dormant department that's a dead end: the method charges it some cost, which it
-// can't pass on, or it's charged by a department that has no way to a business unit.
-pub fn find_dead_end(given: Company, method: Method, all: Services, dormant: [Bool]) -> Int? {
+// can't pass on, or it's charged by a department that has no way to a business unit. Returns
+// it, and then a department whose charge is the cause.
+pub fn find_dead_end(
+  given: Company,
+  method: Method,
+  all: Services,
+  dormant: [Bool],
+) -> (Size, Size)? {
   proved require all.follow(usage_of(given, :simultaneous)), flags_the_dormant(dormant, given)
-  claim if result is some(at) {
-    is_dead_end(given, method, at)
+  claim if result is some((at, provider)) {
+    is_dead_end(given, method, at) and is_fatal_charge(given, method, provider, at)
   } else {
     has_no_dead_end(given, method)
   }
@@ -52,7 +60,9 @@ pub fn find_dead_end(given: Company, method: Method, all: Services, dormant: [Bo
   for at, is_member in dormant {
     invariant every done in 0..at { not is_dead_end(given, method, done) }
 
-    if is_member and (has_cost[at] or is_served_by(trapped, at, charged)) { return at }
+    if not is_member { continue }
+    cause = find_provider(has_cost, at, charged) else find_provider(trapped, at, charged)
+    if cause is some(provider) { return (at, provider) }
   }
 
   none
@@ -62,13 +72,13 @@ pub fn find_dead_end(given: Company, method: Method, all: Services, dormant: [Bo
 fn reached_from(origins: [Bool], charged: Services) -> List<Bool> {
   proved require origins.size == charged.providers.size
   claim terminates
-  claim is_least_spread(result, origins, charged)
+  claim is_least_spread(result, origins, charged), is_fed(result, origins, charged)
 
   var reached = copy origins, followed = List.filled(origins.size, false)
   loop {
     decreases followed.count(is_followed => not is_followed)
     invariant followed.size == origins.size and is_within(origins, reached)
-    invariant serve_within(charged, followed, reached)
+    invariant serve_within(charged, followed, reached) and is_fed(reached, origins, charged)
     invariant every group: List<Bool> {
       if is_spread(group, origins, charged) { is_within(reached, group) }
     }
@@ -90,15 +100,20 @@ fn find_unfollowed(reached: [Bool], followed: [Bool]) -> Int? {
   none
 }
 
-fn is_served_by(group: [Bool], user: Size, charged: Services) -> Bool {
+// Finds the first member of the group that charges this user.
+fn find_provider(group: [Bool], user: Size, charged: Services) -> Size? {
   proved require group.size == charged.providers.size, user < group.size
-  claim result == has_provider_in(group, user, charged)
-
-  for provider, service in charged.providers {
-    if group[provider] and service.to_support[user] > 0 { return true }
+  claim if result is some(provider) {
+    provider < group.size and group[provider] and charged.providers[provider].to_support[user] > 0
+  } else {
+    not has_provider_in(group, user, charged)
   }
 
-  false
+  for provider, service in charged.providers {
+    if group[provider] and service.to_support[user] > 0 { return provider }
+  }
+
+  none
 }
 
 // The solver needs a way out of every department, so a dormant one gets an *outlet*, to the first

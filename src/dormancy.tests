@@ -59,28 +59,28 @@ test "a dormant department isn't named among those that serve only one another" 
 test "a dormant department is refused if it's charged any cost, however little" {
   given = company_of([(Money.units(each(1, -1, 60_000_000)), [0, 1, 1_000_000]), (0, [])], [0])
   method = each(Method.all)
-  expect allocate(given, method) fails RoutingError(:unused_service("S1"))
-  expect schedule(given, method) fails RoutingError(:unused_service("S1"))
+  expect allocate(given, method) fails RoutingError(:charges_dormant("S1", "S0", "m0"))
+  expect schedule(given, method) fails RoutingError(:charges_dormant("S1", "S0", "m0"))
 }
 
 test "a cost can reach a dormant department through others that cost nothing" {
   given =
     company_of([(0, [0, 0, 0, 1, 1]), (0, [1, 0, 0, 0, 1]), (5, [0, 1, 0, 0, 1]), (0, [])], [0])
-  expect allocate(given, :simultaneous) fails RoutingError(:unused_service("S3"))
+  expect allocate(given, :simultaneous) fails RoutingError(:charges_dormant("S3", "S0", "m0"))
   expect shares_of(given, :step_down) == [[0, 0, 5, 0]]
 }
 
 // The totals would add up, but neither department's shares would.
 test "a credit doesn't cancel a cost that's charged to a dormant department" {
   given = company_of([(100, [0, 0, 1, 1]), (-100, [0, 0, 1, 1]), (0, [])], [0])
-  expect allocate(given, each(Method.all)) fails RoutingError(:unused_service("S2"))
+  expect allocate(given, each(Method.all)) fails RoutingError(:charges_dormant("S2", "S0", "m0"))
 }
 
 test "step-down lets a dormant department use those that are listed after it" {
   given = company_of([(0, []), (90, [7, 0, 1, 2])], [0, 0])
   expect shares_of(given, :step_down) == [[0, 30], [0, 60]]
-  expect allocate(given, :simultaneous) fails RoutingError(:unused_service("S0"))
-  expect compare(given) fails RoutingError(:unused_service("S0"))
+  expect allocate(given, :simultaneous) fails RoutingError(:charges_dormant("S0", "S1", "m1"))
+  expect compare(given) fails RoutingError(:charges_dormant("S0", "S1", "m1"))
 }
 
 test "a dormant department may use one that has no cost to pass on" {
@@ -108,4 +108,14 @@ test "the errors about an unused department, and then a closed group, come befor
 
   support.push((1, []))
   expect allocate(company_of(support, [0]), method) fails RoutingError(:unused_service("S4"))
+}
+
+test "in step-down, a dormant department is no way out for one whose other users are cleared" {
+  var given =
+    company_of([(1, [0, 0, 0, 0, 1]), (0, [1, 0, 0, 1]), (0, [0, 0, 0, 1, 1]), (0, [])], [0])
+  expect allocate(given, :step_down) fails RoutingError(:charges_dormant("S3", "S1", "m1"))
+
+  // A charge that carries some cost is named first.
+  given.support[2].direct_cost = 1
+  expect allocate(given, :step_down) fails RoutingError(:charges_dormant("S3", "S2", "m2"))
 }

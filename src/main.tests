@@ -285,8 +285,9 @@ test "a dormant department that keeps its floor space stops the run" with scenar
   input = dormant_example("comparison.json")
     .replace(`"Computing": 1600`, `"Training": 500, "Computing": 1600`)
   with_tool(() => {
-    expect run_command(command, input: input)
-      == refusal("no other department uses 'Training', so its cost has nowhere to go")
+    expect run_command(command, input: input) == refusal(
+      "'Training' is dormant, but 'Facilities' would charge it, so set its quantity in 'floor_space' to zero"
+    )
   })
 }
 

@@ -141,6 +141,13 @@ fn Model.reaches_a_unit(self, method: Method, origin: Int) -> Bool {
   units.any(unit => @leads_to(method, origin, unit, @support_count))
 }
 
+fn Model.holds_cost(self, method: Method, holder: Int) -> Bool {
+  any origin, department in @given.support {
+    department.direct_cost != 0
+      and (origin == holder or @leads_to(method, origin, holder, @support_count))
+  }
+}
+
 // Whether a chain of charges leads to it from a department that has a cost, or no way to a unit.
 fn Model.is_dead_end(self, method: Method, dormant: Int) -> Bool {
   for origin, department in @given.support {
@@ -170,7 +177,11 @@ fn Model.refusal(self, method: Method) -> RoutingError? {
   if not stranded.is_empty() { return :no_way_to_a_unit(stranded.map(at => @names[at])) }
 
   if dormant.first_where(at => @is_dead_end(method, at)) is some(at) {
-    return :unused_service(@names[at])
+    chargers = providers.filter(provider => @charges(method, provider, at))
+    cause = chargers.first_where(provider => @holds_cost(method, provider))
+      else chargers.first_where(provider => not @reaches_a_unit(method, provider))
+      else panic("some charge makes it a dead end")
+    return :charges_dormant(@names[at], @names[cause], @given.support[cause].allocate_by)
   }
 
   if method == :step_down

@@ -20,6 +20,13 @@ pub spec fn RoutingError.is_true_of(self, given: Company, method: Method) -> Boo
     :unused_service(department) => names_unused(department, given, usage_of(given, :simultaneous))
     :serve_only_one_another(departments) => names_just(departments, given, closed_members(given))
     :no_way_to_a_unit(departments) => names_just(departments, given, those_with_no_way(given))
+    :charges_dormant(department, provider, measure) => any at, user in given.support {
+      user.name == department and any from, origin in given.support {
+        origin.name == provider
+          and origin.allocate_by == measure
+          and is_fatal_charge(given, method, from, at)
+      }
+    }
     :serves_only_cleared(department) => method == :step_down
       and names_unused(department, given, usage_of(given, :step_down))
       and every at in 0..given.support.size {

@@ -145,6 +145,16 @@ pub spec fn is_dead_end(given: Company, method: Method, department: Int) -> Bool
       })
 }
 
+// Whether the method has the provider charge a dormant department directly, when the provider holds
+// some cost or has no way to a unit.
+pub spec fn is_fatal_charge(given: Company, method: Method, provider: Int, user: Int) -> Bool {
+  used = usage_of(given, method)
+  is_dormant(given, user)
+    and 0 <= provider < given.support.size
+    and used.quantities[provider][user] != 0
+    and (not used.gets_no_cost(provider, costs_of(given)) or used.is_trapped(provider))
+}
+
 pub proof fn unused_is_closed(used: Usage, provider: Int) {
   require used.is_unused(provider), used.quantities.size <= 1 << 48
   claim used.has_closed_group()

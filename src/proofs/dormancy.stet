@@ -38,6 +38,13 @@ spec fn has_provider_in(group: [Bool], user: Int, charged: Services) -> Bool {
     }
 }
 
+// Whether each member is an origin, or is served by another.
+spec fn is_fed(group: [Bool], origins: [Bool], charged: Services) -> Bool {
+  origins.size == group.size and every at, is_member in group {
+    if is_member { origins[at] or has_provider_in(group, at, charged) }
+  }
+}
+
 proof fn same_uses(charged: Services, used: Usage) {
   require charged.follow(used)
   claim every provider, service in charged.providers {
@@ -59,14 +66,24 @@ proof fn these_are_the_dead_ends(
   spec used = usage_of(given, method)
 
   require charged.follow(used), origins == costs_of(given).map(cost => cost != 0)
-  require is_least_spread(has_cost, origins, charged), charged.is_closed(trapped)
+  require is_least_spread(has_cost, origins, charged), is_fed(has_cost, origins, charged)
+  require charged.is_closed(trapped)
   require every group: List<Bool> {
     if charged.is_closed(group) { is_within(group, trapped) }
   }
 
   claim every at in 0..given.support.size {
     is_dead_end(given, method, at)
-      == (is_dormant(given, at) and (has_cost[at] or has_provider_in(trapped, at, charged)))
+      == (is_dormant(given, at)
+        and (has_provider_in(has_cost, at, charged) or has_provider_in(trapped, at, charged)))
+  }
+
+  claim every provider, service in charged.providers {
+    every at, weight in service.to_support {
+      if is_dormant(given, at) and weight > 0 and (has_cost[provider] or trapped[provider]) {
+        is_fatal_charge(given, method, provider, at)
+      }
+    }
   }
 
   same_dead_ends(charged, used)
