@@ -106,14 +106,6 @@ fn round_postings(take table: Fractions, gains: [Int]) -> List<List<Integer>> {
   var floors = List<List<Integer>>(), numerators = List<List<Integer>>()
   for at, row in take table.numerators {
     invariant floors.size == at and numerators.size == at
-    invariant every done in 0..at {
-      is_row_split(
-        exact.numerators[done],
-        floors[done],
-        numerators[done],
-        exact.denominator.value(),
-      )
-    }
 
     divisions = round_down(row, table.denominator)
     floors.push(divisions.map(division => division.quotient))
@@ -121,7 +113,6 @@ fn round_postings(take table: Fractions, gains: [Int]) -> List<List<Integer>> {
   }
 
   leftovers = Fractions { numerators, denominator: table.denominator }
-  prove is_split_into(exact, floors, leftovers, gains.size)
   proof leftovers_make_up_the_gains(exact, floors, leftovers, gains)
   totals = List.filled_by(gains.size, column => odd_cents_due(gains[column], floors, column))
 

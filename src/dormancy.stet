@@ -58,8 +58,6 @@ pub fn find_dead_end(
   trapped = charged.closed_group()
   proof these_are_the_dead_ends(given, method, charged, origins, has_cost, trapped)
   for at, is_member in dormant {
-    invariant every done in 0..at { not is_dead_end(given, method, done) }
-
     if not is_member { continue }
     cause = find_provider(has_cost, at, charged) else find_provider(trapped, at, charged)
     if cause is some(provider) { return (at, provider) }

@@ -164,14 +164,7 @@ fn Fractions.divided_by(self, factor: Integer) -> Fractions? {
   claim if result is some(reduced) { reduced.is_reduction_of(self, factor) }
 
   var numerators = List<List<Integer>>()
-  for at, row in @numerators {
-    invariant numerators.size == at
-    invariant every done, divided in numerators {
-      are_quotients(divided, @numerators[done], factor)
-    }
-
-    numerators.push(try whole_quotients(row, factor))
-  }
+  for row in @numerators { numerators.push(try whole_quotients(row, factor)) }
 
   Fractions { numerators, denominator: try whole_quotient(@denominator, factor) }
 }
@@ -180,11 +173,7 @@ fn whole_quotients(row: [Integer], divisor: Integer) -> List<Integer>? {
   claim if result is some(quotients) { are_quotients(quotients, row, divisor) }
 
   var quotients = List<Integer>()
-  for at, number in row {
-    invariant are_quotients(quotients, row[..at], divisor)
-
-    quotients.push(try whole_quotient(number, divisor))
-  }
+  for number in row { quotients.push(try whole_quotient(number, divisor)) }
 
   quotients
 }

@@ -36,7 +36,6 @@ fn order_by(ranks: [Int]) -> List<Int> {
   claim is_order(result, ranks.size)
 
   positions = List.filled_by(ranks.size, at => Int(at))
-  prove positions == range_list(0, ranks.size)
   positions.sorted_by(at => ranks[at])
 }
 

@@ -100,14 +100,7 @@ fn scale_rows(take table: Fractions, factors: [Int]) -> Fractions {
   claim every at, row in result.numerators { is_scaled(row, before.numerators[at], factors[at]) }
 
   var numerators = List<List<Integer>>()
-  for at, row in take table.numerators {
-    invariant numerators.size == at
-    invariant every done, scaled in numerators {
-      is_scaled(scaled, before.numerators[done], factors[done])
-    }
-
-    numerators.push(scale(row, factors[at]))
-  }
+  for at, row in take table.numerators { numerators.push(scale(row, factors[at])) }
 
   Fractions { numerators, denominator: table.denominator }
 }

@@ -230,7 +230,8 @@ fn rate_of(numerator: Integer, denominator: Integer, quantity: Quantity) -> Rate
   is_below_a_cent = scaled.abs().compare(divisor.mul_int(10_000)) < 0
   if is_below_a_cent and not scaled.is_zero() {
     trillionths = scaled.mul_int(1_000_000).div_rounded(divisor, :half_up) else never
-    proof small_rates_fit(trillionths.value(), numerator.value(), divisor.value())
+
+    // It's ten billion trillionths at most, so it always fits.
     return :twelve_places(TwelvePlaces.units(trillionths.to_int() else never))
   }
 

@@ -31,12 +31,6 @@ proof fn posting_keeps_gains(charges: [List<Integer>], postings: [List<Integer>]
   claim every column in 0..columns { column_total(postings, column) == gain_from(charges, column) }
 }
 
-spec fn is_row_split(row: [Integer], floors: [Integer], leftovers: [Integer], cent: Int) -> Bool {
-  floors.size == row.size and leftovers.size == row.size and every at, leftover in leftovers {
-    0 <= leftover.value() < cent and row[at].value() == floors[at].value() * cent + leftover.value()
-  }
-}
-
 spec fn is_split_into(
   exact: Fractions,
   floors: [List<Integer>],

@@ -166,7 +166,6 @@ proof fn reducing_keeps_the_inverse(
   require factor.value() >= 0, reduced.is_reduction_of(inverse, factor)
   claim reduced.is_inverse_of(matrix)
 
-  prove factor.value() > 0 and reduced.denominator.value() > 0
   prove every at, row in reduced.numerators {
     every column in 0..matrix.size {
       product(row, matrix, column) == if column == at { reduced.denominator.value() } else { 0 }

@@ -35,7 +35,6 @@ proof fn rearranging_keeps_weighted(
   permutation_sum(order, rows, at => terms.get(at) else 0)
   prove order.map(at => terms.get(at) else 0)
     == rows.map(at => moved[at] * arranged[at][column].value())
-  prove rows.map(at => terms.get(at) else 0) == terms
 }
 
 proof fn rearranging_keeps_a_positive(

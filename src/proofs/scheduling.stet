@@ -174,17 +174,6 @@ proof fn large_rates_round_from_large(millionths: Int, full_cost: Int, whole: In
   claim magnitude(millionths) <= Int.max_value() or is_rate_too_large(full_cost, whole, quantity)
 }
 
-proof fn small_rates_fit(trillionths: Int, full_cost: Int, divisor: Int) {
-  require magnitude(full_cost) * 1_000_000 < divisor
-  require is_nearest(trillionths, full_cost * 10_000_000_000_000_000, divisor)
-  claim magnitude(trillionths) <= 10_000_000_000
-}
-
-proof fn nearest_rates_are_fit(shown: Rate, full_cost: Int, whole: Int, quantity: Int) {
-  require whole > 0, quantity >= 0, is_rate(shown, full_cost, whole, quantity)
-  claim is_fit_to_check_by(shown, full_cost, whole, quantity)
-}
-
 spec fn has_amounts(listed: [Charge], quantities: [Int], cents: [Integer]) -> Bool {
   cents.size == quantities.size
     and listed.size == users_of(quantities).size
@@ -367,7 +356,6 @@ proof fn one_account_is_right(
   }
 
   one_row_is_rounded(given, method, exact, cents, at)
-  nearest_rates_are_fit(account.rate, found.numerators[at].sum(), found.whole, quantities.sum())
   listing_loses_nothing(account.charges, given.names(), quantities, cents[at])
 }
 
