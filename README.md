@@ -106,9 +106,30 @@ fn main() {
 }
 ```
 
-`compare(company)` returns both allocations and their difference. `schedule(company, method)` returns the schedule's figures. A `Rate` there is `:six_places(number)` or `:twelve_places(number)`, where the number is a Decimal. It prints with all its places, and in JSON it's a plain number that reads back the same. Each call fails with an `InputError` for a mistake in the figures, or a `RoutingError` if some cost can't reach a business unit. `schedule` can also fail with a `LimitError`, for a figure that's too large. [cost_allocation.stet](cost_allocation.stet) lists the whole interface, and [NOTES.md](NOTES.md) has the finer rules.
+`compare(company)` returns both allocations and their difference. `schedule(company, method)` returns the schedule's figures. A `Rate` there is `:six_places(number)` or `:twelve_places(number)`, where the number is a Decimal. It prints with all its places, and in JSON it's a plain number that reads back the same. Each call fails with an `InputError` for a mistake in the figures, or a `RoutingError` if some cost can't reach a business unit. Each has a case for each reason, with the names in it, such as `:no_way_to_a_unit(departments)` and `:charges_dormant(department, provider, measure)`. `schedule` can also fail with a `LimitError`, for a figure that's too large. [cost_allocation.stet](cost_allocation.stet) lists the whole interface, and [NOTES.md](NOTES.md) has the finer rules.
 
-With every department serving every other, a comparison takes about 0.1 s for 30 support departments and 200 units, and 6 s for 100 and 1,000. The time grows with roughly the fourth to fifth power of the number of support departments, so 200 take 15 s or more. It's the same whenever most of them can reach one another through chains of services. If each serves only a few others, and those that serve one another form small groups, 600 take about a second. A schedule takes about as long as a comparison, or up to half as long again.
+## Time and memory
+
+These are for a comparison, on one core. The order of the list makes little difference.
+
+| Support departments | Units | Each one serves | Time | Memory |
+|-|-|-|-|-|
+| 30 | 200 | every other department | 0.1 s | 0.01 GB |
+| 100 | 1,000 | every other department | 4 s | 0.1 GB |
+| 200 | 20 | every other department | 30 s | 0.1 GB |
+| 600 | 20 | three units, and its team of five | 1 s | 0.1 GB |
+| 600 | 20 | three units, its team of five, and a department in a later team | 12 s | 0.3 GB |
+| 600 | 20 | three units, and any three later departments, or any three earlier ones | 2 s | 0.15 GB |
+| 600 | 1,000 | the same | 15 s | 0.25 GB |
+| 600 | 20 | three units, and the next three departments | 6 s | 0.5 GB |
+| 2,000 | 20 | three units | 8 s | 0.7 GB |
+| 30 | 20,000 | every unit, by one measure of revenue | 10 s | 0.3 GB |
+| 600 | 1,000 | every unit, by one measure of revenue | 6 s | 0.25 GB |
+| 600 | 1,000 | every unit, by a measure of revenue of its own | 15 s | 1.6 GB |
+
+- The revenues are in the millions, with cents, and the other quantities are whole numbers up to 5,000. With revenues in place of those, expect up to three times the time and twice the memory.
+- Where most support departments can reach one another through chains of services, the time grows with roughly the fourth to fifth power of their number. About a hundred is the practical limit.
+- A schedule takes up to half as long again as a comparison, and up to twice the memory.
 
 ## How sure it is
 
@@ -124,8 +145,9 @@ The claims are on the public `allocate`, `compare` and `schedule`, in [cost_allo
   - They have a mistake, such as a repeated name, an unknown measure or a negative quantity.
   - The method leaves a support department with no way to a business unit, and that department isn't dormant.
   - The method would pass some cost to a dormant department.
-- The reason for a refusal is true. A dormant department is named only if cost would reach it, or if it's charged by a department with no way to a unit.
+- The reason for a refusal is true. A dormant department is named only as dormant, with a department that charges it directly by that method, and that one's measure. That department holds some cost, or the method leaves it no way to a unit.
 - The error for departments that serve only one another names all of them, and also any department whose services lead only to them. It names no others.
+- The error for having no way to a business unit names, in order, just the support departments that aren't dormant and have no chain of services to one. "List it earlier" is said only if there are none.
 - A comparison has each method's own answer under its name, and each difference is the simultaneous amount minus the step-down one. The differences between the totals add up to zero. It's refused exactly when one of the methods is.
 - The library's own code can always solve the equations and place every odd cent, and none of its indexes or sums goes out of range. How long that takes isn't proved.
 
@@ -143,15 +165,17 @@ The claims are on the public `allocate`, `compare` and `schedule`, in [cost_allo
 - It isn't proved that those packages never panic, or that the search for the closest rounding ends. That search is the minimum-cost flow from `graph`. It also isn't proved that memory and the stack suffice. The search for odd cents can go one call deeper for each support department.
 - Two panics are written in the library. One is for a table of about a billion shares or more, which that flow can't hold. The other is in `Allocation.total`, for hand-built totals whose sum is too large for `Money`.
 
-**Checked on every call:** the search for the closest rounding proposes which shares or charges to round up so that they move least. Its proposal is used only if it keeps every total, or in a schedule, if every support department clears and no unit is out by more than a cent. Otherwise a proved rounding is used, so nothing above depends on that search being right.
+**Checked on every call:** the search for the closest rounding proposes which shares or charges to round up so that they move least. Its proposal is used only if it keeps every total, or in a schedule, if every support department clears and no unit is out by more than a cent. Otherwise a proved rounding is used, so nothing above depends on that search being right. Likewise, the common factor that shortens the solver's fractions is used only if it divides them all.
 
 **Only tested:**
 - Which units get the odd cents, and that the shares are rounded as closely as they can be. A model that tries every rounding judges generated companies and tables.
 - That a schedule has the fewest roundings, and then the closest charges. A model tries every rounding of small ones, and a script searches large ones for any change that would be better.
 - That a full cost which rounds down to the limit is allowed.
 - Which error is reported when several are true, that the schedule picks the same one as the report, and the errors' wording.
+- That some order gets a step-down answer whenever an error says "list it earlier". A test tries every order of small companies.
 - That adding dormant departments moves no odd cent among the others.
-- How long a call takes, and only for some shapes of company. [REVIEWS.md](REVIEWS.md) has one that takes minutes.
+- How much time and memory a call takes, and only for some shapes of company.
+- That a schedule reads back from its JSON, with each rate's places.
 - The command: reading JSON, the printed table and JSON, and the exit codes.
 
-The tests also compare both methods, and their schedules, with a textbook model, on generated companies with up to five support departments and five units, with and without dormant ones, and with costs and quantities up to their limits. A script checks larger companies against Python's fractions, and limits their time: 30 support departments that serve one another, with 200 units for a schedule, up to 600 that each serve only a few, and 300 that are dormant.
+The tests also compare both methods, and their schedules, with a textbook model, on generated companies with up to five support departments and five units, with and without dormant ones, and with costs and quantities up to their limits. A script checks larger companies against Python's fractions, and limits their time: 30 support departments that serve one another, with 200 units for a schedule, up to 600 that each serve only a few, and 300 that are dormant. Another checks that six shapes of company take about as long when they're reversed or shuffled, and a third that 600 support departments with 1,000 units fit in 1 GB, for three mixes of measures.

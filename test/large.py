@@ -10,7 +10,7 @@ from fractions import Fraction
 
 CENT = Fraction(1, 100)
 
-# No company here needs more than about two seconds, so this leaves room for a slow machine.
+# No company here needs more than about three seconds, so this leaves room for a slow machine.
 CPU_SECONDS = 15
 
 

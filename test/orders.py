@@ -1,5 +1,5 @@
 #!/usr/bin/env python3
-"""Checks that the built program's time doesn't depend on the order of the support departments."""
+"""Checks that the built program's time hardly depends on the order of the support departments."""
 import json
 import random
 import resource
