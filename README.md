@@ -129,7 +129,7 @@ These are for a comparison, on one core. The order of the list makes little diff
 
 - The revenues are in the millions, with cents, and the other quantities are whole numbers up to 5,000. With revenues in place of those, expect up to three times the time and twice the memory.
 - Where most support departments can reach one another through chains of services, the time grows with roughly the fourth to fifth power of their number. About a hundred is the practical limit.
-- A schedule takes up to half as long again as a comparison, and up to twice the memory.
+- A schedule takes up to twice the time and memory of a comparison.
 
 ## How sure it is
 
