@@ -1,21 +1,37 @@
 // These tests run the real main on a simulated machine.
 import server/scenarios { CommandResult, run_command }
 
-const example: [u8] = embed "../examples/company.json"
-const example_report: [u8] = embed "../examples/company.txt"
+const examples = embed "../examples/"
 
-fn with_tool(scene: fn()) {
-  scenarios.run(main, autostart: false, files: [("company.json", example.utf8_lossy())], scene)
+fn example(path: Str) -> Text {
+  (_, contents) = examples.first_where(((file, _)) => file == path) else panic("no such example")
+  contents.utf8_lossy()
 }
 
-// The example, with some of its text replaced.
+fn with_tool(scene: fn()) {
+  scenarios.run(main, autostart: false, files: [("company.json", example("company.json"))], scene)
+}
+
+// The main example, with some of its text replaced.
 fn edited(edits: [(Str, Str)]) -> Text {
-  var input = example.utf8_lossy()
+  var input = example("company.json")
   for (from, to) in edits { input = input.replace(from, to) }
   input
 }
 
 fn run_edited(edits: [(Str, Str)]) -> CommandResult { run_command("-", input: edited(edits)) }
+
+fn run_example(input: Str, options: Str = "") -> CommandResult {
+  run_command("{options} -".trim(), input: example(input))
+}
+
+// It also checks that examples/README.md gives users the same options.
+fn expect_output(input: Str, options: Str, output: Str) {
+  expect run_example(input, options) == CommandResult { stdout: example(output) }
+
+  cell = if options.is_empty() { " " } else { " `{options}` " }
+  expect example("README.md").contains("| {input} |{cell}| {output} |")
+}
 
 fn refusal(message: Str) -> CommandResult {
   CommandResult { exit_code: 1, stderr: "allocate: {message}\n" }
@@ -26,7 +42,8 @@ const no_tickets_from_units = (`, "Retail": 1600, "Wholesale": 200`, "")
 
 test "both methods are compared by default" with scenarios {
   with_tool(() => {
-    expect run_command("company.json") == CommandResult { stdout: example_report.utf8_lossy() }
+    expect run_command("company.json") == CommandResult { stdout: example("company.txt") }
+    expect_output("company.json", "", "company.txt")
   })
 }
 
@@ -43,7 +60,7 @@ test "one method can be chosen" with scenarios {
 }
 
 test "the JSON holds the library's answers" with scenarios {
-  given = json.decode<Company>(example)
+  given = json.decode<Company>(example("company.json"))
   with_tool(() => {
     both = run_command("company.json --json").stdout
     expect json.decode<cost_allocation.Comparison>(both) == compare(given)
@@ -109,7 +126,7 @@ test "each kind of mistake in the figures has its own message" with scenarios {
 test "a name can't add a line to the report" with scenarios {
   with_tool(() => {
     output = run_edited([("Retail", `Re\ntail`)]).stdout
-    expect output.count("\n") == example_report.utf8_lossy().count("\n")
+    expect output.count("\n") == example("company.txt").count("\n")
   })
 }
 
@@ -122,17 +139,9 @@ test "a missing file or a wrong option exits with 2" with scenarios {
 }
 
 test "damaged input is refused or allocated, without a panic" (position: u16, byte: u8) {
-  var input = copy example
-  input[Int(position) % example.size] = byte
+  var input = copy example("company.json").bytes
+  input[Int(position) % input.size] = byte
   _ = report.of_comparison(compare(json.decode_strict<Company>(input))) catch _ { return }
-}
-
-const schedule_examples = embed "../examples/schedules/"
-
-fn schedule_example(name: Str) -> Text {
-  (_, contents) =
-    schedule_examples.first_where(((file, _)) => file == name) else panic("no such example")
-  contents.utf8_lossy()
 }
 
 fn run_schedule(method: Str, input: Str) -> CommandResult {
@@ -142,7 +151,8 @@ fn run_schedule(method: Str, input: Str) -> CommandResult {
 test "a schedule is printed in place of the report" with scenarios {
   with_tool(() => {
     expect run_command("company.json --schedule --method simultaneous")
-      == CommandResult { stdout: schedule_example("company.txt") }
+      == CommandResult { stdout: example("schedules/company.txt") }
+    expect_output("company.json", "--schedule --method simultaneous", "schedules/company.txt")
   })
 }
 
@@ -150,20 +160,18 @@ test "a schedule shows credits, odd cents and roundings" with scenarios {
   (name, method) =
     each(("credit", "step-down"), ("odd_cents", "simultaneous"), ("rounding", "step-down"))
   with_tool(() => {
-    expect run_schedule(method, schedule_example("{name}.json"))
-      == CommandResult { stdout: schedule_example("{name}.txt") }
+    expect_output("schedules/{name}.json", "--schedule --method {method}", "schedules/{name}.txt")
   })
 }
 
 test "a rate below 0.01 has twelve places, in the table and in the JSON" with scenarios {
-  (name, options) = each(
-    ("small_rate", "simultaneous"),
-    ("mixed_rates", "simultaneous"),
-    ("small_rate_edges", "step-down --json"),
+  (name, options, ending) = each(
+    ("small_rate", "--schedule --method simultaneous", "txt"),
+    ("mixed_rates", "--schedule --method simultaneous", "txt"),
+    ("small_rate_edges", "--schedule --method step-down --json", "output.json"),
   )
   with_tool(() => {
-    expect run_schedule(options, schedule_example("{name}.json"))
-      == CommandResult { stdout: schedule_example("{name}.txt") }
+    expect_output("schedules/{name}.json", options, "schedules/{name}.{ending}")
   })
 }
 
@@ -229,7 +237,7 @@ test "a schedule by step-down never charges a cleared department" with scenarios
 
 test "a figure that's too large for a schedule is named by its department" with scenarios {
   with_tool(() => {
-    expect run_schedule("simultaneous", schedule_example("too_large.json"))
+    expect run_example("refused/too_large.json", "--schedule --method simultaneous")
       == refusal("'Facilities' has an amount beyond the limit of 92233720368547758.07")
     expect run_schedule("step-down", edited([("116000", "9e16")]))
       == refusal("'Computing' has a rate beyond the limit of 9223372036854.775807")
@@ -246,43 +254,33 @@ test "a large rate has commas, and a name can't add a line to the schedule" with
   })
 }
 
-const dormant_examples = embed "../examples/dormant/"
-
-fn dormant_example(name: Str) -> Text {
-  (_, contents) =
-    dormant_examples.first_where(((file, _)) => file == name) else panic("no such example")
-  contents.utf8_lossy()
-}
-
 test "a dormant department keeps its lines in each table, and in the JSON" with scenarios {
-  (name, command) = each(
-    ("comparison", "-"),
-    ("several", "--method step-down --json -"),
-    ("schedule", "--schedule --method simultaneous -"),
-    ("all", "--schedule --method step-down --json -"),
+  (name, options, ending) = each(
+    ("comparison", "", "txt"),
+    ("several", "--method step-down --json", "output.json"),
+    ("schedule", "--schedule --method simultaneous", "txt"),
+    ("all", "--schedule --method step-down --json", "output.json"),
   )
   with_tool(() => {
-    expect run_command(command, input: dormant_example("{name}.json"))
-      == CommandResult { stdout: dormant_example("{name}.txt") }
+    expect_output("dormant/{name}.json", options, "dormant/{name}.{ending}")
   })
 }
 
 test "a credit, a cleared user or a missing measure still stops the run" with scenarios {
   with_tool(() => {
-    expect run_command("--method simultaneous -", input: dormant_example("credit.json"))
+    expect run_example("refused/unused_credit.json", "--method simultaneous")
       == refusal("no other department uses 'Canteen', so its cost has nowhere to go")
-    expect run_command("--method step-down -", input: dormant_example("cleared_user.json"))
-      == refusal(
-        "step-down has already cleared everyone that 'Training' serves, so list it earlier"
-      )
-    expect run_command("-", input: dormant_example("no_measure.json"))
+    expect run_example("refused/cleared_user.json", "--method step-down") == refusal(
+      "step-down has already cleared everyone that 'Training' serves, so list it earlier"
+    )
+    expect run_example("refused/no_measure.json")
       == refusal("'Training' is allocated by 'courses', which isn't one of the measures")
   })
 }
 
 test "a dormant department that keeps its floor space stops the run" with scenarios {
   command = each("-", "--schedule --method step-down -", "--schedule --method simultaneous -")
-  input = dormant_example("comparison.json")
+  input = example("dormant/comparison.json")
     .replace(`"Computing": 1600`, `"Training": 500, "Computing": 1600`)
   with_tool(() => {
     expect run_command(command, input: input) == refusal(
@@ -292,24 +290,25 @@ test "a dormant department that keeps its floor space stops the run" with scenar
 }
 
 test "departments with no way to a unit are named, and not told to move" with scenarios {
-  command = each("-", "--method simultaneous -", "--schedule --method step-down -")
+  options = each("", "--method simultaneous", "--schedule --method step-down")
   (name, departments) =
     each(("no_way", "'Facilities', 'Computing'"), ("no_way_or_cost", "'Canteen'"))
   with_tool(() => {
-    expect run_command(command, input: dormant_example("{name}.json"))
+    expect run_example("refused/{name}.json", options)
       == refusal("these support departments have no way to a business unit: {departments}")
   })
 }
 
 test "the refusal of a dormant department says which quantity to change" with scenarios {
   with_tool(() => {
-    expect run_command("-", input: dormant_example("charged.json")) == refusal(
+    expect run_example("refused/dormant_charged.json") == refusal(
       "'Training' is dormant, but 'Facilities' would charge it, so set its quantity in 'floor_space' to zero"
     )
 
     // Canteen has no cost to pass on, and Computing comes too late to charge it.
-    expect run_schedule("step-down", dormant_example("charged_in_turn.json")) == refusal(
-      "'Training' is dormant, but 'Security' would charge it, so set its quantity in 'badges' to zero"
-    )
+    expect run_example("refused/dormant_charged_in_turn.json", "--schedule --method step-down")
+      == refusal(
+        "'Training' is dormant, but 'Security' would charge it, so set its quantity in 'badges' to zero"
+      )
   })
 }
