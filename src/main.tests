@@ -21,6 +21,10 @@ fn edited(edits: [(Str, Str)]) -> Text {
 
 fn run_edited(edits: [(Str, Str)]) -> CommandResult { run_command("-", input: edited(edits)) }
 
+fn run_schedule(method: Str, input: Str) -> CommandResult {
+  run_command("--schedule --method {method} -", input: input)
+}
+
 fn run_example(input: Str, options: Str = "") -> CommandResult {
   run_command("{options} -".trim(), input: example(input))
 }
@@ -39,6 +43,8 @@ fn refusal(message: Str) -> CommandResult {
 
 const no_floor_space_for_units = (`, "Retail": 2400, "Wholesale": 4000`, "")
 const no_tickets_from_units = (`, "Retail": 1600, "Wholesale": 200`, "")
+
+// The report.
 
 test "both methods are compared by default" with scenarios {
   with_tool(() => {
@@ -72,54 +78,15 @@ test "the JSON holds the library's answers" with scenarios {
   })
 }
 
-test "costs that can't reach a business unit are explained" with scenarios {
-  with_tool(() => {
-    expect run_edited([no_floor_space_for_units, no_tickets_from_units])
-      == refusal("these support departments serve only one another: 'Facilities', 'Computing'")
-    expect run_edited([no_tickets_from_units]) == refusal(
-      "step-down has already cleared everyone that 'Computing' serves, so list it earlier"
-    )
-    expect run_edited([no_tickets_from_units, (`"Facilities": 200`, "")])
-      == refusal("no other department uses 'Computing', so its cost has nowhere to go")
-  })
-}
-
-test "mistakes in the input are explained, and never rounded or skipped" with scenarios {
-  with_tool(() => {
-    expect run_edited([(`"Retail": 1600`, `"Retial": 1600`)])
-      == refusal("the measure 'tickets' lists 'Retial', which isn't a department")
-    expect run_edited([("600000", "1.005")])
-      == refusal(`"support[0].direct_cost": must have at most 2 digits after the point`)
-    expect run_edited([(`"Retail": 2400`, `"Computing": 2400`)])
-      == refusal(`"measures.floor_space.Computing": appears twice`)
-  })
-}
-
-test "a bad quantity is named by its measure and department, even on one line" with scenarios {
-  (quantity, reason) = each(
-    ("0.3333333", "must have at most 6 digits after the point"),
-    ("1e13", "is out of range"),
-    ("null", "is null"),
+test "a dormant department keeps its lines in each table, and in the JSON" with scenarios {
+  (name, options, ending) = each(
+    ("comparison", "", "txt"),
+    ("several", "--method step-down --json", "output.json"),
+    ("schedule", "--schedule --method simultaneous", "txt"),
+    ("all", "--schedule --method step-down --json", "output.json"),
   )
   with_tool(() => {
-    expect run_edited([("\n", ""), ("2400", quantity)])
-      == refusal("\"measures.floor_space.Retail\": {reason}")
-  })
-}
-
-test "each kind of mistake in the figures has its own message" with scenarios {
-  with_tool(() => {
-    expect run_command("-", input: `{"support": [], "business_units": [], "measures": {}}`)
-      == refusal("there are no business units to receive the costs")
-    expect run_edited([("Wholesale", " ")]) == refusal("a department's name is blank")
-    expect run_edited([("Wholesale", "retail")])
-      == refusal("more than one department is named 'retail'")
-    expect run_edited([(`"tickets"}`, `"calls"}`)])
-      == refusal("'Computing' is allocated by 'calls', which isn't one of the measures")
-    expect run_edited([("2400", "-0.000001")])
-      == refusal("the measure 'floor_space' is negative for 'Retail'")
-    expect run_edited([("600000", "92233720368547758.07")])
-      == refusal("the direct costs, ignoring signs, add up to more than 92233720368547758.07")
+    expect_output("dormant/{name}.json", options, "dormant/{name}.{ending}")
   })
 }
 
@@ -130,23 +97,7 @@ test "a name can't add a line to the report" with scenarios {
   })
 }
 
-test "a missing file or a wrong option exits with 2" with scenarios {
-  with_tool(() => {
-    expect run_command("x")
-      == CommandResult { exit_code: 2, stderr: "allocate: \"x\": no such file or folder\n" }
-    expect run_command("company.json --method direct").exit_code == 2
-  })
-}
-
-test "damaged input is refused or allocated, without a panic" (position: u16, byte: u8) {
-  var input = copy example("company.json").bytes
-  input[Int(position) % input.size] = byte
-  _ = report.of_comparison(compare(json.decode_strict<Company>(input))) catch _ { return }
-}
-
-fn run_schedule(method: Str, input: Str) -> CommandResult {
-  run_command("--schedule --method {method} -", input: input)
-}
+// The schedule.
 
 test "a schedule is printed in place of the report" with scenarios {
   with_tool(() => {
@@ -198,6 +149,24 @@ test "a schedule can be printed as JSON" with scenarios {
   })
 }
 
+test "a large rate has commas, and a name can't add a line to the schedule" with scenarios {
+  with_tool(() => {
+    output = run_schedule("step-down", edited([("600000", "6e7"), ("Retail", `Re\ntail`)])).stdout
+    expect output.contains(" 8,000  7,500.000000  60,000,000.00\n")
+    expect output.count("\n") == run_schedule("step-down", edited([])).stdout.count("\n")
+  })
+}
+
+// Wrong options.
+
+test "a missing file or a wrong option exits with 2" with scenarios {
+  with_tool(() => {
+    expect run_command("x")
+      == CommandResult { exit_code: 2, stderr: "allocate: \"x\": no such file or folder\n" }
+    expect run_command("company.json --method direct").exit_code == 2
+  })
+}
+
 test "a schedule needs a method, whatever the file holds" with scenarios {
   with_tool(() => {
     for ran in [run_command("company.json --schedule"), run_command("--schedule -", input: "")] {
@@ -206,6 +175,122 @@ test "a schedule needs a method, whatever the file holds" with scenarios {
     }
   })
 }
+
+// Mistakes in the figures.
+
+test "each kind of mistake in the figures has its own message" with scenarios {
+  with_tool(() => {
+    expect run_command("-", input: `{"support": [], "business_units": [], "measures": {}}`)
+      == refusal("there are no business units to receive the costs")
+    expect run_edited([("Wholesale", " ")]) == refusal("a department's name is blank")
+    expect run_edited([("Wholesale", "retail")])
+      == refusal("more than one department is named 'retail'")
+    expect run_edited([(`"tickets"}`, `"calls"}`)])
+      == refusal("'Computing' is allocated by 'calls', which isn't one of the measures")
+    expect run_edited([("2400", "-0.000001")])
+      == refusal("the measure 'floor_space' is negative for 'Retail'")
+    expect run_edited([("600000", "92233720368547758.07")])
+      == refusal("the direct costs, ignoring signs, add up to more than 92233720368547758.07")
+  })
+}
+
+test "mistakes in the input are explained, and never rounded or skipped" with scenarios {
+  with_tool(() => {
+    expect run_edited([(`"Retail": 1600`, `"Retial": 1600`)])
+      == refusal("the measure 'tickets' lists 'Retial', which isn't a department")
+    expect run_edited([("600000", "1.005")])
+      == refusal(`"support[0].direct_cost": must have at most 2 digits after the point`)
+    expect run_edited([(`"Retail": 2400`, `"Computing": 2400`)])
+      == refusal(`"measures.floor_space.Computing": appears twice`)
+  })
+}
+
+test "a bad quantity is named by its measure and department, even on one line" with scenarios {
+  (quantity, reason) = each(
+    ("0.3333333", "must have at most 6 digits after the point"),
+    ("1e13", "is out of range"),
+    ("null", "is null"),
+  )
+  with_tool(() => {
+    expect run_edited([("\n", ""), ("2400", quantity)])
+      == refusal("\"measures.floor_space.Retail\": {reason}")
+  })
+}
+
+test "a dormant department's measure has to exist" with scenarios {
+  with_tool(() => {
+    expect run_example("refused/no_measure.json")
+      == refusal("'Training' is allocated by 'courses', which isn't one of the measures")
+  })
+}
+
+test "damaged input is refused or allocated, without a panic" (position: u16, byte: u8) {
+  var input = copy example("company.json").bytes
+  input[Int(position) % input.size] = byte
+  _ = report.of_comparison(compare(json.decode_strict<Company>(input))) catch _ { return }
+}
+
+// Costs that can't reach a business unit.
+
+test "costs that can't reach a business unit are explained" with scenarios {
+  with_tool(() => {
+    expect run_edited([no_floor_space_for_units, no_tickets_from_units])
+      == refusal("these support departments serve only one another: 'Facilities', 'Computing'")
+    expect run_edited([no_tickets_from_units]) == refusal(
+      "step-down has already cleared everyone that 'Computing' serves, so list it earlier"
+    )
+    expect run_edited([no_tickets_from_units, (`"Facilities": 200`, "")])
+      == refusal("no other department uses 'Computing', so its cost has nowhere to go")
+  })
+}
+
+test "a department with a credit or a cleared user isn't dormant, and stops the run"
+    with scenarios {
+  with_tool(() => {
+    expect run_example("refused/unused_credit.json", "--method simultaneous")
+      == refusal("no other department uses 'Canteen', so its cost has nowhere to go")
+    expect run_example("refused/cleared_user.json", "--method step-down") == refusal(
+      "step-down has already cleared everyone that 'Training' serves, so list it earlier"
+    )
+  })
+}
+
+test "departments with no way to a unit are named, and not told to move" with scenarios {
+  options = each("", "--method simultaneous", "--schedule --method step-down")
+  (name, departments) =
+    each(("no_way", "'Facilities', 'Computing'"), ("no_way_or_cost", "'Canteen'"))
+  with_tool(() => {
+    expect run_example("refused/{name}.json", options)
+      == refusal("these support departments have no way to a business unit: {departments}")
+  })
+}
+
+test "a dormant department that keeps its floor space stops the run" with scenarios {
+  command = each("-", "--schedule --method step-down -", "--schedule --method simultaneous -")
+  input = example("dormant/comparison.json")
+    .replace(`"Computing": 1600`, `"Training": 500, "Computing": 1600`)
+  with_tool(() => {
+    expect run_command(command, input: input) == refusal(
+      "'Training' is dormant, but 'Facilities' would charge it, so set its quantity in 'floor_space' to zero"
+    )
+  })
+}
+
+test "the refusal of a dormant department says which quantity to change" with scenarios {
+  with_tool(() => {
+    expect run_example("refused/dormant_charged.json") == refusal(
+      "'Training' is dormant, but 'Facilities' would charge it, so set its quantity in 'floor_space' to zero"
+    )
+
+    // Canteen has no cost to pass on, and Computing comes too late to charge it.
+    expect run_example("refused/dormant_charged_in_turn.json", "--schedule --method step-down")
+      == refusal(
+        "'Training' is dormant, but 'Security' would charge it, so set its quantity in 'badges' to zero"
+      )
+  })
+}
+
+// A schedule's refusals.
 
 test "a schedule is refused as the report is" with scenarios {
   method = each("step-down", "simultaneous")
@@ -243,72 +328,5 @@ test "a figure that's too large for a schedule is named by its department" with 
       == refusal("'Computing' has a rate beyond the limit of 9223372036854.775807")
     expect run_schedule("step-down", edited([("2400", "9e12"), ("4000}", "9e12}")]))
       == refusal("'Facilities' has a total quantity beyond the limit of 9223372036854.775807")
-  })
-}
-
-test "a large rate has commas, and a name can't add a line to the schedule" with scenarios {
-  with_tool(() => {
-    output = run_schedule("step-down", edited([("600000", "6e7"), ("Retail", `Re\ntail`)])).stdout
-    expect output.contains(" 8,000  7,500.000000  60,000,000.00\n")
-    expect output.count("\n") == run_schedule("step-down", edited([])).stdout.count("\n")
-  })
-}
-
-test "a dormant department keeps its lines in each table, and in the JSON" with scenarios {
-  (name, options, ending) = each(
-    ("comparison", "", "txt"),
-    ("several", "--method step-down --json", "output.json"),
-    ("schedule", "--schedule --method simultaneous", "txt"),
-    ("all", "--schedule --method step-down --json", "output.json"),
-  )
-  with_tool(() => {
-    expect_output("dormant/{name}.json", options, "dormant/{name}.{ending}")
-  })
-}
-
-test "a credit, a cleared user or a missing measure still stops the run" with scenarios {
-  with_tool(() => {
-    expect run_example("refused/unused_credit.json", "--method simultaneous")
-      == refusal("no other department uses 'Canteen', so its cost has nowhere to go")
-    expect run_example("refused/cleared_user.json", "--method step-down") == refusal(
-      "step-down has already cleared everyone that 'Training' serves, so list it earlier"
-    )
-    expect run_example("refused/no_measure.json")
-      == refusal("'Training' is allocated by 'courses', which isn't one of the measures")
-  })
-}
-
-test "a dormant department that keeps its floor space stops the run" with scenarios {
-  command = each("-", "--schedule --method step-down -", "--schedule --method simultaneous -")
-  input = example("dormant/comparison.json")
-    .replace(`"Computing": 1600`, `"Training": 500, "Computing": 1600`)
-  with_tool(() => {
-    expect run_command(command, input: input) == refusal(
-      "'Training' is dormant, but 'Facilities' would charge it, so set its quantity in 'floor_space' to zero"
-    )
-  })
-}
-
-test "departments with no way to a unit are named, and not told to move" with scenarios {
-  options = each("", "--method simultaneous", "--schedule --method step-down")
-  (name, departments) =
-    each(("no_way", "'Facilities', 'Computing'"), ("no_way_or_cost", "'Canteen'"))
-  with_tool(() => {
-    expect run_example("refused/{name}.json", options)
-      == refusal("these support departments have no way to a business unit: {departments}")
-  })
-}
-
-test "the refusal of a dormant department says which quantity to change" with scenarios {
-  with_tool(() => {
-    expect run_example("refused/dormant_charged.json") == refusal(
-      "'Training' is dormant, but 'Facilities' would charge it, so set its quantity in 'floor_space' to zero"
-    )
-
-    // Canteen has no cost to pass on, and Computing comes too late to charge it.
-    expect run_example("refused/dormant_charged_in_turn.json", "--schedule --method step-down")
-      == refusal(
-        "'Training' is dormant, but 'Security' would charge it, so set its quantity in 'badges' to zero"
-      )
   })
 }
