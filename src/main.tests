@@ -78,11 +78,25 @@ test "the JSON holds the library's answers" with scenarios {
   })
 }
 
+test "three departments that serve one another are compared in JSON" with scenarios {
+  with_tool(() => {
+    expect_output("three_departments.json", "--json", "three_departments.output.json")
+  })
+}
+
+test "a credit's odd cent goes to the last unit, and numbers may be strings" with scenarios {
+  with_tool(() => {
+    expect_output("credit.json", "--method step-down", "credit.txt")
+  })
+}
+
 test "a dormant department keeps its lines in each table, and in the JSON" with scenarios {
   (name, options, ending) = each(
     ("comparison", "", "txt"),
     ("several", "--method step-down --json", "output.json"),
+    ("listed_first", "--method step-down", "txt"),
     ("schedule", "--schedule --method simultaneous", "txt"),
+    ("charged_nothing", "--schedule --method simultaneous", "txt"),
     ("all", "--schedule --method step-down --json", "output.json"),
   )
   with_tool(() => {
@@ -224,6 +238,13 @@ test "a dormant department's measure has to exist" with scenarios {
   })
 }
 
+test "a mistake is reported before a department that nobody uses" with scenarios {
+  with_tool(() => {
+    expect run_example("refused/alike_names.json")
+      == refusal("more than one department is named 'north'")
+  })
+}
+
 test "damaged input is refused or allocated, without a panic" (position: u16, byte: u8) {
   var input = copy example("company.json").bytes
   input[Int(position) % input.size] = byte
@@ -251,6 +272,14 @@ test "a department with a credit or a cleared user isn't dormant, and stops the 
       == refusal("no other department uses 'Canteen', so its cost has nowhere to go")
     expect run_example("refused/cleared_user.json", "--method step-down") == refusal(
       "step-down has already cleared everyone that 'Training' serves, so list it earlier"
+    )
+  })
+}
+
+test "a closed group is named, without those that are dormant or serve one" with scenarios {
+  with_tool(() => {
+    expect run_example("refused/closed_group.json", "--method simultaneous") == refusal(
+      "these support departments serve only one another: 'Security', 'Facilities', 'Computing'"
     )
   })
 }
@@ -290,6 +319,16 @@ test "the refusal of a dormant department says which quantity to change" with sc
   })
 }
 
+test "a comparison gives step-down's error first" with scenarios {
+  input = "refused/cleared_user_and_dormant.json"
+  with_tool(() => {
+    expect run_example(input, "--method simultaneous").stderr.contains("'Training' is dormant")
+    expect run_example(input) == refusal(
+      "step-down has already cleared everyone that 'Computing' serves, so list it earlier"
+    )
+  })
+}
+
 // A schedule's refusals.
 
 test "a schedule is refused as the report is" with scenarios {
@@ -324,6 +363,8 @@ test "a figure that's too large for a schedule is named by its department" with 
   with_tool(() => {
     expect run_example("refused/too_large.json", "--schedule --method simultaneous")
       == refusal("'Facilities' has an amount beyond the limit of 92233720368547758.07")
+    expect run_example("refused/rate_too_large.json", "--schedule --method step-down")
+      == refusal("'Audit' has a rate beyond the limit of 9223372036854.775807")
     expect run_schedule("step-down", edited([("116000", "9e16")]))
       == refusal("'Computing' has a rate beyond the limit of 9223372036854.775807")
     expect run_schedule("step-down", edited([("2400", "9e12"), ("4000}", "9e12}")]))
