@@ -1,6 +1,7 @@
 // Builds each business unit's full operating cost when support departments also serve one another.
 // This is the library's public face. The types are described where they're declared, and the
-// claims' terms are defined in src/promises.stet and src/schedule_promises.stet.
+// claims' terms are defined in promises.stet, routing_promises.stet and schedule_promises.stet,
+// under src/.
 pub module
 
 // Sound figures have to get an answer, so every index, sum and conversion is proved.
@@ -9,7 +10,9 @@ must only panic explicitly
 import ./src/allocation
 import ./src/company
 import ./src/comparison
+import ./src/methods
 import ./src/rate
+import ./src/routing
 import ./src/scheduling
 
 // What goes in.
@@ -18,7 +21,7 @@ pub type SupportDepartment = company.SupportDepartment
 pub type BusinessUnit = company.BusinessUnit
 pub type Money = company.Money
 pub type Quantity = company.Quantity
-pub type Method = allocation.Method
+pub type Method = methods.Method
 
 // What comes out.
 pub type Allocation = allocation.Allocation
@@ -35,13 +38,13 @@ pub type TwelvePlaces = rate.TwelvePlaces
 
 // Why a call can fail.
 pub type InputError = company.InputError
-pub type RoutingError = allocation.RoutingError
+pub type RoutingError = routing.RoutingError
 pub type LimitError = scheduling.LimitError
 
 // Returns each business unit's total by one method, traced to the original departments.
 pub fn allocate(given: Company, method: Method) -> Allocation fails InputError | RoutingError {
   // Sound figures are never refused, and all others are, for a reason that's true.
-  claim succeeds == allocation.is_sound(given, method)
+  claim succeeds == routing.is_sound(given, method)
   claim if fails InputError(mistake) { given.has_mistake(mistake) and not given.is_well_formed() }
   claim if fails RoutingError(reason) {
     reason.is_true_of(given, method) and given.is_well_formed()
@@ -69,12 +72,11 @@ pub fn allocate(given: Company, method: Method) -> Allocation fails InputError |
 
 // Returns both methods' allocations, and the simultaneous one minus the step-down one.
 pub fn compare(given: Company) -> Comparison fails InputError | RoutingError {
-  claim succeeds
-    == (allocation.is_sound(given, :step_down) and allocation.is_sound(given, :simultaneous))
+  claim succeeds == (routing.is_sound(given, :step_down) and routing.is_sound(given, :simultaneous))
   claim if fails InputError(mistake) { given.has_mistake(mistake) and not given.is_well_formed() }
   claim if fails RoutingError(reason) {
     given.is_well_formed()
-      and if allocation.is_sound(given, :step_down) {
+      and if routing.is_sound(given, :step_down) {
         reason.is_true_of(given, :simultaneous)
       } else {
         reason.is_true_of(given, :step_down)
@@ -99,7 +101,7 @@ pub fn compare(given: Company) -> Comparison fails InputError | RoutingError {
 pub fn schedule(given: Company, method: Method) -> Schedule
     fails InputError | RoutingError | LimitError {
   // It refuses what `allocate` does, and otherwise only a figure that's too large.
-  claim (fails InputError(_) or fails RoutingError(_)) == not allocation.is_sound(given, method)
+  claim (fails InputError(_) or fails RoutingError(_)) == not routing.is_sound(given, method)
   claim if fails InputError(mistake) { given.has_mistake(mistake) and not given.is_well_formed() }
   claim if fails RoutingError(reason) {
     reason.is_true_of(given, method) and given.is_well_formed()

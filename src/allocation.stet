@@ -6,8 +6,7 @@ import ./charges
 import ./clearing { cleared_in_turn, solving_is_clearing }
 import ./company { BusinessUnit, Company, InputError, Money, SupportDepartment, magnitude }
 import ./dormancy {
-  flags_the_dormant, outlets_add_no_route, outlets_follow, outlets_open_their_groups,
-  routes_differ_by_outlets, routes_of, solving_traces_every_cost, soundness_by_routes,
+  outlets_add_no_route, routes_of, solving_traces_every_cost, soundness_by_routes,
   tracing_is_unique,
 }
 import ./exact {
@@ -15,15 +14,10 @@ import ./exact {
   rounding_stays_in_bounds, shares_follow_routes, sum_is_linear,
 }
 import ./matrix { Fractions }
+import ./methods { Method }
 import ./rounding
-import ./services { Services, same_dead_ends, stepping_down_follows }
-import ./usage {
-  Usage, costs_of, has_no_dormant, is_dormant, is_fatal_charge, unused_is_closed, usage_of,
-}
-
-pub type Method =
-  | step_down     // Clear the support departments one at a time, in the order that they're listed.
-  | simultaneous  // Solve all their charges to one another together.
+import ./routing { RoutingError, chargeable_services, is_sound }
+import ./usage { costs_of, is_dormant, usage_of }
 
 // The part of a support department's direct cost that ends up in a business unit, by any route.
 pub data Share { origin: Text, amount: Money }
@@ -42,34 +36,6 @@ pub fn Allocation.total(self) -> Money {
   cents = Int.of(@units.sum(unit => i128(unit.total.units)))
   Money.units(cents else panic("these totals didn't come from allocating one company"))
 }
-
-// The figures are well formed, but some cost can't get to a business unit.
-pub type RoutingError =
-  | unused_service(department: Text)
-  | serve_only_one_another(departments: List<Text>)
-  | no_way_to_a_unit(departments: List<Text>)
-  | charges_dormant(department: Text, provider: Text, measure: Text)
-  | serves_only_cleared(department: Text)
-
-pub RoutingError is Shown {
-  fn text(self) -> Text {
-    match self {
-      :unused_service(department) =>
-        "no other department uses '{department}', so its cost has nowhere to go"
-      :serve_only_one_another(departments) =>
-        "these support departments serve only one another: {quoted(departments)}"
-      :no_way_to_a_unit(departments) =>
-        "these support departments have no way to a business unit: {quoted(departments)}"
-      :charges_dormant(department, provider, measure) =>
-        "'{department}' is dormant, but '{provider}' would charge it, "
-          + "so set its quantity in '{measure}' to zero"
-      :serves_only_cleared(department) =>
-        "step-down has already cleared everyone that '{department}' serves, so list it earlier"
-    }
-  }
-}
-
-fn quoted(names: [Text]) -> Text { names.map(name => "'{name}'").join(", ") }
 
 // Fails with a company.InputError or a RoutingError.
 pub fn allocate(given: Company, method: Method) -> Allocation {
@@ -99,112 +65,6 @@ pub fn allocate(given: Company, method: Method) -> Allocation {
   proof one_solution_will_do(allocated, given, method, exact)
   proof no_share_is_unfair(allocated, given, method, exact)
   allocated
-}
-
-// The two methods differ only in which services are charged for. With none running backward, the
-// equations say just what clearing the departments in turn does, so one solver does for both.
-pub fn chargeable_services(given: Company, method: Method) -> Services {
-  proved require given.is_well_formed()
-  claim succeeds == is_sound(given, method)
-  claim if fails reason { reason.is_true_of(given, method) }
-  claim if succeeds {
-    result.follow(routes_of(given, method)) and not result.has_closed_group()
-  }
-
-  claim if succeeds and method == :step_down { result.run_only_forward() }
-  claim if succeeds {
-    result.providers.size == given.support.size and result.unit_count == given.business_units.size
-  }
-
-  all = Services.of_company(given)
-  dormant = dormancy.find_dormant(given, all)
-  services = dormancy.with_outlets(all, dormant)
-  proof outlets_follow(given, all, dormant, services)
-  proof same_dead_ends(services, routes_of(given, :simultaneous))
-  proof closed_groups_by_method(given)
-  proof soundness_by_routes(given, method)
-  proof no_way_is_unsound(given, method)
-  if services.find_unused() is some(at) {
-    proof unused_is_named(given, :simultaneous, at)
-    fail RoutingError.unused_service(given.support[at].name)
-  }
-
-  check_no_closed_group(given, services)
-  check_every_way_out(given, all, dormant)
-  if dormancy.find_dead_end(given, method, all, dormant) is some((at, from)) {
-    provider = given.support[from]
-    fail RoutingError.charges_dormant(given.support[at].name, provider.name, provider.allocate_by)
-  }
-
-  match method {
-    :simultaneous => services
-    :step_down => {
-      forward = services.stepped_down()
-      proof stepping_down_follows(
-        routes_of(given, :simultaneous),
-        routes_of(given, :step_down),
-        services,
-        forward,
-      )
-      proof same_dead_ends(forward, routes_of(given, :step_down))
-      if forward.find_unused() is some(at) {
-        proof unused_is_named(given, :step_down, at)
-        fail RoutingError.serves_only_cleared(given.support[at].name)
-      }
-
-      forward
-    }
-  }
-}
-
-fn check_no_closed_group(given: Company, services: Services) {
-  proved require given.is_well_formed(), services.follow(routes_of(given, :simultaneous))
-  claim fails == routes_of(given, :simultaneous).has_closed_group()
-  claim fails == any at in 0..given.support.size { serves_only_its_group(given, at) }
-  claim if fails reason {
-    reason.is_true_of(given, :simultaneous) and reason is :serve_only_one_another(_)
-  }
-
-  closed = services.closed_group()
-  proof same_dead_ends(services, routes_of(given, :simultaneous))
-  proof outlets_open_their_groups(given, :simultaneous)
-  prove closed == closed_members(given)
-  if closed.has(true) {
-    fail RoutingError.serve_only_one_another(names_of(given, closed))
-  }
-}
-
-// A dormant department is no way out. `all` has every service, so the order plays no part.
-fn check_every_way_out(given: Company, all: Services, dormant: [Bool]) {
-  proved require all.follow(usage_of(given, :simultaneous)), flags_the_dormant(dormant, given)
-  claim fails == any at in 0..given.support.size { has_no_way(given, at) }
-  claim if fails reason {
-    reason.is_true_of(given, :simultaneous) and reason is :no_way_to_a_unit(_)
-  }
-
-  trapped = all.closed_group()
-  proof same_dead_ends(all, usage_of(given, :simultaneous))
-  prove every at, flag in trapped { flag == usage_of(given, :simultaneous).is_trapped(at) }
-  stranded = List.filled_by(trapped.size, at => trapped[at] and not dormant[at])
-  prove stranded == those_with_no_way(given)
-  if stranded.has(true) {
-    fail RoutingError.no_way_to_a_unit(names_of(given, stranded))
-  }
-}
-
-fn names_of(given: Company, flags: [Bool]) -> List<Text> {
-  proved require flags.size == given.support.size
-  claim result == flagged_names(given, flags, flags.size), (result.size > 0) == flags.has(true)
-
-  var names = List<Text>()
-  for at, department in given.support {
-    invariant names == flagged_names(given, flags, at)
-    invariant (names.size > 0) == flags[..at].has(true)
-
-    if flags[at] { names.push(department.name) }
-  }
-
-  names
 }
 
 // Divides each support department's direct cost among the units, by its row of `shares`.

@@ -2,11 +2,10 @@
 part proofs/comparison
 
 import json { Json }
-import ./allocation {
-  Allocation, RoutingError, Share, UnitCost, allocate, gross_of, is_sound, one_unit_fits,
-}
+import ./allocation { Allocation, Share, UnitCost, allocate, gross_of, one_unit_fits }
 import ./company { Company, InputError, SupportDepartment, magnitude }
 import ./exact { is_part_of }
+import ./routing { RoutingError, is_sound }
 
 // Each amount in `difference` is the simultaneous one minus the step-down one.
 pub data Comparison { step_down: Allocation, simultaneous: Allocation, difference: Allocation }

@@ -1,4 +1,3 @@
-import ./allocation { RoutingError }
 import ./company { Money }
 import ./samples { company_of, mutual_pair }
 

@@ -1,13 +1,14 @@
 // Dormant support departments, which cost nothing and which no other department uses.
 part proofs/dormancy
 
-import ./allocation { Method, is_sound }
 import ./company { Company }
 import ./exact {
   ExactShares, Ledger, are_alike, everyone_is_used, follow_use, goes_only_to_users, is_shared_by,
   is_solvable, outsiders_charge_nothing, row_is_unique, shares_have_one_sign,
 }
 import ./exact_charges { ExactCharges, charges_are_unique }
+import ./methods { Method }
+import ./routing { is_sound }
 import ./services { Service, Services, is_within, same_dead_ends, stepping_down_follows }
 import ./usage {
   Usage, costs_of, has_no_dormant, is_dead_end, is_dormant, is_fatal_charge, usage_of,

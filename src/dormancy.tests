@@ -1,6 +1,7 @@
-import ./allocation { RoutingError, allocate }
+import ./allocation { allocate }
 import ./company { InputError, Money }
 import ./comparison { compare }
+import ./routing { RoutingError }
 import ./samples { company_of }
 import ./scheduling { Charge, SupportAccount, schedule }
 

@@ -1,9 +1,11 @@
 // Checks the library against both methods as a textbook gives them. The model shares no code with
 // the library: it clears departments one at a time, or uses Cramer's rule.
-import ./allocation { Allocation, Method, RoutingError, allocate }
+import ./allocation { Allocation, allocate }
 import ./company { Company, Money }
+import ./methods { Method }
 import ./odd_cents_model { expect_best_rounding }
 import ./ratio { Ratio, ratio, total_of }
+import ./routing { RoutingError }
 import ./samples { company_of, quiet_company, random_company }
 
 // Departments are numbered with the support departments first, and then the business units.

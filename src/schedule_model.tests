@@ -1,12 +1,14 @@
 // Checks schedules against a model that shares no code with the library. It finds the full costs by
 // Cramer's rule, and takes the report's totals as given, since model.tests checks those.
 import json
-import ./allocation { Method, RoutingError, allocate }
+import ./allocation { allocate }
 import ./balancing_model { expect_best_charges }
 import ./company { Company }
+import ./methods { Method }
 import ./model { determinant, model_of }
 import ./rate { Rate, SixPlaces, TwelvePlaces }
 import ./ratio { Ratio, ratio, total_of }
+import ./routing { RoutingError }
 import ./samples { branching_company, quiet_company, random_company }
 import ./scheduling { LimitError, Schedule, schedule }
 

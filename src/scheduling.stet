@@ -3,10 +3,7 @@ part schedule_promises, proofs/scheduling
 
 import big { Integer }
 import json { Json }
-import ./allocation {
-  Allocation, Method, RoutingError, UnitCost, allocate, chargeable_services, due_to, is_sound,
-  one_unit_fits, rounds, shares_fit,
-}
+import ./allocation { Allocation, UnitCost, allocate, due_to, one_unit_fits, rounds, shares_fit }
 import ./balancing { are_near, column_total, gain_from, has_columns, is_fair_gain, row_total }
 import ./charges
 import ./closest_charges { is_allowed_miss }
@@ -15,7 +12,9 @@ import ./dormancy { routes_of, solving_settles, solving_traces_every_cost }
 import ./exact { ExactShares, is_near, is_shared_by }
 import ./exact_charges { ExactCharges }
 import ./matrix { Fractions }
+import ./methods { Method }
 import ./rate { Rate, SixPlaces, TwelvePlaces }
+import ./routing { RoutingError, chargeable_services, is_sound }
 import ./services { Weight, service_of }
 import ./usage { Usage, costs_of, is_dormant, usage_of }
 

@@ -1,7 +1,7 @@
 // Who uses whose service, as the claims see it. None of this runs, and it shares nothing with the
 // code in services.stet, which is proved against it.
-import ./allocation { Method }
 import ./company { Company }
+import ./methods { Method }
 
 // `quantities` has a row for each support department, and a column for each department's number.
 pub spec data Usage { quantities: List<List<Int>>, department_count: Int }

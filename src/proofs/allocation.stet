@@ -1,4 +1,5 @@
-// Why tracing every cent means that all the costs are recovered.
+// Why the rounded shares keep the promises of `allocate`: they recover all the costs, are near to
+// any solution of the equations, are fair to each unit, and add up to totals that fit in Money.
 part of allocation
 
 proof fn tracing_recovers_all_costs(allocated: Allocation, given: Company) {
@@ -23,47 +24,6 @@ proof fn first_origins_add_up(allocated: Allocation, given: Company, count: Int)
     last = count - 1
     first_origins_add_up(allocated, given, last)
   }
-}
-
-// Step-down only drops uses, so a closed group stays closed. And the last member of a group that's
-// closed in step-down has nobody to charge.
-proof fn closed_groups_by_method(given: Company) {
-  spec forward = routes_of(given, :step_down)
-  claim forward.is_forward_part_of(routes_of(given, :simultaneous))
-  claim if routes_of(given, :simultaneous).has_closed_group() { forward.has_closed_group() }
-  claim if forward.has_closed_group() {
-    any at in 0..given.support.size { forward.is_unused(at) }
-  }
-
-  prove every group: List<Bool> {
-    if routes_of(given, :simultaneous).is_closed(group) { forward.is_closed(group) }
-  }
-
-  prove every group: List<Bool> {
-    if forward.is_closed(group) and group.has(true) {
-      any at in 0..given.support.size { forward.is_unused(at) }
-    }
-  }
-}
-
-// Step-down only drops uses, so it has no chain that the other method lacks.
-proof fn no_way_is_unsound(given: Company, method: Method) {
-  claim every at in 0..given.support.size {
-    if has_no_way(given, at) { not is_sound(given, method) }
-  }
-
-  prove every group: List<Bool> {
-    if usage_of(given, :simultaneous).is_closed(group) { usage_of(given, method).is_closed(group) }
-  }
-}
-
-proof fn unused_is_named(given: Company, method: Method, at: Int) {
-  require given.is_well_formed(), routes_of(given, method).is_unused(at)
-  claim routes_of(given, method).has_closed_group()
-  claim names_unused(given.support[at].name, given, usage_of(given, method))
-
-  routes_differ_by_outlets(given, method)
-  unused_is_closed(routes_of(given, method), at)
 }
 
 proof fn one_solution_will_do(
