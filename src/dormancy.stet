@@ -9,7 +9,7 @@ import ./exact {
 import ./exact_charges { ExactCharges, charges_are_unique }
 import ./methods { Method }
 import ./routing { is_sound }
-import ./services { Service, Services, is_within, same_dead_ends, stepping_down_follows }
+import ./services { Service, Services, is_within, same_dead_ends }
 import ./usage {
   Usage, costs_of, has_no_dormant, is_dead_end, is_dormant, is_fatal_charge, usage_of,
 }
@@ -31,10 +31,10 @@ pub fn find_dormant(given: Company, all: Services) -> List<Bool> {
 pub fn find_dead_end(
   given: Company,
   method: Method,
-  all: Services,
+  charged: Services,
   dormant: [Bool],
 ) -> (Size, Size)? {
-  proved require all.follow(usage_of(given, :simultaneous)), flags_the_dormant(dormant, given)
+  proved require charged.follow(usage_of(given, method)), flags_the_dormant(dormant, given)
   claim if result is some((at, provider)) {
     is_dead_end(given, method, at) and is_fatal_charge(given, method, provider, at)
   } else {
@@ -42,17 +42,6 @@ pub fn find_dead_end(
   }
 
   if not dormant.has(true) { return none }
-
-  charged = match method {
-    :simultaneous => all
-    :step_down => all.stepped_down()
-  }
-
-  prove charged.follow(usage_of(given, method)) by {
-    if method == :step_down {
-      stepping_down_follows(usage_of(given, :simultaneous), usage_of(given, method), all, charged)
-    }
-  }
 
   origins = given.support.map(department => department.direct_cost != 0)
   has_cost = reached_from(origins, charged)
@@ -117,15 +106,16 @@ fn find_provider(group: [Bool], user: Size, charged: Services) -> Size? {
 
 // The solver needs a way out of every department, so a dormant one gets an *outlet*, to the first
 // business unit. No cost goes through it unless the department is a dead end.
-pub fn with_outlets(all: Services, dormant: [Bool]) -> Services {
-  proved require dormant.size == all.providers.size, all.unit_count > 0
-  claim adds_outlets(result, all, dormant)
+pub fn with_outlets(take services: Services, dormant: [Bool]) -> Services {
+  proved require dormant.size == services.providers.size, services.unit_count > 0
+  claim adds_outlets(result, old services, dormant)
 
-  providers = List.filled_by(all.providers.size, at => {
-    if dormant[at] { with_outlet(all.providers[at]) } else { all.providers[at] }
-  })
+  var providers = List<Service>()
+  for at, service in take services.providers {
+    providers.push(if dormant[at] { with_outlet(service) } else { service })
+  }
 
-  Services { providers, unit_count: all.unit_count }
+  Services { providers, unit_count: services.unit_count }
 }
 
 fn with_outlet(service: Service) -> Service {

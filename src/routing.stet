@@ -7,7 +7,7 @@ import ./dormancy {
   soundness_by_routes,
 }
 import ./methods { Method }
-import ./services { Services, same_dead_ends, stepping_down_follows }
+import ./services { Services, charged_services_follow, same_dead_ends }
 import ./usage {
   Usage, costs_of, has_no_dormant, is_dormant, is_fatal_charge, unused_is_closed, usage_of,
 }
@@ -40,8 +40,6 @@ pub RoutingError is Shown {
 
 fn quoted(names: [Text]) -> Text { names.map(name => "'{name}'").join(", ") }
 
-// The two methods differ only in which services are charged for. With none running backward, the
-// equations say just what clearing the departments in turn does, so one solver does for both.
 pub fn chargeable_services(given: Company, method: Method) -> Services {
   proved require given.is_well_formed()
   claim succeeds == is_sound(given, method)
@@ -58,7 +56,7 @@ pub fn chargeable_services(given: Company, method: Method) -> Services {
   all = Services.of_company(given)
   dormant = dormancy.find_dormant(given, all)
   services = dormancy.with_outlets(all, dormant)
-  proof outlets_follow(given, all, dormant, services)
+  proof outlets_follow(given, :simultaneous, all, dormant, services)
   proof same_dead_ends(services, routes_of(given, :simultaneous))
   proof closed_groups_by_method(given)
   proof soundness_by_routes(given, method)
@@ -70,30 +68,23 @@ pub fn chargeable_services(given: Company, method: Method) -> Services {
 
   check_no_closed_group(given, services)
   check_every_way_out(given, all, dormant)
-  if dormancy.find_dead_end(given, method, all, dormant) is some((at, from)) {
+  charged = all.charged_by(method)
+  proof charged_services_follow(given, method, all, charged)
+  if dormancy.find_dead_end(given, method, charged, dormant) is some((at, from)) {
     provider = given.support[from]
     fail RoutingError.charges_dormant(given.support[at].name, provider.name, provider.allocate_by)
   }
 
-  match method {
-    :simultaneous => services
-    :step_down => {
-      forward = services.stepped_down()
-      proof stepping_down_follows(
-        routes_of(given, :simultaneous),
-        routes_of(given, :step_down),
-        services,
-        forward,
-      )
-      proof same_dead_ends(forward, routes_of(given, :step_down))
-      if forward.find_unused() is some(at) {
-        proof unused_is_named(given, :step_down, at)
-        fail RoutingError.serves_only_cleared(given.support[at].name)
-      }
-
-      forward
-    }
+  spec before = charged
+  routes = dormancy.with_outlets(charged, dormant)
+  proof outlets_follow(given, method, before, dormant, routes)
+  proof same_dead_ends(routes, routes_of(given, method))
+  if routes.find_unused() is some(at) {
+    proof unused_is_named(given, method, at)
+    fail RoutingError.serves_only_cleared(given.support[at].name)
   }
+
+  routes
 }
 
 fn check_no_closed_group(given: Company, services: Services) {

@@ -157,11 +157,7 @@ fn charged_quantities(given: Company, method: Method, provider: Size) -> List<We
   proved require given.has_sound_measures(), provider < given.support.size
   claim result == usage_of(given, method).quantities[provider]
 
-  service = match method {
-    :simultaneous => service_of(given, provider)
-    :step_down => service_of(given, provider).without_first(provider + 1)
-  }
-
+  service = service_of(given, provider).charged_by(method, provider)
   service.to_support + service.to_units
 }
 

@@ -2,6 +2,7 @@
 part proofs/services
 
 import ./company { Company }
+import ./methods { Method }
 import ./usage { Usage, usage_of }
 
 // A quantity of use. Only its proportion to the others in the same Service matters.
@@ -124,21 +125,36 @@ pub spec fn Services.is_stepped_down(self, all: Services) -> Bool {
     }
 }
 
-// Leaves out what each support department does for those that are cleared before it.
-pub fn Services.stepped_down(self) -> Services {
-  claim result.is_stepped_down(self)
+pub spec fn Services.is_charged_part_of(self, all: Services, method: Method) -> Bool {
+  match method {
+    :simultaneous => self == all
+    :step_down => @is_stepped_down(all)
+  }
+}
 
-  providers = List.filled_by(@providers.size, at => @providers[at].without_first(at + 1))
+// Keeps the services that a method charges for. The two methods differ in nothing else: with none
+// running backward, the equations say just what clearing the departments in turn does.
+pub fn Services.charged_by(self, method: Method) -> Services {
+  claim result.is_charged_part_of(self, method)
+
+  providers = List.filled_by(@providers.size, at => @providers[at].charged_by(method, at))
   Services { providers, unit_count: @unit_count }
 }
 
-pub fn Service.without_first(self, cleared: Size) -> Service {
-  require cleared <= @to_support.size
-  claim result.to_support.size == @to_support.size, result.to_units.size == @to_units.size
+// `provider` is the position of the department whose service this is.
+pub fn Service.charged_by(take self, method: Method, provider: Size) -> Service {
+  require provider < @to_support.size
+  claim result.to_support.size == (old @to_support).size
+  claim result.to_units.size == (old @to_units).size
 
-  var to_support = copy @to_support
-  for user in 0..cleared { to_support[user] = 0 }
-  Service { to_support, to_units: @to_units }
+  cleared = match method {
+    :simultaneous => 0
+    :step_down => provider + 1
+  }
+
+  var charged = take self
+  for user in 0..cleared { charged.to_support[user] = 0 }
+  charged
 }
 
 // Whether the flagged support departments serve only one another.

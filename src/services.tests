@@ -40,9 +40,10 @@ test "one way out opens a whole ring" {
 }
 
 test "stepping down drops only the services that run backward" {
-  expect services_of([[1, 2, 3, 4], [5, 6, 7, 8], [9, 10, 11, 12]]).stepped_down().providers == [
-    Service { to_support: [0, 2, 3], to_units: [4] },
-    Service { to_support: [0, 0, 7], to_units: [8] },
-    Service { to_support: [0, 0, 0], to_units: [12] },
-  ]
+  expect services_of([[1, 2, 3, 4], [5, 6, 7, 8], [9, 10, 11, 12]]).charged_by(:step_down).providers
+    == [
+      Service { to_support: [0, 2, 3], to_units: [4] },
+      Service { to_support: [0, 0, 7], to_units: [8] },
+      Service { to_support: [0, 0, 0], to_units: [12] },
+    ]
 }

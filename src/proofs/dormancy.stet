@@ -142,11 +142,18 @@ pub spec fn adds_outlets(opened: Services, all: Services, dormant: [Bool]) -> Bo
     }
 }
 
-pub proof fn outlets_follow(given: Company, all: Services, dormant: [Bool], opened: Services) {
-  spec used = usage_of(given, :simultaneous)
-  spec routes = routes_of(given, :simultaneous)
+pub proof fn outlets_follow(
+  given: Company,
+  method: Method,
+  charged: Services,
+  dormant: [Bool],
+  opened: Services,
+) {
+  spec used = usage_of(given, method)
+  spec routes = routes_of(given, method)
 
-  require all.follow(used), flags_the_dormant(dormant, given), adds_outlets(opened, all, dormant)
+  require charged.follow(used), flags_the_dormant(dormant, given)
+  require adds_outlets(opened, charged, dormant)
 
   claim opened.follow(routes)
 

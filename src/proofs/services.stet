@@ -1,7 +1,21 @@
 // Why reducing the weights, or dropping some, keeps them in proportion to the company's measures.
 part of services
 
-pub proof fn stepping_down_follows(before: Usage, after: Usage, all: Services, forward: Services) {
+pub proof fn charged_services_follow(
+  given: Company,
+  method: Method,
+  all: Services,
+  charged: Services,
+) {
+  require all.follow(usage_of(given, :simultaneous)), charged.is_charged_part_of(all, method)
+  claim charged.follow(usage_of(given, method))
+
+  if method == :step_down {
+    stepping_down_follows(usage_of(given, :simultaneous), usage_of(given, method), all, charged)
+  }
+}
+
+proof fn stepping_down_follows(before: Usage, after: Usage, all: Services, forward: Services) {
   require all.follow(before), forward.is_stepped_down(all), after.is_forward_part_of(before)
   claim forward.follow(after)
 }
