@@ -16,7 +16,7 @@ import ./exact {
 import ./matrix { Fractions }
 import ./methods { Method }
 import ./rounding
-import ./routing { RoutingError, chargeable_services, is_sound }
+import ./routing { RoutingError, checked_services, is_sound }
 import ./usage { costs_of, is_dormant, usage_of }
 
 // The part of a support department's direct cost that ends up in a business unit, by any route.
@@ -58,7 +58,7 @@ pub fn allocate(given: Company, method: Method) -> Allocation {
   claim if succeeds { result.has_nothing_from_the_dormant(given) }
 
   given.validate()
-  shares = charges.unit_shares(chargeable_services(given, method))
+  shares = charges.unit_shares(checked_services(given, method))
   proof no_share_is_negative(given, method, shares)
   spec exact = shares.as_exact()
   allocated = apportion(given, shares)

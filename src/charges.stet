@@ -13,7 +13,7 @@ import ./exact {
   sum_is_linear,
 }
 import ./matrix { Fractions, Multipliers }
-import ./services { Service, Services, Weight, same_dead_ends }
+import ./services { Service, Services, Weight, same_closed_groups }
 import ./usage { Usage }
 
 // Returns the fraction of each support department's direct cost (a row) that ends up in each

@@ -1,4 +1,9 @@
 // Checks that every cost has a way to the business units, and says why if one hasn't.
+//
+// A group of support departments is *closed* if its members serve only one another. They're then
+// *trapped*, with no chain of services to a unit. A dormant department serves nobody, so it's
+// always trapped. That's allowed, so long as no charge to it is *fatal*: made by a department that
+// holds some cost, or that's trapped too.
 part routing_promises, proofs/routing
 
 import ./company { Company }
@@ -7,9 +12,13 @@ import ./dormancy {
   soundness_by_routes,
 }
 import ./methods { Method }
-import ./services { Services, charged_services_follow, same_dead_ends }
+import ./services {
+  Services, charged_services_follow, costs_reach_their_holders, is_least_spread, is_within,
+  same_closed_groups, same_uses,
+}
 import ./usage {
-  Usage, costs_of, has_no_dormant, is_dormant, is_fatal_charge, unused_is_closed, usage_of,
+  Usage, costs_of, has_fatal_charge, has_no_dormant, is_dormant, is_fatal_charge, unused_is_closed,
+  usage_of,
 }
 
 // The figures are well formed, but some cost can't get to a business unit.
@@ -40,7 +49,8 @@ pub RoutingError is Shown {
 
 fn quoted(names: [Text]) -> Text { names.map(name => "'{name}'").join(", ") }
 
-pub fn chargeable_services(given: Company, method: Method) -> Services {
+// Makes the five checks, in the order that their errors take, and returns the services to solve.
+pub fn checked_services(given: Company, method: Method) -> Services {
   proved require given.is_well_formed()
   claim succeeds == is_sound(given, method)
   claim if fails reason { reason.is_true_of(given, method) }
@@ -53,73 +63,134 @@ pub fn chargeable_services(given: Company, method: Method) -> Services {
     result.providers.size == given.support.size and result.unit_count == given.business_units.size
   }
 
+  // These three look at every service, so no method and no order would get past them.
   all = Services.of_company(given)
   dormant = dormancy.find_dormant(given, all)
-  services = dormancy.with_outlets(all, dormant)
-  proof outlets_follow(given, :simultaneous, all, dormant, services)
-  proof same_dead_ends(services, routes_of(given, :simultaneous))
-  proof closed_groups_by_method(given)
-  proof soundness_by_routes(given, method)
-  proof no_way_is_unsound(given, method)
-  if services.find_unused() is some(at) {
-    proof unused_is_named(given, :simultaneous, at)
-    fail RoutingError.unused_service(given.support[at].name)
-  }
+  proof the_checks_decide(given, method)
+  check_none_is_unused(given, all, dormant)
+  check_none_serve_only_one_another(given, all, dormant)
+  check_all_have_a_way(given, all, dormant)
 
-  check_no_closed_group(given, services)
-  check_every_way_out(given, all, dormant)
+  // These two look at just the services that this method charges for.
   charged = all.charged_by(method)
   proof charged_services_follow(given, method, all, charged)
-  if dormancy.find_dead_end(given, method, charged, dormant) is some((at, from)) {
-    provider = given.support[from]
-    fail RoutingError.charges_dormant(given.support[at].name, provider.name, provider.allocate_by)
-  }
+  check_no_charge_is_fatal(given, method, charged, dormant)
+  check_none_serves_only_cleared(given, method, charged, dormant)
 
   spec before = charged
   routes = dormancy.with_outlets(charged, dormant)
   proof outlets_follow(given, method, before, dormant, routes)
-  proof same_dead_ends(routes, routes_of(given, method))
-  if routes.find_unused() is some(at) {
-    proof unused_is_named(given, method, at)
-    fail RoutingError.serves_only_cleared(given.support[at].name)
-  }
-
+  proof same_closed_groups(routes, routes_of(given, method))
   routes
 }
 
-fn check_no_closed_group(given: Company, services: Services) {
-  proved require given.is_well_formed(), services.follow(routes_of(given, :simultaneous))
-  claim fails == routes_of(given, :simultaneous).has_closed_group()
+fn check_none_is_unused(given: Company, all: Services, dormant: [Bool]) {
+  proved require all.follow(usage_of(given, :simultaneous)), flags_the_dormant(dormant, given)
+  claim fails == has_unused(given, :simultaneous)
+  claim if fails reason {
+    reason.is_true_of(given, :simultaneous) and reason is :unused_service(_)
+  }
+
+  proof same_closed_groups(all, usage_of(given, :simultaneous))
+  if find_unused(all, dormant) is some(at) {
+    fail RoutingError.unused_service(given.support[at].name)
+  }
+}
+
+fn check_none_serve_only_one_another(given: Company, all: Services, dormant: [Bool]) {
+  proved require all.follow(usage_of(given, :simultaneous)), flags_the_dormant(dormant, given)
   claim fails == any at in 0..given.support.size { serves_only_its_group(given, at) }
   claim if fails reason {
     reason.is_true_of(given, :simultaneous) and reason is :serve_only_one_another(_)
   }
 
-  closed = services.closed_group()
-  proof same_dead_ends(services, routes_of(given, :simultaneous))
-  proof outlets_open_their_groups(given, :simultaneous)
+  active = dormant.map(flag => not flag)
+  closed = all.closed_group_among(active)
+  proof same_closed_groups(all, usage_of(given, :simultaneous))
+  prove every group: List<Bool> {
+    if group.size == active.size { has_no_dormant(group, given) == is_within(group, active) }
+  }
+
   prove closed == closed_members(given)
   if closed.has(true) {
     fail RoutingError.serve_only_one_another(names_of(given, closed))
   }
 }
 
-// A dormant department is no way out. `all` has every service, so the order plays no part.
-fn check_every_way_out(given: Company, all: Services, dormant: [Bool]) {
+// Any that are still trapped have services that end at a dormant department.
+fn check_all_have_a_way(given: Company, all: Services, dormant: [Bool]) {
   proved require all.follow(usage_of(given, :simultaneous)), flags_the_dormant(dormant, given)
   claim fails == any at in 0..given.support.size { has_no_way(given, at) }
   claim if fails reason {
     reason.is_true_of(given, :simultaneous) and reason is :no_way_to_a_unit(_)
   }
 
-  trapped = all.closed_group()
-  proof same_dead_ends(all, usage_of(given, :simultaneous))
-  prove every at, flag in trapped { flag == usage_of(given, :simultaneous).is_trapped(at) }
-  stranded = List.filled_by(trapped.size, at => trapped[at] and not dormant[at])
-  prove stranded == those_with_no_way(given)
-  if stranded.has(true) {
-    fail RoutingError.no_way_to_a_unit(names_of(given, stranded))
+  trapped = all.trapped()
+  with_no_way = List.filled_by(trapped.size, at => trapped[at] and not dormant[at])
+  prove with_no_way == those_with_no_way(given)
+  if with_no_way.has(true) {
+    fail RoutingError.no_way_to_a_unit(names_of(given, with_no_way))
   }
+}
+
+// By now, only the step-down order can leave a provider trapped.
+fn check_no_charge_is_fatal(given: Company, method: Method, charged: Services, dormant: [Bool]) {
+  proved require charged.follow(usage_of(given, method)), flags_the_dormant(dormant, given)
+  claim fails == has_fatal_charge(given, method)
+  claim if fails reason {
+    reason.is_true_of(given, method) and reason is :charges_dormant(_, _, _)
+  }
+
+  if not dormant.has(true) { return }
+
+  has_cost = charged.reached_from(given.support.map(department => department.direct_cost != 0))
+  trapped = charged.trapped()
+  proof the_searches_find_fatal_charges(given, method, charged, has_cost, trapped)
+  for at, user in given.support {
+    invariant every done in 0..at {
+      every from in 0..given.support.size { not is_fatal_charge(given, method, from, done) }
+    }
+
+    if not dormant[at] { continue }
+    cause = charged.find_provider(has_cost, at) else charged.find_provider(trapped, at)
+    if cause is some(from) {
+      provider = given.support[from]
+      prove is_fatal_charge(given, method, from, at)
+      fail RoutingError.charges_dormant(user.name, provider.name, provider.allocate_by)
+    }
+  }
+}
+
+// The first check found a user for each department, so only step-down can fail this one. It comes
+// last, because it advises another order, and that's no help with the other faults.
+fn check_none_serves_only_cleared(
+  given: Company,
+  method: Method,
+  charged: Services,
+  dormant: [Bool],
+) {
+  proved require charged.follow(usage_of(given, method)), flags_the_dormant(dormant, given)
+  proved require passes_in_any_order(given)
+  claim fails == has_unused(given, method)
+  claim if fails reason {
+    reason.is_true_of(given, method) and reason is :serves_only_cleared(_)
+  }
+
+  proof same_closed_groups(charged, usage_of(given, method))
+  if find_unused(charged, dormant) is some(at) {
+    fail RoutingError.serves_only_cleared(given.support[at].name)
+  }
+}
+
+// Finds the first support department that has nobody to charge, and isn't dormant.
+fn find_unused(services: Services, dormant: [Bool]) -> Size? {
+  proved require dormant.size == services.providers.size
+
+  for at, service in services.providers {
+    if not dormant[at] and service.is_unused() { return at }
+  }
+
+  none
 }
 
 fn names_of(given: Company, flags: [Bool]) -> List<Text> {

@@ -14,7 +14,7 @@ import ./exact_charges { ExactCharges }
 import ./matrix { Fractions }
 import ./methods { Method }
 import ./rate { Rate, SixPlaces, TwelvePlaces }
-import ./routing { RoutingError, chargeable_services, is_sound }
+import ./routing { RoutingError, checked_services, is_sound }
 import ./services { Weight, service_of }
 import ./usage { Usage, costs_of, is_dormant, usage_of }
 
@@ -88,7 +88,7 @@ pub fn schedule(given: Company, method: Method) -> Schedule {
 
   allocated = allocate(given, method)
   costs = given.support.map(department => department.direct_cost.units)
-  exact = charges.between_departments(chargeable_services(given, method), costs)
+  exact = charges.between_departments(checked_services(given, method), costs)
   gains = gains_of(given, allocated)
   proof the_report_is_near(given, method, allocated, exact, gains)
   cents = balancing.round_charges(exact, gains)

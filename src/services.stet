@@ -99,9 +99,6 @@ fn common_factor(weights: [Weight]) -> Int {
   max(common, 1)
 }
 
-// Finds the first support department that nobody uses.
-pub fn Services.find_unused(self) -> Int? { @providers.find_where(service => service.is_unused()) }
-
 pub fn Service.is_unused(self) -> Bool {
   @to_support.all(weight => weight == 0) and @to_units.all(weight => weight == 0)
 }
@@ -144,8 +141,10 @@ pub fn Services.charged_by(self, method: Method) -> Services {
 // `provider` is the position of the department whose service this is.
 pub fn Service.charged_by(take self, method: Method, provider: Size) -> Service {
   require provider < @to_support.size
-  claim result.to_support.size == (old @to_support).size
-  claim result.to_units.size == (old @to_units).size
+  claim result.to_support.size == (old @to_support).size, result.to_units == old @to_units
+  claim every user, weight in old @to_support {
+    result.to_support[user] == if method == :step_down and user <= provider { 0 } else { weight }
+  }
 
   cleared = match method {
     :simultaneous => 0
@@ -171,27 +170,52 @@ pub spec fn Services.has_closed_group(self) -> Bool {
   any group: List<Bool> { @is_closed(group) and group.has(true) }
 }
 
-// Flags the support departments whose costs have no way to reach a business unit.
-pub fn Services.closed_group(self) -> List<Bool> {
+// Flags the *trapped* support departments, from which no chain of services leads to a business
+// unit. Those are just the members of closed groups.
+pub fn Services.trapped(self) -> List<Bool> {
+  claim result.size == @providers.size
+  claim every used: Usage {
+    if @follow(used) {
+      every at, flag in result { flag == used.is_trapped(at) }
+    }
+  }
+
+  trapped = @closed_group_among(List.filled(@providers.size, true))
+  prove every used: Usage {
+    if @follow(used) {
+      every at, flag in trapped { flag == used.is_trapped(at) }
+    }
+  } by {
+    same_closed_groups(self, used)
+  }
+
+  trapped
+}
+
+// Flags the largest closed group whose members are all candidates.
+pub fn Services.closed_group_among(self, candidates: [Bool]) -> List<Bool> {
+  proved require candidates.size == @providers.size
   claim terminates
-  claim @is_closed(result)
+  claim @is_closed(result), is_within(result, candidates)
 
   // No department that belongs to such a group is missed.
   claim every group: List<Bool> {
-    if @is_closed(group) { is_within(group, result) }
+    if @is_closed(group) and is_within(group, candidates) { is_within(group, result) }
   }
 
-  var suspects = List.filled(@providers.size, true)
+  var suspects = copy candidates
   loop {
     decreases suspects.count(is_suspect => is_suspect)
 
     // A member of a closed group serves nobody outside the suspects, so it's never let off.
     invariant every group: List<Bool> {
-      if @is_closed(group) { is_within(group, suspects) }
+      if @is_closed(group) and is_within(group, candidates) { is_within(group, suspects) }
     }
 
-    outlet = @find_outlet(suspects) else return suspects
-    suspects[outlet] = false
+    invariant is_within(suspects, candidates)
+
+    member = @find_serving_outside(suspects) else return suspects
+    suspects[member] = false
   }
 }
 
@@ -202,7 +226,7 @@ pub spec fn is_within(inner: [Bool], outer: [Bool]) -> Bool {
 }
 
 // Finds a member of the group that serves someone outside it.
-fn Services.find_outlet(self, group: [Bool]) -> Int? {
+fn Services.find_serving_outside(self, group: [Bool]) -> Int? {
   require group.size == @providers.size
 
   for provider, service in @providers {
@@ -211,6 +235,54 @@ fn Services.find_outlet(self, group: [Bool]) -> Int? {
     for user, weight in service.to_support {
       if weight > 0 and not group[user] { return provider }
     }
+  }
+
+  none
+}
+
+// Flags the origins, and the support departments that a chain of services leads to from one.
+pub fn Services.reached_from(self, origins: [Bool]) -> List<Bool> {
+  proved require origins.size == @providers.size
+  claim terminates
+  claim is_least_spread(result, origins, self)
+
+  var reached = copy origins, followed = List.filled(origins.size, false)
+  loop {
+    decreases followed.count(is_followed => not is_followed)
+    invariant followed.size == origins.size and is_within(origins, reached)
+    invariant serve_within(self, followed, reached)
+    invariant every group: List<Bool> {
+      if is_spread(group, origins, self) { is_within(reached, group) }
+    }
+
+    provider = find_unfollowed(reached, followed) else return reached
+    followed[provider] = true
+    weights = @providers[provider].to_support
+    reached = List.filled_by(origins.size, user => reached[user] or weights[user] > 0)
+  }
+}
+
+fn find_unfollowed(reached: [Bool], followed: [Bool]) -> Int? {
+  proved require reached.size == followed.size
+
+  for at, is_reached in reached {
+    if is_reached and not followed[at] { return at }
+  }
+
+  none
+}
+
+// Finds the first member of the group that serves this support department.
+pub fn Services.find_provider(self, group: [Bool], user: Size) -> Size? {
+  proved require group.size == @providers.size, user < group.size
+  claim if result is some(provider) {
+    provider < group.size and group[provider] and @providers[provider].to_support[user] > 0
+  } else {
+    every provider, service in @providers { not group[provider] or service.to_support[user] == 0 }
+  }
+
+  for provider, service in @providers {
+    if group[provider] and service.to_support[user] > 0 { return provider }
   }
 
   none

@@ -24,19 +24,17 @@ test "a department that serves only itself is unused" {
 }
 
 test "two departments that serve only each other are closed" {
-  expect services_of([[0, 1, 0, 0], [1, 0, 0, 0], [1, 1, 0, 1]]).closed_group()
-    == [true, true, false]
+  expect services_of([[0, 1, 0, 0], [1, 0, 0, 0], [1, 1, 0, 1]]).trapped() == [true, true, false]
 }
 
 test "a department that serves only a closed pair is closed with it" {
-  expect services_of([[0, 1, 0, 0], [0, 0, 1, 0], [0, 1, 0, 0]]).closed_group()
-    == [true, true, true]
+  expect services_of([[0, 1, 0, 0], [0, 0, 1, 0], [0, 1, 0, 0]]).trapped() == [true, true, true]
 }
 
 test "one way out opens a whole ring" {
   var usage: List<List<Int>> = [[0, 1, 0, 0], [0, 0, 1, 0], [1, 0, 0, 0]]
   usage[each(0..3)][3] = 1
-  expect services_of(usage).closed_group() == [false, false, false]
+  expect services_of(usage).trapped() == [false, false, false]
 }
 
 test "stepping down drops only the services that run backward" {

@@ -55,6 +55,7 @@ pub spec fn Usage.is_closed(self, group: [Bool]) -> Bool {
   }
 }
 
+// Whether it's in a closed group, so that no chain of services leads from it to a business unit.
 pub spec fn Usage.is_trapped(self, provider: Int) -> Bool {
   0 <= provider < @quantities.size
     and any group: List<Bool> { @is_closed(group) and group[provider] }
@@ -135,16 +136,6 @@ pub spec fn has_no_dormant(group: [Bool], given: Company) -> Bool {
   }
 }
 
-// Whether it's dormant, but gets some cost, or is charged by one that has no way to a unit.
-pub spec fn is_dead_end(given: Company, method: Method, department: Int) -> Bool {
-  used = usage_of(given, method)
-  is_dormant(given, department)
-    and (not used.gets_no_cost(department, costs_of(given))
-      or any provider, row in used.quantities {
-        row[department] != 0 and used.is_trapped(provider)
-      })
-}
-
 // Whether the method has the provider charge a dormant department directly, when the provider holds
 // some cost or has no way to a unit.
 pub spec fn is_fatal_charge(given: Company, method: Method, provider: Int, user: Int) -> Bool {
@@ -153,6 +144,12 @@ pub spec fn is_fatal_charge(given: Company, method: Method, provider: Int, user:
     and 0 <= provider < given.support.size
     and used.quantities[provider][user] != 0
     and (not used.gets_no_cost(provider, costs_of(given)) or used.is_trapped(provider))
+}
+
+pub spec fn has_fatal_charge(given: Company, method: Method) -> Bool {
+  any user in 0..given.support.size {
+    any provider in 0..given.support.size { is_fatal_charge(given, method, provider, user) }
+  }
 }
 
 pub proof fn unused_is_closed(used: Usage, provider: Int) {

@@ -1,100 +1,8 @@
-// Why the search finds just the dead ends, and why an outlet then changes no amount.
+// Why an outlet changes no amount, so long as no charge to a dormant department is fatal.
 part of dormancy
 
 pub spec fn flags_the_dormant(flags: [Bool], given: Company) -> Bool {
   flags.size == given.support.size and every at, flag in flags { flag == is_dormant(given, at) }
-}
-
-pub spec fn has_no_dead_end(given: Company, method: Method) -> Bool {
-  every at in 0..given.support.size { not is_dead_end(given, method, at) }
-}
-
-// Whether the flagged providers serve no support department that's outside the group.
-spec fn serve_within(charged: Services, providers: [Bool], group: [Bool]) -> Bool {
-  providers.size == charged.providers.size
-    and group.size == charged.providers.size
-    and every provider, service in charged.providers {
-      every user, weight in service.to_support {
-        if providers[provider] and weight > 0 { group[user] }
-      }
-    }
-}
-
-spec fn is_spread(group: [Bool], origins: [Bool], charged: Services) -> Bool {
-  is_within(origins, group) and serve_within(charged, group, group)
-}
-
-spec fn is_least_spread(reached: [Bool], origins: [Bool], charged: Services) -> Bool {
-  is_spread(reached, origins, charged) and every group: List<Bool> {
-    if is_spread(group, origins, charged) { is_within(reached, group) }
-  }
-}
-
-spec fn has_provider_in(group: [Bool], user: Int, charged: Services) -> Bool {
-  group.size == charged.providers.size
-    and 0 <= user < group.size
-    and any provider, service in charged.providers {
-      group[provider] and service.to_support[user] > 0
-    }
-}
-
-// Whether each member is an origin, or is served by another.
-spec fn is_fed(group: [Bool], origins: [Bool], charged: Services) -> Bool {
-  origins.size == group.size and every at, is_member in group {
-    if is_member { origins[at] or has_provider_in(group, at, charged) }
-  }
-}
-
-proof fn same_uses(charged: Services, used: Usage) {
-  require charged.follow(used)
-  claim every provider, service in charged.providers {
-    used.quantities[provider].size == used.department_count
-      and every user, weight in service.to_support {
-        (weight > 0) == (used.quantities[provider][user] != 0)
-      }
-  }
-}
-
-proof fn these_are_the_dead_ends(
-  given: Company,
-  method: Method,
-  charged: Services,
-  origins: [Bool],
-  has_cost: [Bool],
-  trapped: [Bool],
-) {
-  spec used = usage_of(given, method)
-
-  require charged.follow(used), origins == costs_of(given).map(cost => cost != 0)
-  require is_least_spread(has_cost, origins, charged), is_fed(has_cost, origins, charged)
-  require charged.is_closed(trapped)
-  require every group: List<Bool> {
-    if charged.is_closed(group) { is_within(group, trapped) }
-  }
-
-  claim every at in 0..given.support.size {
-    is_dead_end(given, method, at)
-      == (is_dormant(given, at)
-        and (has_provider_in(has_cost, at, charged) or has_provider_in(trapped, at, charged)))
-  }
-
-  claim every provider, service in charged.providers {
-    every at, weight in service.to_support {
-      if is_dormant(given, at) and weight > 0 and (has_cost[provider] or trapped[provider]) {
-        is_fatal_charge(given, method, provider, at)
-      }
-    }
-  }
-
-  same_dead_ends(charged, used)
-  same_uses(charged, used)
-  prove every group: List<Bool> {
-    is_spread(group, origins, charged) == used.holds_every_cost(group, costs_of(given))
-  }
-
-  // The searches find the least group that holds every cost, and the largest one that's closed.
-  prove every at, flag in has_cost { flag == not used.gets_no_cost(at, costs_of(given)) }
-  prove every at, flag in trapped { flag == used.is_trapped(at) }
 }
 
 // The use that the solver is given: what the method charges for, and the outlets.
@@ -195,6 +103,31 @@ pub proof fn outlets_open_their_groups(given: Company, method: Method) {
   routes_differ_by_outlets(given, method)
 }
 
+spec fn gets_cost_by_a_charge(given: Company, method: Method, user: Int) -> Bool {
+  require 0 <= user < given.support.size
+
+  used = usage_of(given, method)
+  any provider, row in used.quantities {
+    row[user] != 0 and not used.gets_no_cost(provider, costs_of(given))
+  }
+}
+
+// If none of the holders charges it, they still hold every cost without it.
+proof fn cost_comes_by_a_charge(given: Company, method: Method, user: Int) {
+  spec used = usage_of(given, method)
+
+  require is_dormant(given, user)
+
+  claim used.gets_no_cost(user, costs_of(given)) == not gets_cost_by_a_charge(given, method, user)
+
+  holders = holders_of(given, method)
+  prove used.holds_every_cost(holders, costs_of(given))
+  if not gets_cost_by_a_charge(given, method, user) {
+    others = range_list(0, holders.size).map(at => holders[at] and at != user)
+    prove used.holds_every_cost(others, costs_of(given)) and not others[user]
+  }
+}
+
 // A closed group that charges no dormant department is still closed without its dormant members.
 pub proof fn soundness_by_routes(given: Company, method: Method) {
   spec used = usage_of(given, method)
@@ -203,12 +136,22 @@ pub proof fn soundness_by_routes(given: Company, method: Method) {
   require given.is_well_formed()
 
   claim is_sound(given, method)
-    == (has_no_dead_end(given, method) and not routes.has_closed_group())
+    == (not has_fatal_charge(given, method) and not routes.has_closed_group())
   claim if is_sound(given, method) { is_solvable(routes) }
+
+  prove every at in 0..given.support.size {
+    if is_dormant(given, at) {
+      used.gets_no_cost(at, costs_of(given)) == not gets_cost_by_a_charge(given, method, at)
+    }
+  } by {
+    cost_comes_by_a_charge(given, method, at)
+  }
 
   routes_differ_by_outlets(given, method)
   prove every group: List<Bool> {
-    if used.is_closed(group) and has_no_dead_end(given, method) and not routes.has_closed_group() {
+    if used.is_closed(group)
+        and not has_fatal_charge(given, method)
+        and not routes.has_closed_group() {
       every at, is_member in group { is_dormant(given, at) or not is_member }
     }
   } by {

@@ -1,4 +1,5 @@
-// Why reducing the weights, or dropping some, keeps them in proportion to the company's measures.
+// Why the weights stay in proportion to the company's measures when some are dropped, and why a
+// search of them finds what's true of those measures.
 part of services
 
 pub proof fn charged_services_follow(
@@ -21,8 +22,58 @@ proof fn stepping_down_follows(before: Usage, after: Usage, all: Services, forwa
 }
 
 // Only whether a weight is 0 matters here, and a common factor doesn't change that.
-pub proof fn same_dead_ends(services: Services, used: Usage) {
+pub proof fn same_closed_groups(services: Services, used: Usage) {
   require services.follow(used)
   claim every at, service in services.providers { service.is_unused() == used.is_unused(at) }
   claim every group: List<Bool> { services.is_closed(group) == used.is_closed(group) }
+}
+
+pub proof fn same_uses(charged: Services, used: Usage) {
+  require charged.follow(used)
+  claim every provider, service in charged.providers {
+    used.quantities[provider].size == used.department_count
+      and every user, weight in service.to_support {
+        (weight > 0) == (used.quantities[provider][user] != 0)
+      }
+  }
+}
+
+// Whether the flagged providers serve no support department that's outside the group.
+spec fn serve_within(charged: Services, providers: [Bool], group: [Bool]) -> Bool {
+  providers.size == charged.providers.size
+    and group.size == charged.providers.size
+    and every provider, service in charged.providers {
+      every user, weight in service.to_support {
+        if providers[provider] and weight > 0 { group[user] }
+      }
+    }
+}
+
+spec fn is_spread(group: [Bool], origins: [Bool], charged: Services) -> Bool {
+  is_within(origins, group) and serve_within(charged, group, group)
+}
+
+pub spec fn is_least_spread(reached: [Bool], origins: [Bool], charged: Services) -> Bool {
+  is_spread(reached, origins, charged) and every group: List<Bool> {
+    if is_spread(group, origins, charged) { is_within(reached, group) }
+  }
+}
+
+// The least group that holds every cost has just the departments that get some.
+pub proof fn costs_reach_their_holders(
+  charged: Services,
+  used: Usage,
+  costs: [Int],
+  reached: [Bool],
+) {
+  spec origins = costs.map(cost => cost != 0)
+
+  require charged.follow(used), is_least_spread(reached, origins, charged)
+
+  claim every at, flag in reached { flag == not used.gets_no_cost(at, costs) }
+
+  same_uses(charged, used)
+  prove every group: List<Bool> {
+    is_spread(group, origins, charged) == used.holds_every_cost(group, costs)
+  }
 }
