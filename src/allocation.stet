@@ -2,7 +2,7 @@
 part promises, proofs/allocation
 
 import json { Json }
-import ./charges
+import ./charges { as_shares }
 import ./clearing { cleared_in_turn, solving_is_clearing }
 import ./company { BusinessUnit, Company, InputError, Money, SupportDepartment, magnitude }
 import ./dormancy {
@@ -13,7 +13,7 @@ import ./exact {
   ExactShares, are_alike, is_near, is_part_of, is_solvable, no_part_exceeds_the_sum,
   rounding_stays_in_bounds, shares_follow_routes, sum_is_linear,
 }
-import ./matrix { Fractions }
+import ./fractions { Fractions }
 import ./methods { Method }
 import ./rounding
 import ./routing { RoutingError, checked_services, is_sound }
@@ -60,7 +60,7 @@ pub fn allocate(given: Company, method: Method) -> Allocation {
   given.validate()
   shares = charges.unit_shares(checked_services(given, method))
   proof no_share_is_negative(given, method, shares)
-  spec exact = shares.as_exact()
+  spec exact = as_shares(shares)
   allocated = apportion(given, shares)
   proof one_solution_will_do(allocated, given, method, exact)
   proof no_share_is_unfair(allocated, given, method, exact)
@@ -72,7 +72,7 @@ fn apportion(given: Company, take shares: Fractions) -> Allocation {
   proved require shares.are_shares(given.support.size, given.business_units.size)
   proved require shares.are_fractions_of_one(), given.gross_cents() <= Int.max_value()
   claim result.recovers_all_costs(given), result.traces_every_cent(given)
-  claim rounds(result, (old shares).as_exact(), given)
+  claim rounds(result, as_shares(old shares), given)
 
   costs = given.support.map(origin => origin.direct_cost.units)
   spec before = shares
@@ -82,7 +82,7 @@ fn apportion(given: Company, take shares: Fractions) -> Allocation {
     itemize(given.business_units[at], given.support, cents.map(row => row[at]))
   })
 
-  spec exact = before.as_exact()
+  spec exact = as_shares(before)
   prove every at, unit in units { unit.is_near_to(due_to(at, exact, given), exact.whole) } by {
     spec due = due_to(at, exact, given)
     prove every origin, cost in costs {

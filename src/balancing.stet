@@ -9,17 +9,10 @@ part proofs/balancing
 import big { Division, Integer }
 import ./closest_charges { balance, is_allowed_miss }
 import ./exact { is_near, sum_is_linear }
-import ./matrix { Fractions }
+import ./fractions { Fractions }
+import ./integers { column_total, row_total }
 import ./odd_cents { are_leftovers, left_in_column, left_in_row, make_good, match_leftovers }
 import ./placement { Cell, received }
-
-pub spec fn row_total(row: [Integer]) -> Int { row.sum(number => number.value()) }
-
-pub spec fn column_total(table: [List<Integer>], column: Int) -> Int {
-  require every row in table { 0 <= column < row.size }
-
-  table.sum(row => row[column].value())
-}
 
 // What a department is charged, less what it charges out.
 pub spec fn gain_from(charges: [List<Integer>], department: Int) -> Int {
@@ -70,7 +63,7 @@ pub fn round_charges(exact: Fractions, gains: [Int]) -> List<List<Integer>> {
   rows = exact.numerators.size
   postings = Fractions {
     numerators: List.filled_by(rows, at => {
-      with_entry(exact.numerators[at], at, matrix.sum(exact.numerators[at]).neg())
+      with_entry(exact.numerators[at], at, integers.sum(exact.numerators[at]).neg())
     }),
     denominator: exact.denominator,
   }
@@ -144,5 +137,5 @@ fn odd_cents_due(gain: Int, floors: [List<Integer>], column: Size) -> Size {
   proved require 0 <= gain - column_total(floors, column) <= floors.size
   claim result == gain - column_total(floors, column)
 
-  Size(Integer.from_int(gain).sub(matrix.sum(floors.map(row => row[column]))).to_int() else never)
+  Size(Integer.from_int(gain).sub(integers.sum(floors.map(row => row[column]))).to_int() else never)
 }

@@ -7,21 +7,37 @@
 part proofs/charges, proofs/full_costs
 
 import big { Integer }
-import ./exact_charges { ExactCharges }
 import ./exact {
   ExactShares, Ledger, everyone_is_used, is_shared_by, is_solvable, nothing_comes_from_nothing,
   sum_is_linear,
 }
-import ./matrix { Fractions, Multipliers }
+import ./exact_charges { ExactCharges }
+import ./fractions { Fractions }
+import ./matrix { Multipliers }
 import ./services { Service, Services, Weight, same_closed_groups }
 import ./usage { Usage }
+
+// This and `as_charges` give a result in the claims' terms.
+pub spec fn as_shares(table: Fractions) -> ExactShares {
+  ExactShares {
+    numerators: table.numerators.map(row => row.map(share => share.value())),
+    whole: table.denominator.value(),
+  }
+}
+
+pub spec fn as_charges(table: Fractions) -> ExactCharges {
+  ExactCharges {
+    numerators: table.numerators.map(row => row.map(charge => charge.value())),
+    whole: table.denominator.value(),
+  }
+}
 
 // Returns the fraction of each support department's direct cost (a row) that ends up in each
 // business unit (a column).
 pub fn unit_shares(services: Services) -> Fractions {
   proved require not services.has_closed_group()
   claim every used: Usage {
-    if services.follow(used) { result.as_exact().solve(used) }
+    if services.follow(used) { as_shares(result).solve(used) }
   }
 
   // All of each department's cost arrives.
@@ -43,9 +59,9 @@ pub fn unit_shares(services: Services) -> Fractions {
   spec solved = rates
   fractions = Fractions { numerators, denominator: rates.denominator }
   prove every used: Usage {
-    if services.follow(used) { fractions.as_exact().solve(used) }
+    if services.follow(used) { as_shares(fractions).solve(used) }
   } by {
-    rates_solve(services, used, solved, fractions.as_exact())
+    rates_solve(services, used, solved, as_shares(fractions))
   }
 
   fractions
@@ -59,7 +75,7 @@ pub fn between_departments(services: Services, costs: [Int]) -> Fractions {
   // They solve the equations, and give each unit what its shares do.
   claim every used: Usage {
     if services.follow(used) {
-      any shares: ExactShares { result.as_charges().agree_with(shares, used, costs) }
+      any shares: ExactShares { as_charges(result).agree_with(shares, used, costs) }
     }
   }
 
@@ -70,10 +86,10 @@ pub fn between_departments(services: Services, costs: [Int]) -> Fractions {
   charged = Fractions { numerators, denominator: by_origin.denominator }
   prove every used: Usage {
     if services.follow(used) {
-      any shares: ExactShares { charged.as_charges().agree_with(shares, used, costs) }
+      any shares: ExactShares { as_charges(charged).agree_with(shares, used, costs) }
     }
   } by {
-    mixed_rates_solve(services, used, costs, solved, rates, charged.as_charges())
+    mixed_rates_solve(services, used, costs, solved, rates, as_charges(charged))
   }
 
   charged

@@ -2,7 +2,7 @@
 // can. That's the cheapest flow of cents through a network, from the rows to the columns.
 import big { Integer }
 import graph
-import ./matrix { Fractions }
+import ./fractions { Fractions }
 import ./odd_cents { are_leftovers, make_good, match_leftovers }
 import ./placement { Cell, cents_in_column, cents_in_row, received }
 

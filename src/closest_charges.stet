@@ -1,7 +1,7 @@
 // Chooses which of a schedule's postings to round up. As few units as possible miss their totals,
 // and then the charges move as little as they can. balancing.stet describes the table.
 import ./closest_cells { Choice, Detour, Edge, by_cheapest_flow, inexact_cells, shortfall_scale }
-import ./matrix { Fractions }
+import ./fractions { Fractions }
 import ./odd_cents { are_leftovers, match_leftovers }
 import ./placement { Cell, cents_in_column, cents_in_row, received }
 

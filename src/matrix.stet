@@ -3,39 +3,9 @@
 part proofs/divisions, proofs/matrix, proofs/minors, proofs/rearranging
 
 import big { Integer }
-import ./exact { ExactShares }
-import ./exact_charges { ExactCharges }
+import ./fractions { Fractions }
+import ./integers { multiple_has_no_remainder }
 import ./pivot_order { is_order }
-
-// A table of exact fractions.
-pub data Fractions { numerators: List<List<Integer>>, denominator: Integer }
-
-// Whether the table has this shape, and each of its rows adds up to exactly 1.
-pub spec fn Fractions.are_shares(self, rows: Int, columns: Int) -> Bool {
-  @numerators.size == rows and @denominator.value() > 0 and every row in @numerators {
-    row.size == columns and row.sum(share => share.value()) == @denominator.value()
-  }
-}
-
-pub spec fn Fractions.are_fractions_of_one(self) -> Bool {
-  every row in @numerators {
-    every share in row { 0 <= share.value() <= @denominator.value() }
-  }
-}
-
-pub spec fn Fractions.as_exact(self) -> ExactShares {
-  ExactShares {
-    numerators: @numerators.map(row => row.map(share => share.value())),
-    whole: @denominator.value(),
-  }
-}
-
-pub spec fn Fractions.as_charges(self) -> ExactCharges {
-  ExactCharges {
-    numerators: @numerators.map(row => row.map(charge => charge.value())),
-    whole: @denominator.value(),
-  }
-}
 
 // A row under elimination. Its `entries` are the sum of the original rows, each times its factor.
 // Bareiss multiplies every row by each pivot, even one with nothing to eliminate. In a sparse
@@ -52,24 +22,16 @@ pub spec fn product(row: [Integer], matrix: [List<Integer>], column: Int) -> Int
   range_list(0, matrix.size).sum(at => row[at].value() * matrix[at][column].value())
 }
 
-pub spec fn Fractions.is_inverse_of(self, matrix: [List<Integer>]) -> Bool {
+pub spec fn is_inverse_of(inverse: Fractions, matrix: [List<Integer>]) -> Bool {
   require is_square(matrix, matrix.size)
 
-  is_square(@numerators, matrix.size)
-    and @denominator.value() > 0
-    and every at, row in @numerators {
+  is_square(inverse.numerators, matrix.size)
+    and inverse.denominator.value() > 0
+    and every at, row in inverse.numerators {
       every column in 0..matrix.size {
-        product(row, matrix, column) == if column == at { @denominator.value() } else { 0 }
+        product(row, matrix, column) == if column == at { inverse.denominator.value() } else { 0 }
       }
     }
-}
-
-pub fn sum(numbers: [Integer]) -> Integer {
-  claim result.value() == numbers.sum(number => number.value())
-
-  var total = Integer.from_int(0)
-  for number in numbers { total = total.add(number) }
-  total
 }
 
 // Whether a row that has a positive entry always keeps one of them positive when it's multiplied by
@@ -100,7 +62,7 @@ pub spec fn weighted(values: [Int], matrix: [List<Integer>], column: Int) -> Int
 
 pub fn invert(matrix: [List<Integer>]) -> Fractions {
   proved require is_square(matrix, matrix.size), keeps_a_positive(matrix)
-  claim result.is_inverse_of(matrix)
+  claim is_inverse_of(result, matrix)
 
   order = pivot_order.choose(matrix.map(row => row.map(number => not number.is_zero())))
   places = places_in(order)
@@ -136,21 +98,21 @@ fn rearranged(matrix: [List<Integer>], order: [Int]) -> List<List<Integer>> {
 // The elimination's denominator has a factor for every row, even where they're all the same one,
 // and every amount that's worked out from the inverse would be that long too.
 fn in_lowest_terms(take inverse: Fractions, matrix: [List<Integer>]) -> Fractions {
-  proved require is_square(matrix, matrix.size), inverse.is_inverse_of(matrix)
-  claim result.is_inverse_of(matrix)
+  proved require is_square(matrix, matrix.size), is_inverse_of(inverse, matrix)
+  claim is_inverse_of(result, matrix)
 
   // The library's gcd isn't proved, so the division tests its answer.
-  factor = inverse.common_factor()
-  reduced = inverse.divided_by(factor) else return inverse
+  factor = common_factor(inverse)
+  reduced = divided_by(inverse, factor) else return inverse
   proof reducing_keeps_the_inverse(matrix, inverse, factor, reduced)
   reduced
 }
 
-fn Fractions.common_factor(self) -> Integer {
+fn common_factor(table: Fractions) -> Integer {
   claim result.value() >= 0
 
-  var common = copy @denominator.magnitude
-  for row in @numerators {
+  var common = copy table.denominator.magnitude
+  for row in table.numerators {
     for number in row {
       if not number.is_zero() { common = common.gcd(number.magnitude) }
     }
@@ -160,13 +122,13 @@ fn Fractions.common_factor(self) -> Integer {
 }
 
 // Divides the numerators and the denominator, or returns none if that leaves a remainder.
-fn Fractions.divided_by(self, factor: Integer) -> Fractions? {
-  claim if result is some(reduced) { reduced.is_reduction_of(self, factor) }
+fn divided_by(table: Fractions, factor: Integer) -> Fractions? {
+  claim if result is some(reduced) { is_reduction_of(reduced, table, factor) }
 
   var numerators = List<List<Integer>>()
-  for row in @numerators { numerators.push(try whole_quotients(row, factor)) }
+  for row in table.numerators { numerators.push(try whole_quotients(row, factor)) }
 
-  Fractions { numerators, denominator: try whole_quotient(@denominator, factor) }
+  Fractions { numerators, denominator: try whole_quotient(table.denominator, factor) }
 }
 
 fn whole_quotients(row: [Integer], divisor: Integer) -> List<Integer>? {
@@ -181,7 +143,7 @@ fn whole_quotients(row: [Integer], divisor: Integer) -> List<Integer>? {
 // This never swaps rows, as it never meets a pivot of 0.
 fn invert_in_order(matrix: [List<Integer>]) -> Fractions {
   proved require is_square(matrix, matrix.size), keeps_a_positive(matrix)
-  claim result.is_inverse_of(matrix)
+  claim is_inverse_of(result, matrix)
 
   var rows = List<Row>()
   for at in 0..matrix.size { rows.push(original_row(matrix, at)) }

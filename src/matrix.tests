@@ -33,5 +33,5 @@ test "a factor that the whole inverse shares is canceled" {
 
 test "a factor that isn't shared is rejected" {
   fractions = Fractions { numerators: whole([[6, 10]]), denominator: Integer.from_int(15) }
-  expect fractions.divided_by(Integer.from_int(each(0, 2, 3, 5))) is none
+  expect divided_by(fractions, Integer.from_int(each(0, 2, 3, 5))) is none
 }

@@ -10,7 +10,8 @@ import ./closest_cells
 import ./exact {
   inside, inside_by_rows_or_columns, is_near, no_part_exceeds_the_sum, sum_is_linear,
 }
-import ./matrix { Fractions }
+import ./fractions { Fractions }
+import ./integers
 import ./placement { Cell, Placement, is_blocked, received }
 
 // Whether each is a fraction of a cent, and each row adds up to whole cents.
@@ -81,7 +82,7 @@ fn due_from(leftovers: [Integer], cent: Integer) -> Due {
   claim result.splits(leftovers.sum(leftover => leftover.value()), cent.value())
 
   proof sum_bounds(leftovers, leftover => leftover.value(), 0, cent.value())
-  division = matrix.sum(leftovers).div_rem_floor(cent) else never
+  division = integers.sum(leftovers).div_rem_floor(cent) else never
   prove 0 <= division.quotient.value() <= leftovers.size
   Due { cents: Size(division.quotient.to_int() else never), remainder: division.remainder }
 }

@@ -5,7 +5,8 @@ part proofs/rounding
 
 import big { Integer }
 import ./exact { is_near, is_part_of, rounding_stays_in_bounds, sum_is_linear }
-import ./matrix { Fractions }
+import ./fractions { Fractions }
+import ./integers
 import ./odd_cents { are_leftovers, left_in_column, left_in_row, make_good }
 import ./placement { Cell, received }
 

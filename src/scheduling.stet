@@ -4,14 +4,15 @@ part schedule_promises, proofs/scheduling
 import big { Integer }
 import json { Json }
 import ./allocation { Allocation, UnitCost, allocate, due_to, one_unit_fits, rounds, shares_fit }
-import ./balancing { are_near, column_total, gain_from, has_columns, is_fair_gain, row_total }
-import ./charges
+import ./balancing { are_near, gain_from, has_columns, is_fair_gain }
+import ./charges { as_charges }
 import ./closest_charges { is_allowed_miss }
 import ./company { Company, InputError, Money, Quantity, SupportDepartment, magnitude }
 import ./dormancy { routes_of, solving_settles, solving_traces_every_cost }
 import ./exact { ExactShares, is_near, is_shared_by }
 import ./exact_charges { ExactCharges }
-import ./matrix { Fractions }
+import ./fractions { Fractions }
+import ./integers { column_total, row_total }
 import ./methods { Method }
 import ./rate { Rate, SixPlaces, TwelvePlaces }
 import ./routing { RoutingError, checked_services, is_sound }
@@ -188,10 +189,10 @@ fn support_account(
   SupportAccount {
     name: department.name,
     direct_cost: department.direct_cost,
-    full_cost: amount_for(department.name, matrix.sum(cents)),
+    full_cost: amount_for(department.name, integers.sum(cents)),
     measure: department.allocate_by,
     quantity,
-    rate: rate_of(matrix.sum(exact), whole, quantity)
+    rate: rate_of(integers.sum(exact), whole, quantity)
       else fail LimitError.rate_too_large(department.name),
     charges: list_charges(department.name, names, quantities, cents),
   }
@@ -291,7 +292,7 @@ fn unit_accounts(allocated: Allocation, cents: [List<Integer>]) -> List<UnitAcco
 
   var accounts = List<UnitAccount>()
   for at, unit in allocated.units {
-    accounts.push(unit_account(unit, matrix.sum(cents.map(row => row[cents.size + at]))))
+    accounts.push(unit_account(unit, integers.sum(cents.map(row => row[cents.size + at]))))
   }
 
   accounts

@@ -151,7 +151,7 @@ proof fn no_share_is_unfair(
 }
 
 proof fn no_share_is_negative(given: Company, method: Method, shares: Fractions) {
-  spec exact = shares.as_exact()
+  spec exact = as_shares(shares)
 
   require is_sound(given, method), exact.solve(routes_of(given, method))
   require shares.are_shares(given.support.size, given.business_units.size)

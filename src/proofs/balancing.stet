@@ -122,7 +122,7 @@ proof fn leftovers_make_up_the_gains(
 
   prove every at, row in floors { left_in_row(leftovers, at) % cent == 0 } by {
     row_splits(exact, floors, leftovers, gains.size, at)
-    matrix.multiple_has_no_remainder(left_in_row(leftovers, at), -row_total(row), cent)
+    integers.multiple_has_no_remainder(left_in_row(leftovers, at), -row_total(row), cent)
   }
 }
 

@@ -126,11 +126,6 @@ spec fn Row.divides_exactly(self, column: Int, pivot_row: Row) -> Bool {
     and @combines_exactly(entry(pivot_row.entries, column), pivot_row, entry(@entries, column))
 }
 
-pub proof fn multiple_has_no_remainder(value: Int, quotient: Int, divisor: Int) {
-  require divisor > 0, value == quotient * divisor
-  claim value % divisor == 0
-}
-
 // These are the factors of row `at`, times `divisor`, once `count` columns are reduced.
 proof fn reduced_factors_divide(
   matrix: [List<Integer>],

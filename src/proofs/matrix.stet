@@ -150,10 +150,10 @@ spec fn are_quotients(quotients: [Integer], row: [Integer], divisor: Integer) ->
     and every at, quotient in quotients { quotient.value() * divisor.value() == row[at].value() }
 }
 
-spec fn Fractions.is_reduction_of(self, whole: Fractions, factor: Integer) -> Bool {
-  @denominator.value() * factor.value() == whole.denominator.value()
-    and @numerators.size == whole.numerators.size
-    and every at, row in @numerators { are_quotients(row, whole.numerators[at], factor) }
+spec fn is_reduction_of(reduced: Fractions, whole: Fractions, factor: Integer) -> Bool {
+  reduced.denominator.value() * factor.value() == whole.denominator.value()
+    and reduced.numerators.size == whole.numerators.size
+    and every at, row in reduced.numerators { are_quotients(row, whole.numerators[at], factor) }
 }
 
 proof fn reducing_keeps_the_inverse(
@@ -162,9 +162,9 @@ proof fn reducing_keeps_the_inverse(
   factor: Integer,
   reduced: Fractions,
 ) {
-  require is_square(matrix, matrix.size), inverse.is_inverse_of(matrix)
-  require factor.value() >= 0, reduced.is_reduction_of(inverse, factor)
-  claim reduced.is_inverse_of(matrix)
+  require is_square(matrix, matrix.size), is_inverse_of(inverse, matrix)
+  require factor.value() >= 0, is_reduction_of(reduced, inverse, factor)
+  claim is_inverse_of(reduced, matrix)
 
   prove every at, row in reduced.numerators {
     every column in 0..matrix.size {

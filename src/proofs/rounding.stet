@@ -54,7 +54,7 @@ proof fn rounding_down_leaves_leftovers(
   cent = exact.denominator.value()
   prove every at, row in exact.numerators { left_in_row(leftovers, at) % cent == 0 } by {
     row_splits(exact, floors, leftovers, columns, at)
-    matrix.multiple_has_no_remainder(
+    integers.multiple_has_no_remainder(
       left_in_row(leftovers, at),
       row.sum(number => number.value()) / cent - floors[at].sum(),
       cent,

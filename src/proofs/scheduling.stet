@@ -36,7 +36,7 @@ spec fn can_round(exact: Fractions, gains: [Int]) -> Bool {
 }
 
 proof fn charges_keep_their_values(exact: Fractions, columns: Int) {
-  spec found = exact.as_charges()
+  spec found = as_charges(exact)
 
   require has_columns(exact.numerators, columns)
 
@@ -55,7 +55,7 @@ proof fn the_report_is_near(
 ) {
   spec used = usage_of(given, method)
   spec routes = routes_of(given, method)
-  spec found = exact.as_charges()
+  spec found = as_charges(exact)
 
   require is_sound(given, method), are_gains(gains, given, allocated)
   require allocated.units.size == given.business_units.size,
@@ -94,7 +94,7 @@ spec fn are_rounded(
   exact: Fractions,
   cents: [List<Integer>],
 ) -> Bool {
-  exact.as_charges().settle(usage_of(given, method), costs_of(given))
+  as_charges(exact).settle(usage_of(given, method), costs_of(given))
     and are_near(cents, exact)
     and every at, row in cents {
       is_near(row_total(row), row_total(exact.numerators[at]), exact.denominator.value())
@@ -131,7 +131,7 @@ proof fn one_row_is_rounded(
     exact.denominator.value(),
     used.quantities[at],
   )
-  claim exact.as_charges().numerators[at].sum() == row_total(exact.numerators[at])
+  claim as_charges(exact).numerators[at].sum() == row_total(exact.numerators[at])
 }
 
 proof fn large_amounts_need_a_large_full_cost(
@@ -262,7 +262,7 @@ proof fn units_can_be_accounted(
       }
     }
   } by {
-    spec found = exact.as_charges()
+    spec found = as_charges(exact)
     spec column = cents.size + at
     charges_keep_their_values(exact, gains.size)
     rounding_stays_within(gains[column], found.received(column), found.whole, Int.max_value() - 1)
@@ -343,7 +343,7 @@ proof fn one_account_is_right(
   account: SupportAccount,
 ) {
   spec quantities = usage_of(given, method).quantities[at]
-  spec found = exact.as_charges()
+  spec found = as_charges(exact)
 
   require is_sound(given, method),
     are_rounded(given, method, exact, cents),
@@ -369,7 +369,7 @@ proof fn the_books_balance(
   scheduled: Schedule,
 ) {
   spec used = usage_of(given, method)
-  spec found = exact.as_charges()
+  spec found = as_charges(exact)
 
   require are_books(given, method, allocated, exact, gains, cents)
   require scheduled.support.size == given.support.size, scheduled.units.size == allocated.units.size

@@ -1,0 +1,23 @@
+// Sums and other helpers for whole numbers of any size.
+import big { Integer }
+
+pub spec fn row_total(row: [Integer]) -> Int { row.sum(number => number.value()) }
+
+pub spec fn column_total(table: [List<Integer>], column: Int) -> Int {
+  require every row in table { 0 <= column < row.size }
+
+  table.sum(row => row[column].value())
+}
+
+pub fn sum(numbers: [Integer]) -> Integer {
+  claim result.value() == numbers.sum(number => number.value())
+
+  var total = Integer.from_int(0)
+  for number in numbers { total = total.add(number) }
+  total
+}
+
+pub proof fn multiple_has_no_remainder(value: Int, quotient: Int, divisor: Int) {
+  require divisor > 0, value == quotient * divisor
+  claim value % divisor == 0
+}
