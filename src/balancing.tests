@@ -1,14 +1,11 @@
 import random
 import ./balancing_model { expect_best_charges }
 import ./ratio { ratio }
+import ./tables { fractions_of }
 
 // The charges are in hundredths of a cent.
 fn rounded(charges: [List<Int>], gains: [Int]) -> List<List<Int>> {
-  exact = Fractions {
-    numerators: charges.map(row => row.map(charge => Integer.from_int(charge))),
-    denominator: Integer.from_int(100),
-  }
-
+  exact = fractions_of(charges, 100)
   round_charges(exact, gains).map(row => row.map(cents => cents.to_int() else panic("it's small")))
 }
 
