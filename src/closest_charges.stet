@@ -1,6 +1,6 @@
 // Chooses which of a schedule's postings to round up. As few units as possible miss their totals,
 // and then the charges move as little as they can. balancing.stet describes the table.
-import ./closest_cells { Choice, Detour, Edge, by_cheapest_flow, inexact_cells, shortfall_scale }
+import ./cent_flow { Choice, Edge, by_cheapest_flow, inexact_cells, shortfall_scale, table_edges }
 import ./fractions { Fractions }
 import ./odd_cents { are_leftovers, match_leftovers }
 import ./placement { Cell, cents_in_column, cents_in_row, received }
@@ -33,7 +33,11 @@ pub fn with_totals_near(
   claim match_leftovers(result, leftovers, totals.size), balance(result, old settled, totals)
 
   choices = inexact_cells(leftovers, totals.size).map(choice => ignoring_full_cost(choice))
-  closest = by_cheapest_flow(settled, choices, totals, between_units(settled.size, totals.size))
+  detour = between_units(settled.size, totals.size)
+  source = settled.size + totals.size + detour.node_count
+  var edges = table_edges(settled, choices, totals, source)
+  edges.extend(detour.edges)
+  closest = by_cheapest_flow(settled, choices, edges, source)
   if is_acceptable(closest, settled, totals) { closest } else { settled }
 }
 
@@ -46,6 +50,9 @@ fn ignoring_full_cost(choice: Choice) -> Choice {
     choice
   }
 }
+
+// A way for cents to get from one column to another, through nodes that come after the columns.
+data Detour { node_count: Size, edges: List<Edge> }
 
 // Lets each unit pass a cent to another, which gives both of them a rounding. To avoid that, the
 // flow could move a cent within each row, for less than a cent of shortfall each time. So the
