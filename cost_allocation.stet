@@ -1,7 +1,6 @@
 // Builds each business unit's full operating cost when support departments also serve one another.
 // This is the library's public face. The types are described where they're declared, and the
-// claims' terms are defined in promises.stet, routing_promises.stet and schedule_promises.stet,
-// under src/.
+// claims' terms are defined in src/promises.stet, and in the other files of promises beside it.
 pub module
 
 // Sound figures have to get an answer, so every index, sum and conversion is proved.

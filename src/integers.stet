@@ -21,3 +21,9 @@ pub proof fn multiple_has_no_remainder(value: Int, quotient: Int, divisor: Int) 
   require divisor > 0, value == quotient * divisor
   claim value % divisor == 0
 }
+
+// Returns none if it's too large for an Int, ignoring its sign, as the direct costs are judged.
+pub fn within_limit(number: Integer) -> Int? {
+  small = try number.to_int()
+  if small == Int.min_value() { none } else { small }
+}

@@ -104,40 +104,6 @@ spec fn SupportAccount.rounds(self, exact: [Int], whole: Int, quantities: [Int])
     and is_fit_to_check_by(@rate, exact.sum(), whole, quantities.sum())
 }
 
-// Whether someone can check a charge by this rate: it's within one part in 20,000 of the exact one,
-// or else within half a trillionth.
-spec fn is_fit_to_check_by(shown: Rate, full_cost: Int, whole: Int, quantity: Int) -> Bool {
-  trillionths = match shown {
-    :six_places(number) => number.units * 1_000_000
-    :twelve_places(number) => number.units
-  }
-
-  exact = full_cost * 10_000_000_000_000_000
-  error = magnitude(trillionths * (whole * quantity) - exact)
-  quantity == 0 or 20_000 * error <= magnitude(exact) or 2 * error <= whole * quantity
-}
-
-// Whether this is the nearest rate to `full_cost / whole` cents, over a quantity in millionths. It
-// has twelve places just if that's below 0.01 and isn't 0. With no quantity, the rate is 0.
-spec fn is_rate(shown: Rate, full_cost: Int, whole: Int, quantity: Int) -> Bool {
-  if quantity == 0 { return shown == :six_places(0) }
-
-  divisor = whole * quantity
-  is_small = 0 < magnitude(full_cost) * 1_000_000 < divisor
-  match shown {
-    :six_places(number) =>
-      not is_small and is_nearest(number.units, full_cost * 10_000_000_000, divisor)
-    :twelve_places(number) =>
-      is_small and is_nearest(number.units, full_cost * 10_000_000_000_000_000, divisor)
-  }
-}
-
-// A half goes away from zero.
-spec fn is_nearest(rounded: Int, dividend: Int, divisor: Int) -> Bool {
-  excess = 2 * (rounded * divisor - dividend)
-  if dividend < 0 { -divisor <= excess < divisor } else { -divisor < excess <= divisor }
-}
-
 // Whether the department that the error names has such a figure.
 pub spec fn LimitError.is_true_of(self, given: Company, method: Method) -> Bool {
   used = usage_of(given, method)
@@ -171,12 +137,6 @@ spec fn LimitError.is_true_of_support(
       department == name and is_rate_too_large(full_cost, whole, quantity)
     :quantity_too_large(department) => department == name and quantity > Int.max_value()
   }
-}
-
-// Whether the exact rate is at least half a millionth past the limit.
-spec fn is_rate_too_large(full_cost: Int, whole: Int, quantity: Int) -> Bool {
-  quantity > 0
-    and 2 * magnitude(full_cost) * 10_000_000_000 >= (2 * Int.max_value() + 1) * (whole * quantity)
 }
 
 // A unit's charges can be a cent more than the report allocates to it, so this leaves a cent's

@@ -12,9 +12,9 @@ import ./dormancy { routes_of, solving_settles, solving_traces_every_cost }
 import ./exact { ExactShares, is_near, is_shared_by }
 import ./exact_charges { ExactCharges }
 import ./fractions { Fractions }
-import ./integers { column_total, row_total }
+import ./integers { column_total, row_total, within_limit }
 import ./methods { Method }
-import ./rate { Rate, SixPlaces, TwelvePlaces }
+import ./rate { Rate, SixPlaces, is_fit_to_check_by, is_rate, is_rate_too_large, rate_of }
 import ./routing { RoutingError, checked_services, is_sound }
 import ./services { Weight, service_of }
 import ./usage { Usage, costs_of, is_dormant, usage_of }
@@ -208,39 +208,6 @@ fn total_quantity(quantities: [Weight]) -> Quantity? {
   Quantity.units(try Int.of(quantities.sum(quantity => i128(quantity))))
 }
 
-// The full cost is `numerator / denominator` cents. Returns none if the rate is too large.
-fn rate_of(numerator: Integer, denominator: Integer, quantity: Quantity) -> Rate? {
-  proved require denominator.value() > 0, quantity >= 0
-  claim if result is some(rate) {
-    is_rate(rate, numerator.value(), denominator.value(), quantity.units)
-  } else {
-    is_rate_too_large(numerator.value(), denominator.value(), quantity.units)
-  }
-
-  // Only a dormant department has no quantity.
-  if quantity == 0 { return :six_places(0) }
-
-  // A cent is 10,000 of a rate's millionths, and the quantity is in millionths too.
-  scaled = numerator.mul_int(10_000 * 1_000_000)
-  divisor = denominator.mul_int(quantity.units)
-  is_below_a_cent = scaled.abs().compare(divisor.mul_int(10_000)) < 0
-  if is_below_a_cent and not scaled.is_zero() {
-    trillionths = scaled.mul_int(1_000_000).div_rounded(divisor, :half_up) else never
-
-    // It's ten billion trillionths at most, so it always fits.
-    return :twelve_places(TwelvePlaces.units(trillionths.to_int() else never))
-  }
-
-  millionths = scaled.div_rounded(divisor, :half_up) else never
-  proof large_rates_round_from_large(
-    millionths.value(),
-    numerator.value(),
-    denominator.value(),
-    quantity.units,
-  )
-  :six_places(SixPlaces.units(try within_limit(millionths)))
-}
-
 fn list_charges(
   provider: Str,
   names: [Text],
@@ -318,10 +285,4 @@ fn unit_account(unit: UnitCost, cents: Integer) -> UnitAccount {
 
 fn amount_for(department: Str, cents: Integer) -> Money {
   Money.units(within_limit(cents) else fail LimitError.amount_too_large(department))
-}
-
-// As for the direct costs, the limit is the same for either sign.
-fn within_limit(number: Integer) -> Int? {
-  small = try number.to_int()
-  if small == Int.min_value() { none } else { small }
 }

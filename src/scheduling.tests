@@ -1,3 +1,4 @@
+import ./rate { TwelvePlaces }
 import ./samples { company_of, mutual_pair }
 
 const most_money = Money.units(Int.max_value())

@@ -168,12 +168,6 @@ proof fn rounding_stays_within(cents: Int, exact: Int, whole: Int, limit: Int) {
   claim magnitude(cents) <= limit or magnitude(exact) > limit * whole
 }
 
-proof fn large_rates_round_from_large(millionths: Int, full_cost: Int, whole: Int, quantity: Int) {
-  require whole > 0, quantity > 0
-  require is_nearest(millionths, full_cost * 10_000_000_000, whole * quantity)
-  claim magnitude(millionths) <= Int.max_value() or is_rate_too_large(full_cost, whole, quantity)
-}
-
 spec fn has_amounts(listed: [Charge], quantities: [Int], cents: [Integer]) -> Bool {
   cents.size == quantities.size
     and listed.size == users_of(quantities).size
