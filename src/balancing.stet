@@ -6,13 +6,14 @@
 // keeps every such sum that's a whole number, and so every support department still clears.
 part proofs/balancing
 
-import big { Division, Integer }
+import big { Integer }
 import ./closest_charges { balance, is_allowed_miss }
-import ./exact { is_near, sum_is_linear }
+import ./exact { is_near }
 import ./fractions { Fractions }
 import ./integers { column_total, row_total }
-import ./odd_cents { are_leftovers, left_in_column, left_in_row, make_good, match_leftovers }
+import ./odd_cents { left_in_column, left_in_row, make_good, match_leftovers }
 import ./placement { Cell, received }
+import ./rounding_down { Cents, RoundedDown, column_splits, round_down, row_splits }
 
 // What a department is charged, less what it charges out.
 pub spec fn gain_from(charges: [List<Integer>], department: Int) -> Int {
@@ -86,7 +87,6 @@ fn with_entry(row: [Integer], at: Size, take entry: Integer) -> List<Integer> {
   changed
 }
 
-// As in rounding.stet, the table is replaced a row at a time, to save memory.
 fn round_postings(take table: Fractions, gains: [Int]) -> List<List<Integer>> {
   spec exact = old table
 
@@ -96,39 +96,20 @@ fn round_postings(take table: Fractions, gains: [Int]) -> List<List<Integer>> {
     is_allowed_miss(column_total(result, column) - gain, column, result.size)
   }
 
-  var floors = List<List<Integer>>(), numerators = List<List<Integer>>()
-  for at, row in take table.numerators {
-    invariant floors.size == at and numerators.size == at
-
-    divisions = round_down(row, table.denominator)
-    floors.push(divisions.map(division => division.quotient))
-    numerators.push(divisions.map(division => division.remainder))
-  }
-
-  leftovers = Fractions { numerators, denominator: table.denominator }
-  proof leftovers_make_up_the_gains(exact, floors, leftovers, gains)
-  totals = List.filled_by(gains.size, column => odd_cents_due(gains[column], floors, column))
+  down = round_down<Integer>(table, gains.size)
+  proof leftovers_make_up_the_gains(exact, down, gains)
+  totals = List.filled_by(gains.size, column => odd_cents_due(gains[column], down.floors, column))
 
   // This proved rounding balances, but takes no account of the report's totals or of distance.
-  settled = odd_cents.settle_totals(leftovers, gains.size)
-  proof making_good_balances(settled, leftovers, totals)
-  cells = closest_charges.with_totals_near(settled, leftovers, totals)
-  rounded = List.filled_by(floors.size, row => {
-    List.filled_by(gains.size, column => floors[row][column].add_int(cells[row][column].cents))
+  settled = odd_cents.settle_totals(down.leftovers, gains.size)
+  proof making_good_balances(settled, down.leftovers, totals)
+  cells = closest_charges.with_totals_near(settled, down.leftovers, totals)
+  rounded = List.filled_by(down.floors.size, row => {
+    List.filled_by(gains.size, column => down.floors[row][column].add_int(cells[row][column].cents))
   })
 
-  proof rounding_up_restores_the_sums(exact, floors, leftovers, cells, rounded, gains.size)
+  proof rounding_up_restores_the_sums(exact, down, cells, rounded, gains.size)
   rounded
-}
-
-fn round_down(row: [Integer], cent: Integer) -> List<Division> {
-  proved require cent.value() > 0
-  claim result.size == row.size and every at, division in result {
-    row[at].value() == division.quotient.value() * cent.value() + division.remainder.value()
-      and 0 <= division.remainder.value() < cent.value()
-  }
-
-  List.filled_by(row.size, at => row[at].div_rem_floor(cent) else never)
 }
 
 // How far a column falls short of its gain when all its postings are rounded down.

@@ -4,11 +4,11 @@
 part proofs/rounding
 
 import big { Integer }
-import ./exact { is_near, is_part_of, rounding_stays_in_bounds, sum_is_linear }
+import ./exact { is_near, is_part_of, rounding_stays_in_bounds }
 import ./fractions { Fractions }
-import ./integers
-import ./odd_cents { are_leftovers, left_in_column, left_in_row, make_good }
+import ./odd_cents { left_in_column, make_good }
 import ./placement { Cell, received }
+import ./rounding_down { RoundedDown, column_splits, has_whole_rows, round_down, row_splits }
 
 spec fn is_rounding_of(rounded: [List<Int>], exact: Fractions, columns: Int) -> Bool {
   denominator = exact.denominator.value()
@@ -118,13 +118,6 @@ fn scale(row: [Integer], factor: Int) -> List<Integer> {
   row.map(number => number.mul_int(factor))
 }
 
-// Whether the table has this many columns, and each of its rows adds up to a whole number.
-spec fn has_whole_rows(exact: Fractions, columns: Int) -> Bool {
-  exact.denominator.value() > 0 and every row in exact.numerators {
-    row.size == columns and row.sum(number => number.value()) % exact.denominator.value() == 0
-  }
-}
-
 spec fn fits_an_int(numerator: Int, denominator: Int) -> Bool {
   Int.min_value() * denominator <= numerator <= Int.max_value() * denominator
 }
@@ -140,70 +133,22 @@ fn round_table(take table: Fractions, columns: Size) -> List<List<Int>> {
 
   claim is_rounding_of(result, exact, columns)
 
-  var floors = List<List<Int>>(), numerators = List<List<Integer>>()
-  for at, row in take table.numerators {
-    invariant floors.size == at and numerators.size == at
-    invariant every done in 0..at {
-      is_row_split(
-        exact.numerators[done],
-        floors[done],
-        numerators[done],
-        exact.denominator.value(),
-      )
-    }
-
-    divisions = round_down(row, table.denominator)
-    floors.push(divisions.map(division => division.cents))
-    numerators.push(divisions.map(division => division.leftover))
-  }
-
-  leftovers = Fractions { numerators, denominator: table.denominator }
-  proof rounding_down_leaves_leftovers(exact, floors, leftovers, columns)
-  cells = odd_cents.round_cells(leftovers, columns)
-  rounded = List.filled_by(floors.size, row => round_up(floors[row], cells[row]))
-  proof making_good_is_rounding(exact, floors, leftovers, cells, rounded, columns)
+  down = round_down<Int>(table, columns)
+  cells = odd_cents.round_cells(down.leftovers, columns)
+  proof inexact_cells_have_room(exact, down, cells, columns)
+  rounded = round_up(down.floors, cells)
+  proof making_good_is_rounding(exact, down, cells, rounded, columns)
   rounded
 }
 
-data RoundedDown { cents: Int, leftover: Integer }
-
-fn round_down(row: [Integer], cent: Integer) -> List<RoundedDown> {
-  proved require cent.value() > 0, every amount in row { fits_an_int(amount.value(), cent.value()) }
-  claim result.size == row.size,
-    every at, down in result { down.is_from(row[at].value(), cent.value()) }
-
-  List.filled_by(row.size, at => round_one_down(row[at], cent))
-}
-
-spec fn splits(amount: Int, cents: Int, leftover: Int, cent: Int) -> Bool {
-  amount == cents * cent + leftover
-    and 0 <= leftover < cent
-    and (leftover == 0 or cents < Int.max_value())
-}
-
-spec fn RoundedDown.is_from(self, amount: Int, cent: Int) -> Bool {
-  splits(amount, @cents, @leftover.value(), cent)
-}
-
-spec fn is_row_split(row: [Integer], floors: [Int], leftovers: [Integer], cent: Int) -> Bool {
-  floors.size == row.size and leftovers.size == row.size and every at, amount in row {
-    splits(amount.value(), floors[at], leftovers[at].value(), cent)
+fn round_up(floors: [List<Int>], cells: [List<Cell>]) -> List<List<Int>> {
+  proved require floors.size == cells.size, every at, row in floors { has_room(row, cells[at]) }
+  claim result.size == floors.size and every at, row in result {
+    row.size == floors[at].size
+      and every column, cents in row { cents == floors[at][column] + cells[at][column].cents }
   }
-}
 
-fn round_one_down(amount: Integer, cent: Integer) -> RoundedDown {
-  proved require cent.value() > 0, fits_an_int(amount.value(), cent.value())
-  claim result.is_from(amount.value(), cent.value())
-
-  division = amount.div_rem_floor(cent) else never
-  RoundedDown { cents: division.quotient.to_int() else never, leftover: division.remainder }
-}
-
-fn round_up(floors: [Int], cells: [Cell]) -> List<Int> {
-  require floors.size == cells.size
-  proved require every at, cell in cells { cell == :whole or floors[at] < Int.max_value() }
-  claim result.size == floors.size,
-    every at, cents in result { cents == floors[at] + cells[at].cents }
-
-  List.filled_by(floors.size, at => floors[at] + cells[at].cents)
+  List.filled_by(floors.size, row => {
+    List.filled_by(floors[row].size, column => floors[row][column] + cells[row][column].cents)
+  })
 }

@@ -31,98 +31,21 @@ proof fn posting_keeps_gains(charges: [List<Integer>], postings: [List<Integer>]
   claim every column in 0..columns { column_total(postings, column) == gain_from(charges, column) }
 }
 
-spec fn is_split_into(
-  exact: Fractions,
-  floors: [List<Integer>],
-  leftovers: Fractions,
-  columns: Int,
-) -> Bool {
-  cent = exact.denominator.value()
-  leftovers.denominator.value() == cent
-    and floors.size == exact.numerators.size
-    and leftovers.numerators.size == exact.numerators.size
-    and has_columns(exact.numerators, columns)
-    and has_columns(floors, columns)
-    and has_columns(leftovers.numerators, columns)
-    and every at, row in leftovers.numerators {
-      every column, leftover in row {
-        0 <= leftover.value() < cent
-          and exact.numerators[at][column].value()
-            == floors[at][column].value() * cent + leftover.value()
-      }
-    }
-}
-
-proof fn row_splits(
-  exact: Fractions,
-  floors: [List<Integer>],
-  leftovers: Fractions,
-  columns: Int,
-  at: Int,
-) {
-  require is_split_into(exact, floors, leftovers, columns), 0 <= at < floors.size
-  claim row_total(exact.numerators[at])
-    == row_total(floors[at]) * exact.denominator.value() + left_in_row(leftovers, at)
-
-  sum_is_linear(
-    floors[at].map(number => number.value()),
-    exact.denominator.value(),
-    leftovers.numerators[at].map(number => number.value()),
-    1,
-    exact.numerators[at].map(number => number.value()),
-  )
-}
-
-proof fn column_splits(
-  exact: Fractions,
-  floors: [List<Integer>],
-  leftovers: Fractions,
-  columns: Int,
-  column: Int,
-) {
+proof fn leftovers_make_up_the_gains(exact: Fractions, down: RoundedDown<Integer>, gains: [Int]) {
   spec cent = exact.denominator.value()
 
-  require is_split_into(exact, floors, leftovers, columns), 0 <= column < columns
+  require are_postings(exact, gains), down.splits(exact, gains.size)
 
-  claim column_total(exact.numerators, column)
-    == column_total(floors, column) * cent + left_in_column(leftovers, column)
-  claim 0 <= left_in_column(leftovers, column) <= cent * floors.size
-
-  sum_is_linear(
-    floors.map(row => row[column].value()),
-    cent,
-    leftovers.numerators.map(row => row[column].value()),
-    1,
-    exact.numerators.map(row => row[column].value()),
-  )
-}
-
-proof fn leftovers_make_up_the_gains(
-  exact: Fractions,
-  floors: [List<Integer>],
-  leftovers: Fractions,
-  gains: [Int],
-) {
-  spec cent = exact.denominator.value()
-
-  require are_postings(exact, gains), is_split_into(exact, floors, leftovers, gains.size)
-
-  claim are_leftovers(leftovers, gains.size)
   claim every column, gain in gains {
-    0 <= gain - column_total(floors, column) <= floors.size
+    0 <= gain - column_total(down.floors, column) <= down.floors.size
       and is_fair_gain(
-        gain - column_total(floors, column),
-        left_in_column(leftovers, column),
+        gain - column_total(down.floors, column),
+        left_in_column(down.leftovers, column),
         cent,
-        column < floors.size,
+        column < down.floors.size,
       )
   } by {
-    column_splits(exact, floors, leftovers, gains.size, column)
-  }
-
-  prove every at, row in floors { left_in_row(leftovers, at) % cent == 0 } by {
-    row_splits(exact, floors, leftovers, gains.size, at)
-    integers.multiple_has_no_remainder(left_in_row(leftovers, at), -row_total(row), cent)
+    column_splits(exact, down, gains.size, column)
   }
 }
 
@@ -140,36 +63,34 @@ proof fn making_good_balances(cells: [List<Cell>], leftovers: Fractions, totals:
 
 proof fn rounding_up_restores_the_sums(
   exact: Fractions,
-  floors: [List<Integer>],
-  leftovers: Fractions,
+  down: RoundedDown<Integer>,
   cells: [List<Cell>],
   rounded: [List<Integer>],
   columns: Int,
 ) {
   spec cent = exact.denominator.value()
 
-  require cent > 0,
-    is_split_into(exact, floors, leftovers, columns),
-    match_leftovers(cells, leftovers, columns)
+  require cent > 0, down.splits(exact, columns), match_leftovers(cells, down.leftovers, columns)
   require every row in exact.numerators { row_total(row) == 0 }
   require every at, row in cells {
-    row.sum(cell => cell.cents) * cent == left_in_row(leftovers, at)
+    row.sum(cell => cell.cents) * cent == left_in_row(down.leftovers, at)
   }
 
-  require rounded.size == floors.size
+  require rounded.size == down.floors.size
   require every at, row in rounded {
     row.size == columns and every column, cents in row {
-      cents.value() == floors[at][column].value() + cells[at][column].cents
+      cents.value() == down.floors[at][column].value() + cells[at][column].cents
     }
   }
 
   claim are_near(rounded, exact)
   claim every column in 0..columns {
-    column_total(rounded, column) == column_total(floors, column) + received(cells, column)
+    column_total(rounded, column) == column_total(down.floors, column) + received(cells, column)
   }
 
   claim every at, row in rounded { row_total(row) == 0 } by {
-    row_splits(exact, floors, leftovers, columns, at)
-    prove row_total(row) == row_total(floors[at]) + cells[at].sum(cell => cell.cents)
+    row_splits(exact, down, columns, at)
+    prove down.floors[at].sum(floor => floor.worth()) == row_total(down.floors[at])
+    prove row_total(row) == row_total(down.floors[at]) + cells[at].sum(cell => cell.cents)
   }
 }
