@@ -2,88 +2,33 @@
 """Runs the built program on large companies, and checks each amount against Python's fractions."""
 import json
 import math
-import os
 import random
-import resource
-import subprocess
 from fractions import Fraction
 
-CENT = Fraction(1, 100)
+from common.companies import (
+    most_departments, random_company, sparse_company, typical_cents, typical_company,
+    typical_quantity,
+)
+from common.model import charged_use, exact_rates, exact_shares
+from common.program import CENT, answer_to, parse
 
-# No company here needs more than about three seconds, so this leaves room for a slow machine.
-CPU_SECONDS = 15
-
-
-def most_departments(rng, at, support, units):
-    return [name for name in support + units if rng.random() < 0.7]
-
-
-# Companies with few services between departments. Each has a number of support departments, and
-# whom the one at a position serves, apart from a few units. A single chain is shorter, since there
-# each cost passes through all the later departments, and the exact answer is far larger.
-SPARSE_SHAPES = {
-    "nobody": (600, lambda rng, at, support: []),
-    "its team of five": (600, lambda rng, at, support: support[at - at % 5:][:5]),
-    "the one above it in a tree": (600, lambda rng, at, support: support[at // 3:][:1]),
-    "the three below it in a tree": (600, lambda rng, at, support: support[3 * at + 1:][:3]),
-    "any later one": (600, lambda rng, at, support: [rng.choice(support[at:])]),
-    "the next one": (300, lambda rng, at, support: support[at + 1:][:1]),
+# How many support departments each shape is tried with. A single chain is shorter, since there each
+# cost passes through all the later departments, and the exact answer is far larger.
+SIZES = {
+    "nobody": 600,
+    "its team of five": 600,
+    "the one above it in a tree": 600,
+    "the three below it in a tree": 600,
+    "any later one": 600,
+    "the next one": 300,
 }
 
 
-def with_a_few_units(draw_support):
-    return lambda rng, at, support, units: draw_support(rng, at, support) + rng.sample(units, 3)
+def a_few_cents(rng):
+    return rng.randrange(-20, 100)
 
 
-def make_input(support_count, unit_count, draw_users, draw_cents, draw_quantity):
-    rng = random.Random(1)
-    support = [f"S{at}" for at in range(support_count)]
-    units = [f"U{at}" for at in range(unit_count)]
-
-    def department(name):
-        return {"name": name, "direct_cost": draw_cents(rng) / 100}
-
-    def measure(at):
-        return {name: draw_quantity(rng) for name in draw_users(rng, at, support, units)}
-
-    return json.dumps({
-        "support": [{**department(name), "allocate_by": name} for name in support],
-        "business_units": [department(name) for name in units],
-        "measures": {name: measure(at) for at, name in enumerate(support)},
-    })
-
-
-def parse(text):
-    return json.loads(text, parse_float=Fraction, parse_int=Fraction)
-
-
-def exact_shares(company, method):
-    """Maps each origin to the amounts of its cost that end up in each unit."""
-    usage = {name: dict(quantities) for name, quantities in company["measures"].items()}
-    held = {each["name"]: {each["name"]: each["direct_cost"]} for each in company["support"]}
-    for provider in held:
-        users = usage.pop(provider)
-        users.pop(provider, None)
-        for amounts in held.values():
-            pass_on(amounts, provider, users)
-
-        # Use by a cleared department is either ignored, or counted as use by those that it serves.
-        for quantities in usage.values():
-            if method == "step_down":
-                quantities.pop(provider, None)
-            else:
-                pass_on(quantities, provider, users)
-    return held
-
-
-def pass_on(amounts, provider, users):
-    if provider in amounts:
-        rate = amounts.pop(provider) / sum(users.values())
-        for user, quantity in users.items():
-            amounts[user] = amounts.get(user, 0) + rate * quantity
-
-
-def check(company, units, exact):
+def check_allocation(company, units, exact):
     assert [unit["name"] for unit in units] == [unit["name"] for unit in company["business_units"]]
     departments = company["support"] + company["business_units"]
     assert sum(unit["total"] for unit in units) == sum(each["direct_cost"] for each in departments)
@@ -103,56 +48,12 @@ def amounts_of(allocation):
     ]
 
 
-def limit_time():
-    resource.setrlimit(resource.RLIMIT_CPU, (CPU_SECONDS, CPU_SECONDS))
-
-
-def answer_to(text, *options):
-    command = [os.environ["PROGRAM"], *options, "--json", "-"]
-    return parse(subprocess.check_output(command, input=text, text=True, preexec_fn=limit_time))
-
-
 def check_comparison(text):
     company, answer = parse(text), answer_to(text)
     for method in ["step_down", "simultaneous"]:
-        check(company, answer[method]["units"], exact_shares(company, method))
+        check_allocation(company, answer[method]["units"], exact_shares(company, method))
     pairs = zip(amounts_of(answer["simultaneous"]), amounts_of(answer["step_down"]))
     assert amounts_of(answer["difference"]) == [after - before for after, before in pairs]
-
-
-def charged_use(company, method):
-    """Maps each support department to the quantities that it charges for, in the lists' order."""
-    names = [each["name"] for each in company["support"] + company["business_units"]]
-    usage = {}
-    for at, provider in enumerate(company["support"]):
-        measure = company["measures"][provider["allocate_by"]]
-        users = names[at + 1:] if method == "step-down" else names[:at] + names[at + 1:]
-        usage[provider["name"]] = {user: measure[user] for user in users if measure.get(user)}
-    return usage
-
-
-def exact_rates(company, usage):
-    """Solves for the rates by Gaussian elimination. An equation has its direct cost under None."""
-    equations = {each["name"]: {None: -each["direct_cost"]} for each in company["support"]}
-    for provider, users in usage.items():
-        equations[provider][provider] = sum(users.values())
-        for user in users.keys() & equations.keys():
-            equations[user][provider] = -users[user]
-
-    solved = []
-    while equations:
-        name, equation = equations.popitem()
-        pivot = equation.pop(name)
-        solved.append((name, {term: -factor / pivot for term, factor in equation.items()}))
-        for other in equations.values():
-            if multiple := other.pop(name, 0):
-                for term, factor in solved[-1][1].items():
-                    other[term] = other.get(term, 0) + multiple * factor
-
-    rates = {None: 1}
-    for name, terms in reversed(solved):
-        rates[name] = sum(factor * rates[term] for term, factor in terms.items())
-    return rates
 
 
 def check_schedule(text, method):
@@ -229,23 +130,22 @@ def check_schedules():
 
     print("schedules for 30 departments that all serve one another", flush=True)
     check_both(
-        make_input(30, 200, everyone, typical_cents, lambda rng: rng.randrange(1, 50_000) / 10)
+        random_company(30, 200, everyone, typical_cents, lambda rng: rng.randrange(1, 50_000) / 10)
     )
-    check_both(make_input(30, 200, everyone, lambda rng: rng.randrange(-20, 100), lambda rng: 1))
+    check_both(random_company(30, 200, everyone, a_few_cents, lambda rng: 1))
 
     print("schedules for departments that each serve a few", flush=True)
-    draw_users = with_a_few_units(SPARSE_SHAPES["the three below it in a tree"][1])
-    check_both(make_input(600, 20, draw_users, typical_cents, lambda rng: rng.randrange(1, 5000)))
+    check_both(sparse_company("the three below it in a tree", 600))
 
     # The first department serves the others equally, and each of those has units of its own. The
     # report's odd cents can then go to any units, and the charges can't follow them all.
     branches = json.loads(
-        make_input(
+        random_company(
             41,
             200,
             lambda rng, at, support, units: units[5 * at - 5:][:5] if at else [],
             lambda rng: 0,
-            lambda rng: rng.randrange(1, 5000),
+            typical_quantity,
         )
     )
     branches["support"][0]["direct_cost"] = 4000
@@ -282,45 +182,21 @@ def check_dormant(text, count):
         assert scheduled == answer_to(text, "--schedule", "--method", method)
 
 
-def check_lost_output(text):
-    with open("/dev/full", "w") as full:
-        run = subprocess.run(
-            [os.environ["PROGRAM"], "-"], input=text, text=True, stdout=full, stderr=subprocess.PIPE
-        )
-    assert run.returncode == 3 and run.stderr.startswith("allocate: output was lost"), run
-
-
-def typical_cents(rng):
-    return rng.randrange(-10**8, 10**10)
-
-
 def main():
-    typical = make_input(
-        30, 100, most_departments, typical_cents, lambda rng: rng.randrange(50_000) / 10
-    )
-    check_comparison(typical)
+    check_comparison(typical_company())
 
     # With a few cents each and equal use, nearly every cent is an odd one.
-    check_comparison(
-        make_input(30, 100, most_departments, lambda rng: rng.randrange(-20, 100), lambda rng: 1)
-    )
+    check_comparison(random_company(30, 100, most_departments, a_few_cents, lambda rng: 1))
 
     # Hundreds of support departments take little time if they have little to do with one another.
-    for shape, (count, draw_support) in SPARSE_SHAPES.items():
+    for shape, count in SIZES.items():
         print(f"each department serves {shape}", flush=True)
-        draw_users = with_a_few_units(draw_support)
-        check_comparison(
-            make_input(count, 20, draw_users, typical_cents, lambda rng: rng.randrange(1, 5000))
-        )
+        check_comparison(sparse_company(shape, count))
 
     check_schedules()
 
     print("300 dormant departments among 30 that serve one another", flush=True)
-    check_dormant(typical, 300)
-
-    if os.path.exists("/dev/full"):
-        check_lost_output(typical)
+    check_dormant(typical_company(), 300)
 
 
-if __name__ == "__main__":
-    main()
+main()

@@ -1,12 +1,13 @@
 #!/usr/bin/env python3
 """Checks the built program's memory on companies with 600 support departments and 1,000 units."""
-import json
 import os
 import subprocess
 import tempfile
 from fractions import Fraction
 
-from large import CENT, parse
+from common.companies import company_of
+from common.model import direct_totals
+from common.program import CENT, PROGRAM, parse
 
 MOST_BYTES = 10**9
 UNITS = [f"U{at}" for at in range(1000)]
@@ -17,42 +18,22 @@ def revenues(seed):
 
 
 def company_with(measures, measure_of):
-    return json.dumps({
-        "support": [
-            {"name": f"S{at}", "direct_cost": 1000 + at, "allocate_by": measure_of(at)}
-            for at in range(600)
-        ],
-        "business_units": [{"name": name, "direct_cost": 0} for name in UNITS],
-        "measures": measures,
-    })
-
-
-def exact_totals(company):
-    """No support department here serves another, so both methods give these."""
-    costs = dict.fromkeys(company["measures"], 0)
-    for department in company["support"]:
-        costs[department["allocate_by"]] += department["direct_cost"]
-
-    totals = dict.fromkeys(UNITS, 0)
-    for measure, quantities in company["measures"].items():
-        rate = costs[measure] / sum(quantities.values())
-        for name, quantity in quantities.items():
-            totals[name] += rate * quantity
-    return totals.values()
+    support = [(f"S{at}", 1000 + at, measure_of(at)) for at in range(600)]
+    return company_of(support, [(name, 0) for name in UNITS], measures)
 
 
 def check_memory(text, *options):
     with tempfile.NamedTemporaryFile("w") as file:
         file.write(text)
         file.flush()
-        command = [os.environ["PROGRAM"], *options, file.name]
+        command = [PROGRAM, *options, file.name]
         run = subprocess.Popen(command, stdout=subprocess.PIPE, text=True)
         lines = [line for line in run.stdout if line.startswith("  Total")]
         _, status, usage = os.wait4(run.pid, 0)
 
     peak = usage.ru_maxrss * 1024
     assert status == 0 and peak < MOST_BYTES, (status, f"{peak / 10**9:.1f} GB")
-    for line, exact in zip(lines, exact_totals(parse(text)), strict=True):
+    for line, exact in zip(lines, direct_totals(parse(text)), strict=True):
         assert all(abs(Fraction(x.replace(",", "")) - exact) < CENT for x in line.split()[1:3])
 
 

@@ -5,22 +5,17 @@ import random
 import resource
 from fractions import Fraction
 
-from large import answer_to, make_input, typical_cents, with_a_few_units
+from common.companies import company_of, sparse_company
+from common.program import answer_to
 
-# Each has a number of support departments, and whom the one at a position serves, as in large.py.
-SHAPES = {
-    "the next one": (400, lambda rng, at, support: support[at + 1:][:1]),
-    "the next three": (500, lambda rng, at, support: support[at + 1:][:3]),
-    "three later ones": (600, lambda rng, at, support: rng.choices(support[at:], k=3)),
-    "its team of five, and a later one": (
-        300,
-        lambda rng, at, support: support[at - at % 5:][:5] + [rng.choice(support[at:])],
-    ),
-    "the next one in a ring": (300, lambda rng, at, support: [support[(at + 1) % len(support)]]),
-    "the first, which serves them all": (
-        200,
-        lambda rng, at, support: support[:1] if at else support,
-    ),
+# How many support departments each shape is tried with.
+SIZES = {
+    "the next one": 400,
+    "the next three": 500,
+    "three later ones": 600,
+    "its team of five, and a later one": 300,
+    "the next one in a ring": 300,
+    "the first, which serves them all": 200,
 }
 
 
@@ -48,24 +43,16 @@ def check_backward_chain():
     measures = {f"m{at}": {"North": 100 + at, "South": 201} for at in range(400)}
     for at in range(1, 400):
         measures[f"m{at}"][f"S{at - 1}"] = 50
-    company = {
-        "support": [
-            {"name": f"S{at}", "direct_cost": 1000, "allocate_by": f"m{at}"} for at in range(400)
-        ],
-        "business_units": [{"name": name, "direct_cost": 0} for name in ["North", "South"]],
-        "measures": measures,
-    }
-    units = answer_to(json.dumps(company), "--method", "simultaneous")["units"]
+    support = [(f"S{at}", 1000, f"m{at}") for at in range(400)]
+    text = company_of(support, [("North", 0), ("South", 0)], measures)
+    units = answer_to(text, "--method", "simultaneous")["units"]
     assert [unit["total"] for unit in units] == [Fraction("229839.27"), Fraction("170160.73")]
 
 
 def main():
-    for shape, (count, draw_support) in SHAPES.items():
+    for shape, count in SIZES.items():
         print(f"each department serves {shape}", flush=True)
-        draw_users = with_a_few_units(draw_support)
-        check_orders(
-            make_input(count, 20, draw_users, typical_cents, lambda rng: rng.randrange(1, 5000))
-        )
+        check_orders(sparse_company(shape, count))
 
     check_backward_chain()
 
