@@ -10,8 +10,8 @@ import ./dormancy {
   tracing_is_unique,
 }
 import ./exact {
-  ExactShares, are_alike, is_near, is_part_of, is_solvable, no_part_exceeds_the_sum,
-  rounding_stays_in_bounds, shares_follow_routes, sum_is_linear,
+  ExactShares, are_alike, is_near, is_part_of, rounding_stays_in_bounds, shares_follow_routes,
+  sum_is_linear,
 }
 import ./fractions { Fractions }
 import ./methods { Method }

@@ -9,13 +9,12 @@ part proofs/charges, proofs/full_costs
 
 import big { Integer }
 import ./exact {
-  ExactShares, Ledger, everyone_is_used, is_shared_by, is_solvable, nothing_comes_from_nothing,
-  sum_is_linear,
+  ExactShares, Ledger, everyone_is_used, is_shared_by, nothing_comes_from_nothing, sum_is_linear,
 }
 import ./exact_charges { ExactCharges }
 import ./fractions { Fractions }
 import ./matrix { Multipliers }
-import ./services { Service, Services, Weight, same_closed_groups }
+import ./services { Service, Services, Weight }
 import ./usage { Usage }
 
 // This and `as_charges` give a result in the claims' terms.

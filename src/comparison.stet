@@ -2,7 +2,7 @@
 part proofs/comparison
 
 import json { Json }
-import ./allocation { Allocation, Share, UnitCost, allocate, gross_of, one_unit_fits }
+import ./allocation { Allocation, Share, UnitCost, allocate, gross_of }
 import ./company { Company, InputError, SupportDepartment, magnitude }
 import ./exact { is_part_of }
 import ./routing { RoutingError, is_sound }

@@ -17,11 +17,6 @@ pub fn sum(numbers: [Integer]) -> Integer {
   total
 }
 
-pub proof fn multiple_has_no_remainder(value: Int, quotient: Int, divisor: Int) {
-  require divisor > 0, value == quotient * divisor
-  claim value % divisor == 0
-}
-
 // Returns none if it's too large for an Int, ignoring its sign, as the direct costs are judged.
 pub fn within_limit(number: Integer) -> Int? {
   small = try number.to_int()

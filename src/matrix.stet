@@ -4,7 +4,6 @@ part proofs/divisions, proofs/matrix, proofs/minors, proofs/rearranging
 
 import big { Integer }
 import ./fractions { Fractions }
-import ./integers { multiple_has_no_remainder }
 import ./pivot_order { is_order }
 
 // A row under elimination. Its `entries` are the sum of the original rows, each times its factor.

@@ -7,9 +7,7 @@ part proofs/odd_cents
 
 import big { Integer }
 import ./closest_cells
-import ./exact {
-  inside, inside_by_rows_or_columns, is_near, no_part_exceeds_the_sum, sum_is_linear,
-}
+import ./exact { inside, inside_by_rows_or_columns, is_near, no_part_exceeds_the_sum }
 import ./fractions { Fractions }
 import ./integers
 import ./placement { Cell, Placement, is_blocked, received }
@@ -100,8 +98,10 @@ pub fn settle_totals(leftovers: Fractions, columns: Size) -> List<List<Cell>> {
   dues = List.filled_by(columns, column => due_to_column(leftovers, columns, column))
   var placement = unplaced(leftovers, columns)
   for column, due in dues {
-    // Every cent is either placed or spare, and no column has more than its whole cents.
+    // Every cent is either placed or spare.
     invariant places(placement, leftovers, columns)
+
+    // The columns so far have just their whole cents, and the rest have none.
     invariant every at, other in dues {
       received(placement.cells, at) == if at < column { other.cents } else { 0 }
     }

@@ -3,7 +3,7 @@
 part rate_promises, proofs/rate
 
 import big { Integer }
-import json { Json, RawJson }
+import json { RawJson }
 import ./company { Quantity, magnitude }
 import ./integers { within_limit }
 

@@ -135,7 +135,6 @@ fn round_table(take table: Fractions, columns: Size) -> List<List<Int>> {
 
   down = round_down<Int>(table, columns)
   cells = odd_cents.round_cells(down.leftovers, columns)
-  proof inexact_cells_have_room(exact, down, cells, columns)
   rounded = round_up(down.floors, cells)
   proof making_good_is_rounding(exact, down, cells, rounded, columns)
   rounded

@@ -5,7 +5,7 @@ part proofs/rounding_down
 import big { Division, Integer }
 import ./exact { sum_is_linear }
 import ./fractions { Fractions }
-import ./integers { column_total, multiple_has_no_remainder, row_total }
+import ./integers { column_total, row_total }
 import ./odd_cents { are_leftovers, left_in_column, left_in_row }
 
 // A way to hold whole cents. A report's fit in an Int, which takes far less memory than the Integer
@@ -80,14 +80,6 @@ pub fn round_down<Floor: Cents>(take table: Fractions, columns: Size) -> Rounded
   var floors = List<List<Floor>>(), numerators = List<List<Integer>>()
   for at, row in take table.numerators {
     invariant floors.size == at and numerators.size == at
-    invariant every done in 0..at {
-      is_row_split(
-        exact.numerators[done],
-        floors[done],
-        numerators[done],
-        exact.denominator.value(),
-      )
-    }
 
     (whole, left) = split_row<Floor>(row, table.denominator)
     floors.push(whole)

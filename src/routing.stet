@@ -14,7 +14,7 @@ import ./dormancy {
 import ./methods { Method }
 import ./services {
   Services, charged_services_follow, costs_reach_their_holders, is_least_spread, is_within,
-  same_closed_groups, same_uses,
+  same_closed_groups,
 }
 import ./usage {
   Usage, costs_of, has_fatal_charge, has_no_dormant, is_dormant, is_fatal_charge, unused_is_closed,
@@ -127,7 +127,6 @@ fn check_all_have_a_way(given: Company, all: Services, dormant: [Bool]) {
 
   trapped = all.trapped()
   with_no_way = List.filled_by(trapped.size, at => trapped[at] and not dormant[at])
-  prove with_no_way == those_with_no_way(given)
   if with_no_way.has(true) {
     fail RoutingError.no_way_to_a_unit(names_of(given, with_no_way))
   }
@@ -155,7 +154,6 @@ fn check_no_charge_is_fatal(given: Company, method: Method, charged: Services, d
     cause = charged.find_provider(has_cost, at) else charged.find_provider(trapped, at)
     if cause is some(from) {
       provider = given.support[from]
-      prove is_fatal_charge(given, method, from, at)
       fail RoutingError.charges_dormant(user.name, provider.name, provider.allocate_by)
     }
   }

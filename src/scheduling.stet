@@ -133,7 +133,6 @@ fn support_accounts(
   var accounts = List<SupportAccount>()
   for at, department in given.support {
     invariant accounts.size == at
-    invariant every done, account in accounts { account.shows(given, method, exact, cents, done) }
 
     quantities = charged_quantities(given, method, at)
     proof one_row_is_rounded(given, method, exact, cents, at)

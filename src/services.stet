@@ -180,16 +180,7 @@ pub fn Services.trapped(self) -> List<Bool> {
     }
   }
 
-  trapped = @closed_group_among(List.filled(@providers.size, true))
-  prove every used: Usage {
-    if @follow(used) {
-      every at, flag in trapped { flag == used.is_trapped(at) }
-    }
-  } by {
-    same_closed_groups(self, used)
-  }
-
-  trapped
+  @closed_group_among(List.filled(@providers.size, true))
 }
 
 // Flags the largest closed group whose members are all candidates.

@@ -267,24 +267,9 @@ proof fn prices_need_a_source(services: Services, coefficients: [List<Integer>],
       prove coefficients[at][user].value()
         == (if at == user { used.quantities[at].sum() } else { 0 }) - weight
     }
-
-    net_of_charges(net, charges.map(row => row[user]), user, sent.sum())
   }
 
   // A department charges something out just when its price is positive.
   prove every at, row in charges { (row.sum() > 0) == (prices[at] > 0) }
   nothing_comes_from_nothing(used, charges)
-}
-
-proof fn net_of_charges(net: [Int], charged: [Int], user: Int, sent: Int) {
-  require net.size == charged.size, 0 <= user
-  require every at, amount in net {
-    amount == (if at == user { sent } else { 0 }) - charged[at]
-  }
-
-  claim net.sum() == (if user < net.size { sent } else { 0 }) - charged.sum()
-
-  if net.size > 0 {
-    net_of_charges(net[..net.size - 1], charged[..net.size - 1], user, sent)
-  }
 }

@@ -75,15 +75,9 @@ proof fn clearing_follows_the_ledger(used: Usage, ledger: Ledger, cleared: Int) 
     clearing_follows_the_ledger(used, ledger, provider)
     later_users_are_all(used, ledger, provider)
     nothing_arrives_late(used, ledger, provider)
-    total = divisor_of(used, provider)
-    whole = whole_after(used, provider)
     prove every department in cleared..used.department_count {
       held_after(used, cleared, ledger.origin, department) * ledger.direct_cost
         == received(ledger, cleared, department) * whole_after(used, cleared)
-    } by {
-      spec quantity = used.quantities[provider][department]
-      spec charge = ledger.charges[provider][department]
-      prove charge * total * whole == ledger.held(provider) * quantity * whole
     }
   }
 }

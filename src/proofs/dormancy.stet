@@ -157,9 +157,7 @@ pub proof fn soundness_by_routes(given: Company, method: Method) {
   } by {
     spec active = range_list(0, group.size).map(at => group[at] and not is_dormant(given, at))
     prove every at, is_member in group { used.is_trapped(at) or not is_member }
-    prove used.is_closed(active)
     prove routes.is_closed(active)
-    prove every at, is_member in active { not is_member }
   }
 }
 
@@ -181,7 +179,7 @@ proof fn cost_avoids_the_outlets(given: Company, method: Method) {
 }
 
 // The solver's charges follow the company's own use, if those with no direct cost add nothing.
-pub proof fn outlets_carry_nothing(given: Company, method: Method, charges: [List<Int>]) {
+proof fn outlets_carry_nothing(given: Company, method: Method, charges: [List<Int>]) {
   spec used = usage_of(given, method)
   spec routes = routes_of(given, method)
 
@@ -207,7 +205,7 @@ pub proof fn outlets_carry_nothing(given: Company, method: Method, charges: [Lis
   }
 }
 
-pub proof fn empty_outlets_fit(given: Company, method: Method, charges: [List<Int>]) {
+proof fn empty_outlets_fit(given: Company, method: Method, charges: [List<Int>]) {
   spec used = usage_of(given, method)
 
   require given.is_well_formed(), follow_use(charges, used), goes_only_to_users(charges, used)

@@ -45,17 +45,3 @@ spec fn has_room(floors: [Int], cells: [Cell]) -> Bool {
   floors.size == cells.size
     and every at, cell in cells { cell == :whole or floors[at] < Int.max_value() }
 }
-
-proof fn inexact_cells_have_room(
-  exact: Fractions,
-  down: RoundedDown<Int>,
-  cells: [List<Cell>],
-  columns: Int,
-) {
-  require down.splits(exact, columns), make_good(cells, down.leftovers, columns)
-  require every row in exact.numerators {
-    every number in row { fits_an_int(number.value(), exact.denominator.value()) }
-  }
-
-  claim down.floors.size == cells.size, every at, row in down.floors { has_room(row, cells[at]) }
-}

@@ -62,3 +62,8 @@ proof fn whole_rows_leave_whole_cents<Floor: Cents>(
     )
   }
 }
+
+proof fn multiple_has_no_remainder(value: Int, quotient: Int, divisor: Int) {
+  require divisor > 0, value == quotient * divisor
+  claim value % divisor == 0
+}

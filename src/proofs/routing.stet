@@ -102,6 +102,5 @@ proof fn the_searches_find_fatal_charges(
     }
   }
 
-  same_uses(charged, used)
   costs_reach_their_holders(charged, used, costs_of(given), has_cost)
 }

@@ -288,11 +288,6 @@ proof fn listing_loses_nothing(
     prove every at, other in users { (listed[at].user == name) == (other == user) }
     prove billed_to(name, listed)
       == users.sum(other => if other == user { cents[other].value() } else { 0 })
-    filter_sum(
-      all,
-      other => quantities[other] > 0,
-      other => if other == user { cents[other].value() } else { 0 },
-    )
     sum_differs_at(
       all,
       user,

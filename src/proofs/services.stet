@@ -28,16 +28,6 @@ pub proof fn same_closed_groups(services: Services, used: Usage) {
   claim every group: List<Bool> { services.is_closed(group) == used.is_closed(group) }
 }
 
-pub proof fn same_uses(charged: Services, used: Usage) {
-  require charged.follow(used)
-  claim every provider, service in charged.providers {
-    used.quantities[provider].size == used.department_count
-      and every user, weight in service.to_support {
-        (weight > 0) == (used.quantities[provider][user] != 0)
-      }
-  }
-}
-
 // Whether the flagged providers serve no support department that's outside the group.
 spec fn serve_within(charged: Services, providers: [Bool], group: [Bool]) -> Bool {
   providers.size == charged.providers.size
@@ -71,9 +61,4 @@ pub proof fn costs_reach_their_holders(
   require charged.follow(used), is_least_spread(reached, origins, charged)
 
   claim every at, flag in reached { flag == not used.gets_no_cost(at, costs) }
-
-  same_uses(charged, used)
-  prove every group: List<Bool> {
-    is_spread(group, origins, charged) == used.holds_every_cost(group, costs)
-  }
 }
