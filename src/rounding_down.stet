@@ -97,7 +97,7 @@ fn split_row<Floor: Cents>(row: [Integer], cent: Integer) -> (List<Floor>, List<
   claim is_row_split(row, result.0, result.1, cent.value())
 
   divisions = divide_row(row, cent)
-  floors = List.filled_by(row.size, at => Floor.from_quotient(divisions[at].quotient))
+  floors = List.filled_by(divisions.size, at => Floor.from_quotient(divisions[at].quotient))
   (floors, divisions.map(division => division.remainder))
 }
 
