@@ -120,22 +120,32 @@ proof fn product_is_linear(
     == partial_product(left, matrix, column, terms) * left_factor.value()
       - partial_product(right, matrix, column, terms) * right_factor.value()
 
-  if terms > 0 {
-    product_is_linear(
-      combined,
-      left,
-      left_factor,
-      right,
-      right_factor,
-      divisor,
-      matrix,
-      column,
-      terms - 1,
-    )
-    at = terms - 1
-    entry = matrix[at][column].value()
-    prove combined[at].value() * divisor.value() * entry
-      == (left[at].value() * left_factor.value() - right[at].value() * right_factor.value()) * entry
+  // Without this step, the search doesn't find the proof in a project that imports this one.
+  mixing_scales_the_sum(
+    range_list(0, terms).map(at => combined[at].value() * matrix[at][column].value()),
+    divisor.value(),
+    range_list(0, terms).map(at => left[at].value() * matrix[at][column].value()),
+    left_factor.value(),
+    range_list(0, terms).map(at => right[at].value() * matrix[at][column].value()),
+    right_factor.value(),
+  )
+}
+
+proof fn mixing_scales_the_sum(
+  both: [Int],
+  divisor: Int,
+  left: [Int],
+  x: Int,
+  right: [Int],
+  y: Int,
+) {
+  require left.size == both.size, right.size == both.size
+  require every at, term in both { term * divisor == left[at] * x - right[at] * y }
+  claim both.sum() * divisor == left.sum() * x - right.sum() * y
+
+  if both.size > 0 {
+    last = both.size - 1
+    mixing_scales_the_sum(both[..last], divisor, left[..last], x, right[..last], y)
   }
 }
 

@@ -78,5 +78,10 @@ proof fn rearranging_keeps_products(
   } by {
     spec moved = values_of(arranged_rows[places[at]])
     rearranging_keeps_weighted(matrix, arranged, order, values_of(row), moved, places[column])
+
+    // Without these, the search doesn't find the proof in a project that imports this one.
+    prove product(row, matrix, column) == weighted(values_of(row), matrix, column)
+    prove product(arranged_rows[places[at]], arranged, places[column])
+      == weighted(moved, arranged, places[column])
   }
 }
