@@ -75,9 +75,5 @@ proof fn clearing_follows_the_ledger(used: Usage, ledger: Ledger, cleared: Int) 
     clearing_follows_the_ledger(used, ledger, provider)
     later_users_are_all(used, ledger, provider)
     nothing_arrives_late(used, ledger, provider)
-    prove every department in cleared..used.department_count {
-      held_after(used, cleared, ledger.origin, department) * ledger.direct_cost
-        == received(ledger, cleared, department) * whole_after(used, cleared)
-    }
   }
 }

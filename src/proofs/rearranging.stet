@@ -79,9 +79,7 @@ proof fn rearranging_keeps_products(
     spec moved = values_of(arranged_rows[places[at]])
     rearranging_keeps_weighted(matrix, arranged, order, values_of(row), moved, places[column])
 
-    // Without these, the search doesn't find the proof in a project that imports this one.
+    // Without this step, the search doesn't find the proof in a project that imports this one.
     prove product(row, matrix, column) == weighted(values_of(row), matrix, column)
-    prove product(arranged_rows[places[at]], arranged, places[column])
-      == weighted(moved, arranged, places[column])
   }
 }
